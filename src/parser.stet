@@ -1,14 +1,30 @@
 // Reads a script into a syntax tree, by recursive descent.
-import ./lexer { Token }
+import ./lexer { Comment, Token }
 import ./mistake { Mistake }
-import ./syntax { BinaryOperator, Expression, UnaryOperator, max_nesting }
+import ./syntax {
+  Action, BinaryOperator, Expression, Function, Handler, Parameter, Program, Statement, Type,
+  UnaryOperator, max_nesting,
+}
 
 const keywords: List<Text> = "and break catch continue else error false fn if let not or rethrow return throw true try while".words()
   .map(word => word)
 
-type Parser { tokens: List<Token>, position: Size = 0 }
+pub fn parse(source: Str) -> Program {
+  var parser = Parser(source)
+  parser.program() catch TooDeep(_) { fail mistake.too_deep(parser.peek().at) }
+}
 
-fn Parser.new(source: Str) -> Parser { Parser { tokens: lexer.tokenize(source).tokens } }
+type Parser {
+  tokens: List<Token>,
+  comments: List<Comment>,
+  position: Size = 0,
+  next_comment: Size = 0,
+}
+
+fn Parser.new(source: Str) -> Parser {
+  lexer.Tokens { tokens, comments } = lexer.tokenize(source)
+  Parser { tokens, comments }
+}
 
 fn Parser.peek(self) -> read Token { @tokens[@position] }
 
@@ -45,6 +61,16 @@ fn Parser.name(edit self, wanted: Str = "a name that starts with a small letter"
   @advance()
 }
 
+fn Parser.is_at_capital(self) -> Bool { @peek().kind is :word and @peek().text[0] is 'A'..='Z' }
+
+fn Parser.kind_name(edit self) -> Text {
+  if not @is_at_capital() {
+    fail @expected("an error's name, which starts with a capital")
+  }
+
+  @advance()
+}
+
 // Consumes a token, and returns its text.
 fn Parser.advance(edit self) -> Text {
   @position += 1
@@ -61,6 +87,148 @@ fn Parser.list<T: Owned>(edit self, item: fn(edit Parser) -> T fails Mistake | T
   }
 
   items
+}
+
+fn Parser.program(edit self) -> Program {
+  var program = Program { kinds: Map(), functions: Map() }
+  while @peek().kind is not :end {
+    at = @peek().at
+    if @eat("error") {
+      kind = @kind_name()
+      if program.kinds.has(kind) { fail Mistake { at, message: "`{kind}` is declared twice" } }
+      program.kinds[kind] = if @is_at("(") { @parameters() } else { [] }
+      @demand(";")
+    } else if @is_at("fn") {
+      function = @function()
+      name = function.name
+      if program.functions.has(name) { fail Mistake { at, message: "`{name}` is declared twice" } }
+      program.functions[name] = function
+    } else {
+      fail @expected("`fn` or `error`")
+    }
+  }
+
+  program
+}
+
+fn Parser.function(edit self) -> Function {
+  at = @peek().at
+  _ = @take_comments(before: at)  // These aren't part of the function's text.
+  @demand("fn")
+  name = @name()
+  parameters = @parameters()
+  returns = if @eat("->") { @type() } else { Type.unit }
+  body = @block()
+  Function { at, end: @tokens[@position - 1].at + 1, name, parameters, returns, body }
+}
+
+fn Parser.parameters(edit self) -> List<Parameter> {
+  @list(parser => {
+    name = parser.name()
+    parser.demand(":")
+    Parameter { name, type: parser.type() }
+  })
+}
+
+fn Parser.type(edit self) -> Type {
+  if @eat("Int") { return :int }
+  if @eat("Bool") { return :bool }
+  if @eat("Text") { return :text }
+  fail @expected("`Int`, `Bool` or `Text`")
+}
+
+fn Parser.block(edit self) -> List<Statement> {
+  @demand("\{")
+  var statements = List<Statement>()
+  loop {
+    statements.append(@take_comments(before: @peek().at))
+    if @eat("}") { return statements }
+
+    // A comment inside a statement or at the end of its line goes above it.
+    statement = @statement()
+    statements.append(@take_comments(before: @end_of_line()))
+    statements.push(statement)
+  }
+}
+
+// Returns an offset that's past the last token that was read, and past a comment that trails it.
+fn Parser.end_of_line(self) -> Size {
+  last = @tokens[@position - 1].at
+  next = @comments[@next_comment..].first_where(comment => comment.at > last) else return last
+  if next.is_trailing and next.at < @peek().at { next.at + 1 } else { last }
+}
+
+fn Parser.take_comments(edit self, before: Size) -> List<Statement> {
+  var taken = List<Statement>()
+  while @comments.get(@next_comment) is some(comment) and comment.at < before {
+    taken.push(Statement { at: comment.at, action: :comment(comment.text) })
+    @next_comment += 1
+  }
+
+  taken
+}
+
+fn Parser.statement(edit self) -> Statement {
+  max_depth max_nesting
+
+  at = @peek().at
+  if @eat("if") { return Statement { at, action: @branch() } }
+  if @eat("while") {
+    return Statement { at, action: :repeat(@expression(), @block()) }
+  }
+
+  if @eat("try") {
+    return Statement { at, action: :attempt(@block(), @handlers()) }
+  }
+
+  action = @simple_action()
+  @demand(";")
+  Statement { at, action }
+}
+
+fn Parser.branch(edit self) -> Action {
+  condition = @expression()
+  then = @block()
+  if not @eat("else") { return :branch(condition, then, []) }
+  :branch(condition, then, if @is_at("if") { [@statement()] } else { @block() })
+}
+
+fn Parser.handlers(edit self) -> List<Handler> {
+  var handlers = List<Handler>()
+  while handlers.is_empty() or @is_at("catch") {
+    at = @peek().at
+    @demand("catch")
+    kind: Text? = if @is_at("\{") { none } else { @kind_name() }
+    bindings = if @is_at("(") { @list(parser => parser.name()) } else { [] }
+    handlers.push(Handler { at, kind, bindings, body: @block() })
+  }
+
+  handlers
+}
+
+// Reads a statement that has no block, up to its semicolon.
+fn Parser.simple_action(edit self) -> Action {
+  if @eat("break") { return :break_loop }
+  if @eat("continue") { return :continue_loop }
+  if @eat("return") {
+    return :return_value(if @is_at(";") { none } else { @expression() })
+  }
+
+  if @eat("rethrow") { return :rethrow }
+  if @eat("throw") {
+    return :throw(@kind_name(), if @is_at("(") { @arguments() } else { [] })
+  }
+
+  if @eat("let") {
+    variable = @name()
+    @demand("=")
+    return :define(variable, @expression())
+  }
+
+  name = @name("a statement")
+  if @eat("=") { return :assign(name, @expression()) }
+  if not @is_at("(") { fail @expected("`=` or `(`") }
+  :evaluate(:call(name, @arguments()))
 }
 
 // Reads an expression whose operators have at least this precedence.

@@ -29,3 +29,67 @@ test "a bad expression is refused where it goes wrong" {
   expect parse_expression("9223372036854775808") fails Mistake { at: 0, .. }
   expect parse_expression("(".repeat(2000)) fails TooDeep {}
 }
+
+fn reprinted_functions(source: Str) -> Text {
+  parse(source).functions.map((_, function) => printer.function_text(function)).join("\n")
+}
+
+test "every kind of statement prints as it was written" {
+  source = """
+    fn f(a: Int, b: Text) -> Bool \{
+      let c = a;
+      while c > 0 \{
+        if c == 1 \{
+          break;
+        } else if c == 2 \{
+          continue;
+        } else \{
+          c = c - 1;
+        }
+      }
+      try \{
+        throw Bad(1, b);
+      } catch Bad(n, t) \{
+        throw Empty;
+      } catch Empty \{} catch \{
+        rethrow;
+      }
+      return true;
+    }
+    fn g() \{
+      print();
+      return;
+    }
+    """
+  expect reprinted_functions(source) == source
+}
+
+test "a function keeps the comments that are inside it" {
+  source = "// out\nfn f() \{ // a\n g(1, // b\n 2); // c\n // d\n g(); g(); // e\n // f\n} // out"
+  expect reprinted_functions(source)
+    == "fn f() \{\n  // a\n  // b\n  // c\n  g(1, 2);\n  // d\n  g();\n  // e\n  g();\n  // f\n}"
+}
+
+fn refusal(source: Str) -> Text {
+  _ = parse(source) catch problem { return problem.describe(source) }
+  "accepted"
+}
+
+test refusal {
+  ""                          => "accepted"
+  "error A(n: Int); error B;" => "accepted"
+  "error A;\nerror A;"        => "2:1: `A` is declared twice"
+  `fn f() {} fn f() {}`       => "1:11: `f` is declared twice"
+  "error a;"                  => "1:7: expected an error's name, which starts with a capital, but found `a`"
+  "let a = 1;"                => "1:1: expected `fn` or `error`, but found `let`"
+  `fn f(a: Float) {}`         => "1:9: expected `Int`, `Bool` or `Text`, but found `Float`"
+  `fn f() { try {} }`         => "1:17: expected `catch`, but found `}`"
+  `fn f() { a + 1; }`         => "1:12: expected `=` or `(`, but found `+`"
+  `fn f() { g() }`            => "1:14: expected `;`, but found `}`"
+  `fn f() {`                  => "1:9: expected a statement, but found the end of the script"
+}
+
+test "deep blocks are refused" {
+  expect refusal(`fn f() {` + `if a {`.repeat(2000))
+    == "1:6009: this nests more than 1000 levels deep"
+}

@@ -1,6 +1,90 @@
 // Writes a syntax tree as text that the parser reads back.
 import ./lexer
-import ./syntax { Expression }
+import ./syntax { Expression, Function, Handler, Statement, Type }
+
+pub fn function_text(function: Function) -> Text {
+  var printer = Printer { text: "{signature(function)} " }
+  printer.block(function.body)
+  printer.text
+}
+
+pub fn signature(function: Function) -> Text {
+  parameters = function.parameters.map(each => "{each.name}: {type_text(each.type)}").join(", ")
+  arrow: Text = if function.returns is :unit { "" } else { " -> {type_text(function.returns)}" }
+  "fn {function.name}({parameters}){arrow}"
+}
+
+pub fn type_text(type: Type) -> Text {
+  match type {
+    :unit => "Unit"
+    :int => "Int"
+    :bool => "Bool"
+    :text => "Text"
+  }
+}
+
+type Printer { text: Text, indent: Size = 0 }
+
+fn Printer.new_line(edit self) {
+  @text.add("\n")
+  @text.add("  ".repeat(@indent))
+}
+
+fn Printer.block(edit self, statements: [Statement]) {
+  @text.add("\{")
+  @indent += 1
+  for statement in statements {
+    @new_line()
+    @statement(statement)
+  }
+
+  @indent -= 1
+  if not statements.is_empty() { @new_line() }
+  @text.add("}")
+}
+
+fn Printer.headed_block(edit self, heading: Str, statements: [Statement]) {
+  @text.add("{heading} ")
+  @block(statements)
+}
+
+fn Printer.statement(edit self, statement: Statement) {
+  match statement.action {
+    :comment(comment) => @text.add(comment)
+    :define(variable, value) => @text.add("let {variable} = {expression_text(value)};")
+    :assign(variable, value) => @text.add("{variable} = {expression_text(value)};")
+    :evaluate(call) => @text.add("{expression_text(call)};")
+    :branch(condition, then, otherwise) => {
+      @headed_block("if {expression_text(condition)}", then)
+      if otherwise is [only] and only.action is :branch(_, _, _) {
+        @text.add(" else ")
+        @statement(only)
+      } else if not otherwise.is_empty() {
+        @headed_block(" else", otherwise)
+      }
+    }
+    :repeat(condition, body) => @headed_block("while {expression_text(condition)}", body)
+    :break_loop => @text.add("break;")
+    :continue_loop => @text.add("continue;")
+    :return_value(none) => @text.add("return;")
+    :return_value(some(value)) => @text.add("return {expression_text(value)};")
+    :throw(kind, arguments) => @text.add("throw {error_text(kind, arguments)};")
+    :rethrow => @text.add("rethrow;")
+    :attempt(body, handlers) => {
+      @headed_block("try", body)
+      for handler in handlers { @headed_block(handler_heading(handler), handler.body) }
+    }
+  }
+}
+
+fn handler_heading(handler: Handler) -> Text {
+  kind = handler.kind else return " catch"
+  " catch {error_text(kind, handler.bindings.map(name => Expression.variable(name)))}"
+}
+
+pub fn error_text(kind: Str, arguments: [Expression]) -> Text {
+  if arguments.is_empty() { kind } else { "{kind}({arguments_text(arguments)})" }
+}
 
 pub fn expression_text(expression: Expression) -> Text {
   match expression {

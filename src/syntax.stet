@@ -34,3 +34,42 @@ pub type Expression =
   | unary(UnaryOperator, Expression)
   | binary(BinaryOperator, Expression, Expression)
   | call(function: Text, arguments: List<Expression>)
+
+// `:unit` is the type of a call that returns nothing.
+pub type Type = unit | int | bool | text
+
+// A function's parameter, or a field of an error.
+pub data Parameter { name: Text, type: Type }
+
+// `at` is a byte offset into the script, here and below.
+pub data Statement { at: Size, action: Action }
+
+pub type Action =
+  | comment(Text)
+  | define(variable: Text, value: Expression)
+  | assign(variable: Text, value: Expression)
+  | evaluate(Expression)
+  | branch(condition: Expression, then: List<Statement>, otherwise: List<Statement>)
+  | repeat(condition: Expression, body: List<Statement>)
+  | break_loop
+  | continue_loop
+  | return_value(Expression?)
+  | throw(kind: Text, arguments: List<Expression>)
+  | rethrow
+  | attempt(body: List<Statement>, handlers: List<Handler>)
+
+// A handler with no kind catches every error. `bindings` names all of the kind's fields, or none.
+pub data Handler { at: Size, kind: Text?, bindings: List<Text>, body: List<Statement> }
+
+// The function's text is the bytes of the script from `at` to `end`.
+pub data Function {
+  at: Size,
+  end: Size,
+  name: Text,
+  parameters: List<Parameter>,
+  returns: Type,
+  body: List<Statement>,
+}
+
+// `kinds` has the fields of each kind of error. Both Maps are in the script's order.
+pub data Program { kinds: Map<Text, List<Parameter>>, functions: Map<Text, Function> }
