@@ -73,3 +73,6 @@ pub data Function {
 
 // `kinds` has the fields of each kind of error. Both Maps are in the script's order.
 pub data Program { kinds: Map<Text, List<Parameter>>, functions: Map<Text, Function> }
+
+// The functions that every script has. None of them throws.
+pub type Builtin = print | length | slice | to_text
