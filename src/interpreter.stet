@@ -1,0 +1,201 @@
+// Runs a program that has passed the checker. A script's exception is a failure with an `Error`.
+import ./syntax { Builtin, Expression, Handler, Program, Statement }
+import ./values { Error, Fault, Value }
+
+// Conversion adds and removes no calls, so an endless recursion stops both versions at one point.
+pub const max_calls = 5000
+
+// This many blocks and expressions, one inside another, fit on the interpreter's own stack.
+const max_levels = 50_000
+
+// `:out_of_stack` says nothing about the script, only that the interpreter couldn't follow it.
+pub type Ending = finished | uncaught(Error) | stopped(Fault) | out_of_stack
+
+// `output` has what each call of `print` wrote.
+pub data Run { output: List<Text>, ending: Ending }
+
+// A step is a call of one of the script's functions, or the start of a turn of a loop.
+pub fn run(program: Program, max_steps: Size? = none) -> Run {
+  var machine = Machine { program, steps_left: max_steps }
+  ending = machine.run_main()
+  Run { output: machine.output, ending }
+}
+
+type Machine { program: read Program, steps_left: Size?, output: List<Text> = [] }
+
+// The variables of one call. The checker keeps a name from being used outside its scope.
+type Variables = Map<Text, Value>
+
+// What surrounds the code that's running. `handling` is what the nearest enclosing handler caught.
+data Context { calls: Size = 0, levels: Size = 0, handling: read Error? = none }
+
+type OutOfStack {}
+
+fn Context.deeper(self) -> Context {
+  if @levels == max_levels { fail OutOfStack {} }
+  Context { ..self, levels: @levels + 1 }
+}
+
+type Outcome = next | broke | continued | returned(Value)
+
+fn Machine.run_main(edit self) -> Ending {
+  _ = @call("main", [], Context {}) catch failure {
+    return match failure {
+      Error(error) => :uncaught(error)
+      Fault(fault) => :stopped(fault)
+      OutOfStack(_) => :out_of_stack
+    }
+  }
+
+  :finished
+}
+
+fn Machine.step(edit self) {
+  left = @steps_left else return
+  if left == 0 { fail Fault.out_of_steps }
+  @steps_left = left - 1
+}
+
+fn Machine.call(edit self, name: Str, take arguments: List<Value>, caller: Context) -> Value {
+  function = @program.functions.get(name) else return @builtin(name, arguments)
+  @step()
+  if caller.calls == max_calls { fail Fault.too_many_calls }
+
+  var variables = Variables()
+  for index, argument in take arguments { variables[function.parameters[index].name] = argument }
+
+  context = Context { calls: caller.calls + 1, levels: caller.levels }
+  outcome = @block(function.body, edit variables, context)
+  if outcome is :returned(value) { value } else { :unit }
+}
+
+fn Machine.builtin(edit self, name: Str, arguments: [Value]) -> Value {
+  match Builtin.from_name(name) else panic("the checker found this function") {
+    :print => {
+      @output.push(arguments.map(argument => argument.printed()).join(""))
+      :unit
+    }
+    :length => :int(arguments[0].as_text().char_count())
+    :slice =>
+      :text(values.slice(arguments[0].as_text(), arguments[1].as_int(), arguments[2].as_int()))
+    :to_text => :text(arguments[0].printed())
+  }
+}
+
+fn Machine.block(
+  edit self,
+  statements: [Statement],
+  edit variables: Variables,
+  outer: Context,
+) -> Outcome {
+  context = outer.deeper()
+  for statement in statements {
+    outcome = @statement(statement, edit variables, context)
+    if outcome is not :next { return outcome }
+  }
+
+  :next
+}
+
+fn Machine.statement(
+  edit self,
+  statement: Statement,
+  edit variables: Variables,
+  context: Context,
+) -> Outcome {
+  match statement.action {
+    :comment(_) => :next
+    :define(variable, expression) | :assign(variable, expression) => {
+      value = @evaluate(expression, variables, context)
+      variables[variable] = value
+      :next
+    }
+    :evaluate(call) => {
+      _ = @evaluate(call, variables, context)
+      :next
+    }
+    :branch(condition, then, otherwise) => {
+      is_true = @evaluate(condition, variables, context).as_bool()
+      @block(if is_true { then } else { otherwise }, edit variables, context)
+    }
+    :repeat(condition, body) => @repeat(condition, body, edit variables, context)
+    :break_loop => :broke
+    :continue_loop => :continued
+    :return_value(none) => :returned(:unit)
+    :return_value(some(expression)) => :returned(@evaluate(expression, variables, context))
+    :throw(kind, arguments) => fail Error {
+      kind,
+      fields: @evaluate_all(arguments, variables, context),
+    }
+    :rethrow => fail (context.handling else panic("the checker found a handler around this"))
+    :attempt(body, handlers) => @block(body, edit variables, context) catch Error(error) {
+      @handle(error, handlers, edit variables, context)
+    }
+  }
+}
+
+fn Machine.repeat(
+  edit self,
+  condition: Expression,
+  body: [Statement],
+  edit variables: Variables,
+  context: Context,
+) -> Outcome {
+  loop {
+    @step()
+    if not @evaluate(condition, variables, context).as_bool() { return :next }
+    outcome = @block(body, edit variables, context)
+    if outcome is :broke { return :next }
+    if outcome is not :next | :continued { return outcome }
+  }
+}
+
+fn Machine.handle(
+  edit self,
+  error: Error,
+  handlers: [Handler],
+  edit variables: Variables,
+  context: Context,
+) -> Outcome {
+  for handler in handlers {
+    if handler.kind is some(kind) and kind != error.kind { continue }
+    for index, name in handler.bindings { variables[name] = error.fields[index] }
+    return @block(handler.body, edit variables, Context { ..context, handling: error })
+  }
+
+  fail error
+}
+
+fn Machine.evaluate(
+  edit self,
+  expression: Expression,
+  variables: Variables,
+  outer: Context,
+) -> Value {
+  context = outer.deeper()
+  match expression {
+    :int(number) => :int(number)
+    :bool(truth) => :bool(truth)
+    :text(text) => :text(text)
+    :variable(name) => variables[name]
+    :unary(operator, inner) => values.unary(operator, @evaluate(inner, variables, context))
+    :binary(operator, left, right) => {
+      first = @evaluate(left, variables, context)
+      if (operator, first) is (:either, :bool(true)) | (:both, :bool(false)) { return first }
+      values.binary(operator, first, @evaluate(right, variables, context))
+    }
+    :call(function, arguments) =>
+      @call(function, @evaluate_all(arguments, variables, context), context)
+  }
+}
+
+fn Machine.evaluate_all(
+  edit self,
+  expressions: [Expression],
+  variables: Variables,
+  context: Context,
+) -> List<Value> {
+  var results = List<Value>()
+  for expression in expressions { results.push(@evaluate(expression, variables, context)) }
+  results
+}

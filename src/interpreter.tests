@@ -1,0 +1,47 @@
+import ./checker
+import ./parser
+
+const helpers = `error A(n: Int); error B; fn say(n: Int) -> Int { print(n); return n; } `
+  + `fn bad(n: Int) -> Int { throw A(n); } fn down(n: Int) { if n > 1 { down(n - 1); } }`
+
+// Runs these statements as main, and lists the output and then the ending.
+fn ran(body: Str) -> Text {
+  program = parser.parse("{helpers} fn main() \{ {body} }")
+  checker.check(program)
+  outcome = run(program, max_steps: 100_000)
+  ending = match outcome.ending {
+    :uncaught(error) => error.describe()
+    :stopped(fault) => "{fault}"
+    else => "{outcome.ending}"
+  }
+
+  (outcome.output + [ending]).join(" ")
+}
+
+test ran {
+  `print(7 / -2, " ", -7 % 2, " ", 2 + 3 * 4 - 1);`     => "-3 -1 13 finished"
+  `print(1 < 1, 1 <= 1, "b" > "a", 1 >= 2, 1 != 1);`    => "falsetruetruefalsefalse finished"
+  `print(slice("héllo", 1, 3) + to_text(length("é")));` => "él1 finished"
+  `print(say(1) - say(2), say(3));`                     => "1 2 3 -13 finished"
+  `print(false and say(1) > 0, true or say(2) > 0);`    => "falsetrue finished"
+  `let i = 0; while true { i = i + 1; if i == 2 { continue; } if i > 3 { break; } say(i); }` => "1 3 finished"
+  `print(say(1) + bad(2) + say(3));`                    => "1 A(2)"
+  `try { bad(1); say(2); } catch B { say(3); } catch A(n) { say(n); } say(4);` => "1 4 finished"
+  `try { bad(1); } catch A { throw B; } catch B { say(2); }` => "B"
+  `try { bad(1); } catch A(n) { n = 5; try { bad(2); } catch {} rethrow; }` => "A(1)"
+  `try { say(1 / 0); } catch { say(2); }`               => "division_by_zero"
+  `say(-9223372036854775808 / -1);`                     => "overflow"
+  `say(-9223372036854775808 % -1);`                     => "0 finished"
+  `say(-(-9223372036854775808));`                       => "overflow"
+  `print(slice("a", 1, 0));`                            => "bad_slice"
+  `down(4999);`                                         => "finished"
+  `down(5000);`                                         => "too_many_calls"
+  `let i = 0; while i < 6000 { i = i + 1; try { bad(i); } catch {} }` => "finished"
+  `while true {}`                                       => "out_of_steps"
+}
+
+test "the interpreter gives up before its own stack runs out" {
+  expect ran("{`try {`.repeat(20)} main(); {`} catch B {}`.repeat(20)}") == "out_of_stack"
+  expect ran("try \{ bad(0); } catch \{".repeat(20) + "main();" + "}".repeat(20)) == "out_of_stack"
+  expect ran("{`while true {`.repeat(15)} main(); {"}".repeat(15)}") == "out_of_stack"
+}

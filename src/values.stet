@@ -1,0 +1,96 @@
+// The values of a running script, and the operations on them. The checker has seen to their types.
+import ./lexer
+import ./syntax { BinaryOperator, UnaryOperator }
+
+pub type Value = unit | int(Int) | bool(Bool) | text(Text)
+
+// An error, with a value for each of its kind's fields.
+pub data Error { kind: Text, fields: List<Value> }
+
+// A fault stops the script. It isn't an exception, so no handler sees it.
+pub table Fault    | message: Str {
+  division_by_zero | "division by zero"
+  overflow         | "a number doesn't fit in 64 bits"
+  bad_slice        | "a slice is out of range"
+  too_many_calls   | "too many calls are in progress"
+  out_of_steps     | "it reached the limit on steps"
+}
+
+pub fn Value.as_int(self) -> Int {
+  :int(number) = self else panic("the checker found an Int here")
+  number
+}
+
+pub fn Value.as_bool(self) -> Bool {
+  :bool(truth) = self else panic("the checker found a Bool here")
+  truth
+}
+
+pub fn Value.as_text(self) -> Str {
+  :text(text) = self else panic("the checker found a Text here")
+  text
+}
+
+// Returns what `print` writes for the value.
+pub fn Value.printed(self) -> Text {
+  match self {
+    :int(number) => "{number}"
+    :bool(truth) => "{truth}"
+    :text(text) => text
+    :unit => panic("the checker found a value that can be printed here")
+  }
+}
+
+// Returns the error as a script would write it.
+pub fn Error.describe(self) -> Text {
+  if @fields.is_empty() { return @kind }
+  fields =
+    @fields.map(field => if field is :text(text) { lexer.quote(text) } else { field.printed() })
+  "{@kind}({fields.join(", ")})"
+}
+
+pub fn unary(operator: UnaryOperator, operand: Value) -> Value {
+  match operator {
+    :invert => :bool(not operand.as_bool())
+    :negate => fitted(-i128(operand.as_int()))
+  }
+}
+
+pub fn binary(operator: BinaryOperator, left: Value, right: Value) -> Value {
+  match operator {
+    :either => :bool(left.as_bool() or right.as_bool())
+    :both => :bool(left.as_bool() and right.as_bool())
+    :equal => :bool(left == right)
+    :unequal => :bool(left != right)
+    :less => :bool(is_less(left, right))
+    :at_most => :bool(not is_less(right, left))
+    :greater => :bool(is_less(right, left))
+    :at_least => :bool(not is_less(left, right))
+    :add if left is :text(text) => :text(text + right.as_text())
+    :add => fitted(i128(left.as_int()) + right.as_int())
+    :subtract => fitted(i128(left.as_int()) - right.as_int())
+    :multiply => fitted(i128(left.as_int()) * right.as_int())
+    :divide => fitted(i128(left.as_int()) / divisor(right))
+    :remainder => fitted(i128(left.as_int()) % divisor(right))
+  }
+}
+
+fn is_less(left: Value, right: Value) -> Bool {
+  if left is :text(text) { text < right.as_text() } else { left.as_int() < right.as_int() }
+}
+
+fn fitted(exact: i128) -> Value { :int(Int.of(exact) else fail Fault.overflow) }
+
+fn divisor(value: Value) -> Int {
+  if value.as_int() == 0 { fail Fault.division_by_zero }
+  value.as_int()
+}
+
+// Returns the characters from `start` up to, but not including, `end`.
+pub fn slice(text: Str, start: Int, end: Int) -> Text {
+  characters = text.char_list()
+  if not (0 <= start <= end <= characters.size) { fail Fault.bad_slice }
+  var part = ""
+  for character in characters[start..end] { part.push_char(character) }
+  part
+}
