@@ -1,0 +1,58 @@
+// These tests run the real main on a simulated machine.
+import server/scenarios { CommandResult, run_command, write_file }
+
+const halves = """
+  error Odd(n: Int);
+
+  fn half(n: Int) -> Int \{
+    if n % 2 != 0 \{ throw Odd(n); }
+    return n / 2;
+  }
+
+  fn main() \{ print("a\\nb"); print(half(half(6))); }
+
+  """
+
+fn with_tool(scene: fn()) {
+  scenarios.run(main, autostart: false, files: [("halves.script", halves)], scene)
+}
+
+test "the whole report" with scenarios {
+  expected = """
+    == Possible errors ==
+    half: Odd
+    main: Odd
+
+    == Original run ==
+    | a
+    | b
+    failed with Odd(3)
+
+
+    """
+  with_tool(() => {
+    expect run_command("halves.script") == CommandResult { stdout: expected }
+    expect run_command("-", input: "\u{feff}{halves}") == CommandResult { stdout: expected }
+  })
+}
+
+test "--max-steps stops a script that never ends" with scenarios {
+  with_tool(() => {
+    result = run_command("- --max-steps 3", input: `fn main() { while true { print(1); } }`)
+    expect result.exit_code == 0
+    expect result.stdout.contains("run ==\n| 1\n| 1\nstopped: it reached the limit on steps\n")
+  })
+}
+
+test "a script that's wrong or missing is reported" with scenarios {
+  with_tool(() => {
+    expect run_command("-", input: "fn main() \{\n  throw Lost;\n}")
+      == CommandResult { exit_code: 1, stderr: "-:2:3: there's no error named `Lost`\n" }
+    write_file("binary", [u8(255)])
+    expect run_command("binary")
+      == CommandResult { exit_code: 1, stderr: "binary: the script isn't UTF-8\n" }
+    expect run_command("lost")
+      == CommandResult { exit_code: 2, stderr: "unthrow: \"lost\": no such file or folder\n" }
+    expect run_command("").exit_code == 2
+  })
+}

@@ -1,0 +1,34 @@
+// The text that the command prints.
+import ./interpreter { Ending, Run }
+import ./script { Script }
+
+pub fn section(title: Str, body: Str) -> Text { "== {title} ==\n{body}\n" }
+
+pub fn possible_errors(script: Script) -> Text {
+  var text = ""
+  for name, _ in script.program.functions {
+    kinds = script.errors_of(name)
+    text.add("{name}: {if kinds.is_empty() { "none" } else { kinds.join(", ") }}\n")
+  }
+
+  text
+}
+
+// Each line of output has a bar before it, so that none can be taken for part of the report.
+pub fn transcript(run: Run) -> Text {
+  var text = ""
+  for printed in run.output {
+    for line in printed.split('\n') { text.add("| {line}\n") }
+  }
+
+  text + "{ending_text(run.ending)}\n"
+}
+
+fn ending_text(ending: Ending) -> Text {
+  match ending {
+    :finished => "finished"
+    :uncaught(error) => "failed with {error.describe()}"
+    :stopped(fault) => "stopped: {fault.message}"
+    :out_of_stack => "abandoned: the interpreter ran out of stack"
+  }
+}

@@ -1,0 +1,29 @@
+// Takes a script's text through every check, so that the rest of the compiler can rely on it.
+import ./checker
+import ./flow { Escapes }
+import ./inference
+import ./mistake { Mistake }
+import ./parser
+import ./syntax { Program }
+
+pub type Script {
+  pub readonly text: Text,
+  pub readonly program: Program,
+  pub readonly escapes: Escapes,
+}
+
+pub fn load(text: Str) -> Script {
+  program = parser.parse(text)
+  checker.check(program)
+  escapes = inference.infer(program)
+  for name, function in program.functions {
+    if function.returns is not :unit and flow.of_block(function.body, escapes, Set()).can_finish() {
+      fail Mistake { at: function.at, message: "`{name}` can end without returning a value" }
+    }
+  }
+
+  Script { text, program, escapes }
+}
+
+// Returns the kinds of error that can escape a function, sorted by name.
+pub fn Script.errors_of(self, function: Str) -> List<Text> { @escapes[function].keys().sorted() }
