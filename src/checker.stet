@@ -2,14 +2,14 @@
 import ./mistake { Mistake }
 import ./printer { expression_text, type_text }
 import ./syntax {
-  BinaryOperator, Builtin, Expression, Function, Handler, Parameter, Program, Statement, Type,
-  max_nesting,
+  BinaryOperator, Builtin, Expression, Function, Handler, Inspection, Parameter, Program, Statement,
+  Type, max_nesting,
 }
 
 pub fn check(program: Program) {
   main = program.functions.get("main")
     else fail Mistake { at: 0, message: "there's no `fn main()`" }
-  if not main.parameters.is_empty() or main.returns is not :unit {
+  if not main.parameters.is_empty() or main.returns is not :unit | :result(:unit) {
     fail Mistake { at: main.at, message: "`main` can't take or return anything" }
   }
 
@@ -22,8 +22,14 @@ pub fn check(program: Program) {
 // Where a statement stands, which decides how it may be left.
 data Place { in_loop: Bool = false, in_handler: Bool = false }
 
-// `variables` has those in scope, oldest first. A mistake is reported at `at`.
-type Checker { program: read Program, returns: Type, at: Size, variables: Map<Text, Type> = Map() }
+// `variables` and `labels` have those in scope, oldest first. A mistake is reported at `at`.
+type Checker {
+  program: read Program,
+  returns: Type,
+  at: Size,
+  variables: Map<Text, Type> = Map(),
+  labels: List<Text?> = [],
+}
 
 fn Checker.mistake(self, message: Str) -> Mistake { Mistake { at: @at, message } }
 
@@ -84,6 +90,13 @@ fn Checker.statement(edit self, statement: Statement, place: Place) {
       @block(body, place)
       @handlers(handlers, Place { ..place, in_handler: true })
     }
+    :declare_error(variable) => @declare(variable, :error)
+    :block(label, body) => {
+      @labels.push(label)
+      @block(body, place)
+      _ = @labels.pop()
+    }
+    :leave(label) => if not @labels.has(label) { fail @mistake("this isn't in `{label}`") }
   }
 }
 
@@ -161,6 +174,34 @@ fn Checker.type_of(self, expression: Expression) -> Type {
       type
     }
     :call(name, arguments) => @call_type(name, arguments)
+    :new_error(kind, arguments) => {
+      @arguments(kind, arguments, types_of(@fields(kind)))
+      :error
+    }
+    :ok(none) => :result(:unit)
+    :ok(some(value)) => :result(@value_type(value))
+    :err(error) => {
+      // Nothing in an `Err` says what the value would have been, so it takes the function's type.
+      @demand(error, :error)
+      if @returns is not :result(_) { fail @mistake("this function doesn't return a Result") }
+      @returns
+    }
+    :inspect(variable, inspection) => {
+      type = @variable_type(variable)
+      @inspected_type(type, inspection)
+        else fail @mistake("`{expression_text(expression)}` doesn't work on {type_text(type)}")
+    }
+  }
+}
+
+fn Checker.inspected_type(self, type: Type, inspection: Inspection) -> Type? {
+  match (type, inspection) {
+    (:result(_), :is_err) => :bool
+    (:result(inner), :value) => inner
+    (:result(_), :error) => :error
+    (:error, :is_kind(kind)) if @program.kinds.has(kind) => :bool
+    (:error, :field(kind, name)) => @fields(kind).first_where(field => field.name == name)?.type
+    else => none
   }
 }
 
@@ -179,7 +220,11 @@ fn binary_type(operator: BinaryOperator, operands: Type) -> Type? {
 fn Checker.call_type(self, name: Str, arguments: [Expression]) -> Type {
   (parameters, returns): (List<Type>, Type) = match Builtin.from_name(name) {
     some(:print) => {
-      for argument in arguments { _ = @value_type(argument) }
+      for argument in arguments {
+        type = @value_type(argument)
+        if type is :error | :result(_) { fail @wrong_type(argument, type, "Int, Bool or Text") }
+      }
+
       return :unit
     }
     some(:length) => ([:text], :int)

@@ -1,7 +1,7 @@
 import ./parser
 
-fn verdict(source: Str) -> Text {
-  check(parser.parse(source)) catch problem { return problem.message }
+fn verdict(source: Str, dialect: syntax.Dialect = :original) -> Text {
+  check(parser.parse(source, dialect)) catch problem { return problem.message }
   "accepted"
 }
 
@@ -43,6 +43,22 @@ test verdict_in_main {
   `try {} catch Bad(n) {}`                 => "`Bad` has 2 fields, not 1"
   `try {} catch Bad {} catch Bad {}`       => "an earlier handler catches all that this one would"
   `try {} catch {} catch Bad {}`           => "an earlier handler catches all that this one would"
+}
+
+fn engine_verdict(body: Str) -> Text {
+  verdict("error A(n: Int); fn f() -> Result<Int> \{ let r = f(); {body} } fn main() \{}", :engine)
+}
+
+test engine_verdict {
+  `let e: Error; a: { e = r.error; break a; } if e is A { return Ok(e.A.n); }` => "accepted"
+  `if r is Err { return Err(A(1)); } return Ok(r.value);` => "accepted"
+  `return 1;`                      => "`1` is Int, but should be Result<Int>"
+  `print(f());`                    => "`f()` is Result<Int>, but should be Int, Bool or Text"
+  `print(r + 1);`                  => "`+` doesn't work on Result<Int>"
+  `print(r is A);`                 => "`r is A` doesn't work on Result<Int>"
+  `let e = r.error; print(e.A.m);` => "`e.A.m` doesn't work on Error"
+  `a: {} break a;`                 => "this isn't in `a`"
+  `} fn g() { let r = Err(A(1));`  => "this function doesn't return a Result"
 }
 
 test "a long chain of operators is refused" {

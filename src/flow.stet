@@ -7,7 +7,7 @@ import ./syntax { Expression, Handler, Statement }
 pub type Escapes = Map<Text, Set<Text>>
 
 // `:next` is going on to whatever follows.
-pub type Jump = next | broke | continued | returned
+pub type Jump = next | broke | continued | left(label: Text) | returned
 
 pub data Exits { jumps: Set<Jump> = Set(), errors: Set<Text> = Set() }
 
@@ -33,7 +33,7 @@ pub fn of_block(statements: [Statement], escapes: Escapes, caught: Set<Text>) ->
 
 pub fn of_statement(statement: Statement, escapes: Escapes, caught: Set<Text>) -> Exits {
   match statement.action {
-    :comment(_) => jump(:next)
+    :comment(_) | :declare_error(_) => jump(:next)
     :define(_, value) | :assign(_, value) | :evaluate(value) => Exits {
       ..jump(:next),
       errors: errors_of(value, escapes),
@@ -63,6 +63,12 @@ pub fn of_statement(statement: Statement, escapes: Escapes, caught: Set<Text>) -
     }
     :rethrow => Exits { errors: caught }
     :attempt(body, handlers) => of_attempt(of_block(body, escapes, caught), handlers, escapes)
+    :block(label, body) => {
+      var exits = of_block(body, escapes, caught)
+      if label is some(name) and exits.jumps.swap_remove(:left(name)) { exits.jumps.add(:next) }
+      exits
+    }
+    :leave(label) => jump(:left(label))
   }
 }
 
@@ -97,8 +103,9 @@ pub fn route(kinds: Set<Text>, handlers: [Handler]) -> Routes {
 
 pub fn errors_of(expression: Expression, escapes: Escapes) -> Set<Text> {
   match expression {
-    :int(_) | :bool(_) | :text(_) | :variable(_) => Set()
-    :unary(_, inner) => errors_of(inner, escapes)
+    :int(_) | :bool(_) | :text(_) | :variable(_) | :ok(none) | :inspect(_, _) => Set()
+    :new_error(_, arguments) => errors_of_all(arguments, escapes)
+    :unary(_, inner) | :ok(some(inner)) | :err(inner) => errors_of(inner, escapes)
     :binary(_, left, right) => errors_of(left, escapes).union(errors_of(right, escapes))
     :call(function, arguments) => {
       var errors = errors_of_all(arguments, escapes)

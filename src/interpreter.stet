@@ -1,5 +1,5 @@
 // Runs a program that has passed the checker. A script's exception is a failure with an `Error`.
-import ./syntax { Builtin, Expression, Handler, Program, Statement }
+import ./syntax { Builtin, Expression, Handler, Inspection, Program, Statement }
 import ./values { Error, Fault, Value }
 
 // Conversion adds and removes no calls, so an endless recursion stops both versions at one point.
@@ -36,10 +36,10 @@ fn Context.deeper(self) -> Context {
   Context { ..self, levels: @levels + 1 }
 }
 
-type Outcome = next | broke | continued | returned(Value)
+type Outcome = next | broke | continued | left(label: Text) | returned(Value)
 
 fn Machine.run_main(edit self) -> Ending {
-  _ = @call("main", [], Context {}) catch failure {
+  value = @call("main", [], Context {}) catch failure {
     return match failure {
       Error(error) => :uncaught(error)
       Fault(fault) => :stopped(fault)
@@ -47,7 +47,7 @@ fn Machine.run_main(edit self) -> Ending {
     }
   }
 
-  :finished
+  if value is :err(error) { :uncaught(error) } else { :finished }
 }
 
 fn Machine.step(edit self) {
@@ -131,6 +131,15 @@ fn Machine.statement(
     :attempt(body, handlers) => @block(body, edit variables, context) catch Error(error) {
       @handle(error, handlers, edit variables, context)
     }
+    :declare_error(variable) => {
+      variables[variable] = :unit  // An earlier turn of a loop may have left an error here.
+      :next
+    }
+    :block(label, body) => {
+      outcome = @block(body, edit variables, context)
+      if outcome is :left(target) and label == target { :next } else { outcome }
+    }
+    :leave(label) => :left(label)
   }
 }
 
@@ -186,6 +195,26 @@ fn Machine.evaluate(
     }
     :call(function, arguments) =>
       @call(function, @evaluate_all(arguments, variables, context), context)
+    :new_error(kind, arguments) =>
+      :error(Error { kind, fields: @evaluate_all(arguments, variables, context) })
+    :ok(none) => :ok(:unit)
+    :ok(some(value)) => :ok(@evaluate(value, variables, context))
+    :err(error) => :err(@evaluate(error, variables, context).as_error())
+    :inspect(variable, inspection) => @inspect(variables[variable], inspection)
+  }
+}
+
+fn Machine.inspect(self, value: Value, inspection: Inspection) -> Value {
+  match (value, inspection) {
+    (_, :is_err) => :bool(value is :err(_))
+    (:ok(inner), :value) => inner
+    (:err(error), :error) => :error(error)
+    (:error(error), :is_kind(kind)) => :bool(error.kind == kind)
+    (:error(error), :field(kind, name)) if error.kind == kind => {
+      index = @program.kinds[kind].find_where(field => field.name == name)
+      error.fields[index else panic("the checker found this field")]
+    }
+    else => panic("converted code only takes apart what it knows to be there")
   }
 }
 

@@ -6,7 +6,10 @@ const helpers = `error A(n: Int); error B; fn say(n: Int) -> Int { print(n); ret
 
 // Runs these statements as main, and lists the output and then the ending.
 fn ran(body: Str) -> Text {
-  program = parser.parse("{helpers} fn main() \{ {body} }")
+  described_run(parser.parse("{helpers} fn main() \{ {body} }"))
+}
+
+fn described_run(program: Program) -> Text {
   checker.check(program)
   outcome = run(program, max_steps: 100_000)
   ending = match outcome.ending {
@@ -38,6 +41,20 @@ test ran {
   `down(5000);`                                         => "too_many_calls"
   `let i = 0; while i < 6000 { i = i + 1; try { bad(i); } catch {} }` => "finished"
   `while true {}`                                       => "out_of_steps"
+}
+
+fn ran_on_engine(body: Str) -> Text {
+  half =
+    `fn half(n: Int) -> Result<Int> { if n % 2 == 1 { return Err(A(0, n)); } return Ok(n / 2); }`
+  source = "error A(m: Int, n: Int); error B; {half} fn main() -> Result<Unit> \{ {body} }"
+  described_run(parser.parse(source, :engine))
+}
+
+test ran_on_engine {
+  `let r = half(4); print(r is Err, r.value); return Ok();`                          => "false2 finished"
+  `let r = half(3); let e = r.error; print(e is A, e is B, e.A.n); return Err(e);`   => "truefalse3 A(0, 3)"
+  `a: { b: { while true { break a; } print(1); } print(2); } print(3); return Ok();` => "3 finished"
+  `while true { a: { break; } print(1); } return Err(B);`                            => "B"
 }
 
 test "the interpreter gives up before its own stack runs out" {

@@ -2,28 +2,32 @@
 import ./lexer { Comment, Token }
 import ./mistake { Mistake }
 import ./syntax {
-  Action, BinaryOperator, Expression, Function, Handler, Parameter, Program, Statement, Type,
-  UnaryOperator, max_nesting,
+  Action, BinaryOperator, Dialect, Expression, Function, Handler, Inspection, Parameter, Program,
+  Statement, Type, UnaryOperator, max_nesting,
 }
 
-const keywords: List<Text> = "and break catch continue else error false fn if let not or rethrow return throw true try while".words()
-  .map(word => word)
+// Both dialects reserve the same words, so that every original name is still a name for the engine.
+const keywords: List<Text> = [
+  "and", "break", "catch", "continue", "else", "error", "false", "fn", "if", "is", "let", "not",
+  "or", "rethrow", "return", "throw", "true", "try", "while", "Err", "Ok",
+]
 
-pub fn parse(source: Str) -> Program {
-  var parser = Parser(source)
+pub fn parse(source: Str, dialect: Dialect = :original) -> Program {
+  var parser = Parser(source, dialect)
   parser.program() catch TooDeep(_) { fail mistake.too_deep(parser.peek().at) }
 }
 
 type Parser {
+  dialect: Dialect,
   tokens: List<Token>,
   comments: List<Comment>,
   position: Size = 0,
   next_comment: Size = 0,
 }
 
-fn Parser.new(source: Str) -> Parser {
+fn Parser.new(source: Str, dialect: Dialect) -> Parser {
   lexer.Tokens { tokens, comments } = lexer.tokenize(source)
-  Parser { tokens, comments }
+  Parser { dialect, tokens, comments }
 }
 
 fn Parser.peek(self) -> read Token { @tokens[@position] }
@@ -36,6 +40,11 @@ fn Parser.eat(edit self, spelling: Str) -> Bool {
   is_next = @is_at(spelling)
   if is_next { @position += 1 }
   is_next
+}
+
+// Like `eat`, for something that only one dialect has.
+fn Parser.eat_in(edit self, dialect: Dialect, spelling: Str) -> Bool {
+  @dialect == dialect and @eat(spelling)
 }
 
 fn Parser.demand(edit self, spelling: Str) {
@@ -53,15 +62,22 @@ fn Parser.expected(self, wanted: Str) -> Mistake {
   Mistake { at: token.at, message: "expected {wanted}, but found {found}" }
 }
 
-// Reads the name of a function, a variable or a field.
+// Reads the name of a function, a variable, a field or a label. An original name can't start with
+// an underscore, so those that the conversion makes up never clash with one.
 fn Parser.name(edit self, wanted: Str = "a name that starts with a small letter") -> Text {
-  token = @peek()
-  is_name = token.kind is :word and token.text[0] is 'a'..='z' and not keywords.has(token.text)
+  initial = @initial_of_name()
+  is_name = initial is some('a'..='z') or (initial == '_' and @dialect is :engine)
   if not is_name { fail @expected(wanted) }
   @advance()
 }
 
-fn Parser.is_at_capital(self) -> Bool { @peek().kind is :word and @peek().text[0] is 'A'..='Z' }
+// Returns none unless the next token is a word that isn't reserved.
+fn Parser.initial_of_name(self) -> u8? {
+  token = @peek()
+  if token.kind is :word and not keywords.has(token.text) { token.text[0] } else { none }
+}
+
+fn Parser.is_at_capital(self) -> Bool { @initial_of_name() is some('A'..='Z') }
 
 fn Parser.kind_name(edit self) -> Text {
   if not @is_at_capital() {
@@ -96,7 +112,12 @@ fn Parser.program(edit self) -> Program {
     if @eat("error") {
       kind = @kind_name()
       if program.kinds.has(kind) { fail Mistake { at, message: "`{kind}` is declared twice" } }
-      program.kinds[kind] = if @is_at("(") { @parameters() } else { [] }
+      fields = if @is_at("(") { @parameters() } else { [] }
+      if Set.of(fields.map(field => field.name)).size < fields.size {
+        fail Mistake { at, message: "two of `{kind}`'s fields have the same name" }
+      }
+
+      program.kinds[kind] = fields
       @demand(";")
     } else if @is_at("fn") {
       function = @function()
@@ -117,7 +138,7 @@ fn Parser.function(edit self) -> Function {
   @demand("fn")
   name = @name()
   parameters = @parameters()
-  returns = if @eat("->") { @type() } else { Type.unit }
+  returns = if @eat("->") { @return_type() } else { Type.unit }
   body = @block()
   Function { at, end: @tokens[@position - 1].at + 1, name, parameters, returns, body }
 }
@@ -128,6 +149,14 @@ fn Parser.parameters(edit self) -> List<Parameter> {
     parser.demand(":")
     Parameter { name, type: parser.type() }
   })
+}
+
+fn Parser.return_type(edit self) -> Type {
+  if not @eat_in(:engine, "Result") { return @type() }
+  @demand("<")
+  inner = if @eat("Unit") { Type.unit } else { @type() }
+  @demand(">")
+  :result(inner)
 }
 
 fn Parser.type(edit self) -> Type {
@@ -177,13 +206,27 @@ fn Parser.statement(edit self) -> Statement {
     return Statement { at, action: :repeat(@expression(), @block()) }
   }
 
-  if @eat("try") {
+  if @eat_in(:original, "try") {
     return Statement { at, action: :attempt(@block(), @handlers()) }
+  }
+
+  if @dialect is :engine {
+    label = @label()
+    if label is not none or @is_at("\{") {
+      return Statement { at, action: :block(label, @block()) }
+    }
   }
 
   action = @simple_action()
   @demand(";")
   Statement { at, action }
+}
+
+fn Parser.label(edit self) -> Text? {
+  if @tokens.get(@position + 1) is not some(Token { kind: :symbol, text: ":", .. }) { return none }
+  label = @name()
+  @demand(":")
+  label
 }
 
 fn Parser.branch(edit self) -> Action {
@@ -208,19 +251,25 @@ fn Parser.handlers(edit self) -> List<Handler> {
 
 // Reads a statement that has no block, up to its semicolon.
 fn Parser.simple_action(edit self) -> Action {
-  if @eat("break") { return :break_loop }
+  if @eat("break") {
+    return if @dialect is :engine and not @is_at(";") { :leave(@name()) } else { :break_loop }
+  }
+
   if @eat("continue") { return :continue_loop }
   if @eat("return") {
     return :return_value(if @is_at(";") { none } else { @expression() })
   }
 
-  if @eat("rethrow") { return :rethrow }
-  if @eat("throw") {
-    return :throw(@kind_name(), if @is_at("(") { @arguments() } else { [] })
-  }
+  if @eat_in(:original, "rethrow") { return :rethrow }
+  if @eat_in(:original, "throw") { return :throw(@kind_name(), @error_arguments()) }
 
   if @eat("let") {
     variable = @name()
+    if @eat_in(:engine, ":") {
+      @demand("Error")
+      return :declare_error(variable)
+    }
+
     @demand("=")
     return :define(variable, @expression())
   }
@@ -260,14 +309,40 @@ fn Parser.operand(edit self) -> Expression {
     return :unary(operator, @expression(operator.precedence))
   }
 
-  if @eat("(") {
-    inner = @expression()
-    @demand(")")
-    return inner
+  if @eat("(") { return @rest_of_parentheses() }
+  if @dialect is :engine and @is_at_capital() { return :new_error(@advance(), @error_arguments()) }
+  if @eat_in(:engine, "Ok") {
+    @demand("(")
+    return :ok(if @eat(")") { none } else { @rest_of_parentheses() })
+  }
+
+  if @eat_in(:engine, "Err") {
+    @demand("(")
+    return :err(@rest_of_parentheses())
   }
 
   name = @name("an expression")
-  if @is_at("(") { :call(name, @arguments()) } else { :variable(name) }
+  if @is_at("(") { return :call(name, @arguments()) }
+  if @inspection() is some(inspection) { :inspect(name, inspection) } else { :variable(name) }
+}
+
+fn Parser.rest_of_parentheses(edit self) -> Expression {
+  inner = @expression()
+  @demand(")")
+  inner
+}
+
+fn Parser.inspection(edit self) -> Inspection? {
+  if @eat_in(:engine, "is") {
+    return if @eat("Err") { :is_err } else { :is_kind(@kind_name()) }
+  }
+
+  if not @eat_in(:engine, ".") { return none }
+  if @eat("value") { return :value }
+  if @eat("error") { return :error }
+  kind = @kind_name()
+  @demand(".")
+  :field(kind, @name())
 }
 
 fn Parser.number(edit self, sign: Str) -> Expression {
@@ -278,3 +353,7 @@ fn Parser.number(edit self, sign: Str) -> Expression {
 }
 
 fn Parser.arguments(edit self) -> List<Expression> { @list(parser => parser.expression()) }
+
+fn Parser.error_arguments(edit self) -> List<Expression> {
+  if @is_at("(") { @arguments() } else { [] }
+}

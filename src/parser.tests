@@ -1,7 +1,7 @@
 import ./printer
 
 fn parse_expression(source: Str) -> Expression {
-  var parser = Parser(source)
+  var parser = Parser(source, :original)
   parser.expression()
 }
 
@@ -30,8 +30,8 @@ test "a bad expression is refused where it goes wrong" {
   expect parse_expression("(".repeat(2000)) fails TooDeep {}
 }
 
-fn reprinted_functions(source: Str) -> Text {
-  parse(source).functions.map((_, function) => printer.function_text(function)).join("\n")
+fn reprinted_functions(source: Str, dialect: Dialect = :original) -> Text {
+  parse(source, dialect).functions.map((_, function) => printer.function_text(function)).join("\n")
 }
 
 test "every kind of statement prints as it was written" {
@@ -64,6 +64,53 @@ test "every kind of statement prints as it was written" {
   expect reprinted_functions(source) == source
 }
 
+test "the engine's statements and expressions print as they were written" {
+  source = """
+    fn f() -> Result<Unit> \{
+      let _e: Error;
+      outer: \{
+        let r = g();
+        if r is Err \{
+          _e = r.error;
+          break outer;
+        }
+        \{
+          return Err(Bad(r.value, "a"));
+        }
+      }
+      if _e is Bad \{
+        print(Ok(_e.Bad.n), Empty);
+      }
+      return Ok();
+    }
+    """
+  expect reprinted_functions(source, :engine) == source
+}
+
+test "the engine has no exceptions" {
+  source = "fn f() \{ {each("throw A;", "rethrow;", `try {} catch {}`)} }"
+  expect parse(source, :original) succeeds
+  expect parse(source, :engine) fails Mistake { at: 9, .. }
+}
+
+test "an original script can't use what only the engine has" {
+  body = each(
+    "let _a = 1;",
+    "let e: Error;",
+    `{}`,
+    `a: {}`,
+    "break a;",
+    "f(A);",
+    "f(Ok());",
+    "f(Err(e));",
+    "f(r is Err);",
+    "f(r.value);",
+    `} fn g() -> Result<Int> {`,
+  )
+  expect parse("fn f() \{ {body} }", :engine) succeeds
+  expect parse("fn f() \{ {body} }", :original) fails Mistake { .. }
+}
+
 test "a function keeps the comments that are inside it" {
   source = "// out\nfn f() \{ // a\n g(1, // b\n 2); // c\n // d\n g(); g(); // e\n // f\n} // out"
   expect reprinted_functions(source)
@@ -76,6 +123,8 @@ fn refusal(source: Str) -> Text {
 }
 
 test refusal {
+  "error A(n: Int, n: Int);"  => "1:1: two of `A`'s fields have the same name"
+  "error Ok;"                 => "1:7: expected an error's name, which starts with a capital, but found `Ok`"
   ""                          => "accepted"
   "error A(n: Int); error B;" => "accepted"
   "error A;\nerror A;"        => "2:1: `A` is declared twice"

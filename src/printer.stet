@@ -20,6 +20,8 @@ pub fn type_text(type: Type) -> Text {
     :int => "Int"
     :bool => "Bool"
     :text => "Text"
+    :error => "Error"
+    :result(inner) => "Result<{type_text(inner)}>"
   }
 }
 
@@ -74,6 +76,10 @@ fn Printer.statement(edit self, statement: Statement) {
       @headed_block("try", body)
       for handler in handlers { @headed_block(handler_heading(handler), handler.body) }
     }
+    :declare_error(variable) => @text.add("let {variable}: Error;")
+    :block(none, body) => @block(body)
+    :block(some(label), body) => @headed_block("{label}:", body)
+    :leave(label) => @text.add("break {label};")
   }
 }
 
@@ -82,7 +88,7 @@ fn handler_heading(handler: Handler) -> Text {
   " catch {error_text(kind, handler.bindings.map(name => Expression.variable(name)))}"
 }
 
-pub fn error_text(kind: Str, arguments: [Expression]) -> Text {
+fn error_text(kind: Str, arguments: [Expression]) -> Text {
   if arguments.is_empty() { kind } else { "{kind}({arguments_text(arguments)})" }
 }
 
@@ -99,6 +105,15 @@ pub fn expression_text(expression: Expression) -> Text {
       "{left_text} {operator.symbol} {operand_text(right, operator.precedence + 1)}"
     }
     :call(function, arguments) => "{function}({arguments_text(arguments)})"
+    :new_error(kind, arguments) => error_text(kind, arguments)
+    :ok(none) => "Ok()"
+    :ok(some(value)) => "Ok({expression_text(value)})"
+    :err(error) => "Err({expression_text(error)})"
+    :inspect(variable, :is_err) => "{variable} is Err"
+    :inspect(variable, :value) => "{variable}.value"
+    :inspect(variable, :error) => "{variable}.error"
+    :inspect(variable, :is_kind(kind)) => "{variable} is {kind}"
+    :inspect(variable, :field(kind, name)) => "{variable}.{kind}.{name}"
   }
 }
 

@@ -4,7 +4,7 @@ import ./flow { Escapes }
 import ./inference
 import ./mistake { Mistake }
 import ./parser
-import ./syntax { Program }
+import ./syntax { Dialect, Program }
 
 pub type Script {
   pub readonly text: Text,
@@ -12,8 +12,8 @@ pub type Script {
   pub readonly escapes: Escapes,
 }
 
-pub fn load(text: Str) -> Script {
-  program = parser.parse(text)
+pub fn load(text: Str, dialect: Dialect = :original) -> Script {
+  program = parser.parse(text, dialect)
   checker.check(program)
   escapes = inference.infer(program)
   for name, function in program.functions {

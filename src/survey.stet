@@ -13,6 +13,8 @@ fn Survey.block(edit self, statements: [Statement]) {
   for statement in statements {
     match statement.action {
       :comment(_) | :break_loop | :continue_loop | :return_value(none) => {}
+      :declare_error(_) | :leave(_) => {}
+      :block(_, body) => @block(body)
       :define(_, value) | :assign(_, value) | :evaluate(value) | :return_value(some(value)) =>
         @expression(value)
       :branch(condition, then, otherwise) => {
@@ -40,8 +42,9 @@ fn Survey.block(edit self, statements: [Statement]) {
 
 fn Survey.expression(edit self, expression: Expression) {
   match expression {
-    :int(_) | :bool(_) | :text(_) | :variable(_) => {}
-    :unary(_, inner) => @expression(inner)
+    :int(_) | :bool(_) | :text(_) | :variable(_) | :ok(none) | :inspect(_, _) => {}
+    :new_error(_, arguments) => for argument in arguments { @expression(argument) }
+    :unary(_, inner) | :ok(some(inner)) | :err(inner) => @expression(inner)
     :binary(_, left, right) => {
       @expression(left)
       @expression(right)

@@ -1,4 +1,7 @@
-// The syntax tree of a script.
+// The syntax tree of a script, before and after conversion.
+
+// The original dialect has exceptions. The engine's has results and labeled blocks in their place.
+pub type Dialect = original | engine
 
 // The passes over a tree are recursive, so this keeps them within the stack.
 pub const max_nesting = 1000
@@ -34,9 +37,17 @@ pub type Expression =
   | unary(UnaryOperator, Expression)
   | binary(BinaryOperator, Expression, Expression)
   | call(function: Text, arguments: List<Expression>)
+  // Only the engine has the rest.
+  | new_error(kind: Text, arguments: List<Expression>)
+  | ok(Expression?)
+  | err(Expression)
+  | inspect(variable: Text, Inspection)
 
-// `:unit` is the type of a call that returns nothing.
-pub type Type = unit | int | bool | text
+// What the engine can ask of a variable that holds a result or an error.
+pub type Inspection = is_err | value | error | is_kind(Text) | field(kind: Text, name: Text)
+
+// `:unit` is the type of a call that returns nothing. Only the engine has the last two.
+pub type Type = unit | int | bool | text | error | result(Type)
 
 // A function's parameter, or a field of an error.
 pub data Parameter { name: Text, type: Type }
@@ -54,9 +65,14 @@ pub type Action =
   | break_loop
   | continue_loop
   | return_value(Expression?)
+  // Only the original dialect has these three.
   | throw(kind: Text, arguments: List<Expression>)
   | rethrow
   | attempt(body: List<Statement>, handlers: List<Handler>)
+  // Only the engine has the rest.
+  | declare_error(variable: Text)
+  | block(label: Text?, body: List<Statement>)
+  | leave(label: Text)
 
 // A handler with no kind catches every error. `bindings` names all of the kind's fields, or none.
 pub data Handler { at: Size, kind: Text?, bindings: List<Text>, body: List<Statement> }

@@ -2,7 +2,7 @@
 import ./lexer
 import ./syntax { BinaryOperator, UnaryOperator }
 
-pub type Value = unit | int(Int) | bool(Bool) | text(Text)
+pub type Value = unit | int(Int) | bool(Bool) | text(Text) | error(Error) | ok(Value) | err(Error)
 
 // An error, with a value for each of its kind's fields.
 pub data Error { kind: Text, fields: List<Value> }
@@ -31,13 +31,19 @@ pub fn Value.as_text(self) -> Str {
   text
 }
 
+pub fn Value.as_error(self) -> read Error {
+  :error(error) = self else panic("the checker found an Error here")
+  error
+}
+
 // Returns what `print` writes for the value.
 pub fn Value.printed(self) -> Text {
   match self {
     :int(number) => "{number}"
     :bool(truth) => "{truth}"
     :text(text) => text
-    :unit => panic("the checker found a value that can be printed here")
+    :unit | :error(_) | :ok(_) | :err(_) =>
+      panic("the checker found a value that can be printed here")
   }
 }
 
