@@ -6,6 +6,10 @@ import ./syntax { Expression, Handler, Statement }
 // The kinds of error that can escape each function. One that isn't listed has none.
 pub type Escapes = Map<Text, Set<Text>>
 
+pub fn can_fail(function: Str, escapes: Escapes) -> Bool {
+  escapes.get(function) is some(kinds) and not kinds.is_empty()
+}
+
 // `:next` is going on to whatever follows.
 pub type Jump = next | broke | continued | left(label: Text) | returned
 

@@ -87,8 +87,11 @@ pub data Function {
   body: List<Statement>,
 }
 
-// `kinds` has the fields of each kind of error. Both Maps are in the script's order.
-pub data Program { kinds: Map<Text, List<Parameter>>, functions: Map<Text, Function> }
+// The fields of each kind of error.
+pub type Kinds = Map<Text, List<Parameter>>
+
+// `functions` is in the script's order.
+pub data Program { kinds: Kinds, functions: Map<Text, Function> }
 
 // The functions that every script has. None of them throws.
 pub type Builtin = print | length | slice | to_text

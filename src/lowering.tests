@@ -1,0 +1,57 @@
+import ./printer
+import ./script
+
+const helpers =
+  `error A(n: Int); error B; fn main() {} fn say(n: Int) -> Int { print(n); return n; } `
+    + `fn a(n: Int) -> Int { throw A(n); } fn ab() -> Bool { a(1); throw B; } `
+
+// Lowers the function `f`, and returns it on one line.
+fn lowered(source: Str) -> Text {
+  original = script.load(helpers + source)
+  function = lower(original.program.functions["f"], original.program.kinds, original.escapes)
+  printer.function_text(function).words().list().join(" ")
+}
+
+test "throws and returns become results" {
+  expect lowered(`fn f(c: Bool) { if c { throw A(1); } if not c { return; } }`)
+    == `fn f(c: Bool) -> Result<Unit> { if c { return Err(A(1)); } if not c { return Ok(); } `
+      + `return Ok(); }`
+  expect lowered(`fn f() -> Int { return a(say(1)); print(2); }`)
+    == `fn f() -> Result<Int> { return a(say(1)); }`
+}
+
+test "what's left of a call that can fail is evaluated before it, and what's right of it after" {
+  expect lowered(`fn f(n: Int) { print(n, say(1), 1 / n + a(2), say(3)); }`)
+    == `fn f(n: Int) -> Result<Unit> { let _value1 = say(1); let _value2 = 1 / n; `
+      + `let _result3 = a(2); if _result3 is Err { return Err(_result3.error); } `
+      + `print(n, _value1, _value2 + _result3.value, say(3)); return Ok(); }`
+}
+
+test "the right side of an `or` is still skipped" {
+  expect lowered(`fn f(c: Bool) -> Bool { return c or ab(); }`)
+    == `fn f(c: Bool) -> Result<Bool> { let _value1 = c; if not _value1 { let _result2 = ab(); `
+      + `if _result2 is Err { return Err(_result2.error); } _value1 = _result2.value; } `
+      + `return Ok(_value1); }`
+}
+
+test "a loop's condition is tested on every turn" {
+  expect lowered(`fn f() { while ab() { continue; } }`)
+    == `fn f() -> Result<Unit> { while true { let _result1 = ab(); `
+      + `if _result1 is Err { return Err(_result1.error); } if not _result1.value { break; } `
+      + `continue; } return Ok(); }`
+}
+
+test "an error that no handler catches is passed on" {
+  expect lowered(`fn f() { try { ab(); } catch A(m) { print(m); } }`)
+    == `fn f() -> Result<Unit> { done1: { let _error1: Error; try1: { let _result1 = ab(); `
+      + `if _result1 is Err { _error1 = _result1.error; break try1; } break done1; } `
+      + `if _error1 is A { let m = _error1.A.n; print(m); break done1; } return Err(_error1); } `
+      + `return Ok(); }`
+}
+
+test "a function that handles everything keeps its type, and loses its unused handlers" {
+  expect lowered(`fn f() -> Int { try { throw B; } catch B { return 0; } catch { rethrow; } }`)
+    == `fn f() -> Int { done1: { let _error1: Error; try1: { _error1 = B; break try1; } `
+      + `// Only B can get here. return 0; } }`
+  expect lowered(`fn f() { try { say(1); } catch { throw B; } }`) == `fn f() { { say(1); } }`
+}
