@@ -1,23 +1,28 @@
 import cli
 import io
 import system
+import ./comparison
+import ./converter
 import ./interpreter
 import ./mistake { Mistake }
 import ./report
 import ./script
 
-// Lists the errors that can escape each of a script's functions, and runs it.
+// Rewrites a script's exceptions as return values, and runs both versions.
 data Options {
   script: cli.FileOrDash,  // the script, or - for standard input
+  program_only: Bool,      // print just the converted program, and run nothing
   max_steps: Size?,        // stop a run after N calls and turns of loops
 }
 
 Options is cli.Cli { script as "SCRIPT", max_steps as "--max-steps N" }
 
-table Status | code: u8 {
-  success    | 0
-  bad_script | 1
-  io_failed  | 2
+table Status   | code: u8 {
+  success      | 0
+  bad_script   | 1
+  io_failed    | 2
+  runs_differ  | 3
+  not_compared | 4
 }
 
 fn main() -> u8 {
@@ -31,14 +36,35 @@ fn run(options: Options) -> Status {
   bytes = io.reader_or_stdin(options.script.path()).read_all()
   text = bytes.utf8() else return complain(:bad_script, "{name}: the script isn't UTF-8")
   source = text.trim_prefix("\u{feff}")
-  original = script.load(source) catch Mistake(problem) {
-    return complain(:bad_script, "{name}:{problem.describe(source)}")
+  convert(source, options) catch Mistake(problem) {
+    complain(:bad_script, "{name}:{problem.describe(source)}")
+  }
+}
+
+// Each section is printed as soon as it's known, since a script may run for ever.
+fn convert(source: Str, options: Options) -> Status {
+  original = script.load(source)
+  converted = converter.convert(original)
+  if options.program_only {
+    io.write_stdout(converted.text)
+    return :success
   }
 
+  io.write_stdout(report.section("Converted program", report.program(converted)))
   io.write_stdout(report.section("Possible errors", report.possible_errors(original)))
+
   original_run = interpreter.run(original.program, options.max_steps)
   io.write_stdout(report.section("Original run", report.transcript(original_run)))
-  :success
+  converted_run = interpreter.run(converted.program, options.max_steps)
+  io.write_stdout(report.section("Converted run", report.transcript(converted_run)))
+
+  verdict = comparison.compare(original_run, converted_run)
+  io.write_stdout(report.conclusion(verdict))
+  match verdict {
+    :same => :success
+    :different => :runs_differ
+    :unknown => :not_compared
+  }
 }
 
 fn complain(status: Status, message: Str) -> Status {

@@ -17,8 +17,36 @@ fn with_tool(scene: fn()) {
   scenarios.run(main, autostart: false, files: [("halves.script", halves)], scene)
 }
 
+const converted_halves = """
+  error Odd(n: Int);
+
+  fn half(n: Int) -> Result<Int> \{
+    if n % 2 != 0 \{
+      return Err(Odd(n));
+    }
+    return Ok(n / 2);
+  }
+
+  fn main() -> Result<Unit> \{
+    print("a\\nb");
+    let _result1 = half(6);
+    if _result1 is Err \{
+      return Err(_result1.error);
+    }
+    let _result2 = half(_result1.value);
+    if _result2 is Err \{
+      return Err(_result2.error);
+    }
+    print(_result2.value);
+    return Ok();
+  }
+
+  """
+
 test "the whole report" with scenarios {
   expected = """
+    == Converted program ==
+    {converted_halves}
     == Possible errors ==
     half: Odd
     main: Odd
@@ -28,11 +56,23 @@ test "the whole report" with scenarios {
     | b
     failed with Odd(3)
 
+    == Converted run ==
+    | a
+    | b
+    failed with Odd(3)
+
+    Both versions printed the same output and ended the same way.
 
     """
   with_tool(() => {
     expect run_command("halves.script") == CommandResult { stdout: expected }
     expect run_command("-", input: "\u{feff}{halves}") == CommandResult { stdout: expected }
+  })
+}
+
+test "--program-only prints the program and nothing else" with scenarios {
+  with_tool(() => {
+    expect run_command("halves.script --program-only") == CommandResult { stdout: converted_halves }
   })
 }
 

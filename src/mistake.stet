@@ -8,6 +8,8 @@ pub fn too_deep(at: Size) -> Mistake {
   Mistake { at, message: "this nests more than {max_nesting} levels deep" }
 }
 
+pub fn Mistake.is_too_deep(self) -> Bool { self == too_deep(@at) }
+
 // Returns "LINE:COLUMN: message".
 pub fn Mistake.describe(self, source: Str) -> Text {
   position = scan.position(source, @at)

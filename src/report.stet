@@ -1,4 +1,5 @@
 // The text that the command prints.
+import ./comparison { Verdict }
 import ./interpreter { Ending, Run }
 import ./script { Script }
 
@@ -14,6 +15,8 @@ pub fn possible_errors(script: Script) -> Text {
   text
 }
 
+pub fn program(script: Script) -> Text { "{script.text.trim_end()}\n" }
+
 // Each line of output has a bar before it, so that none can be taken for part of the report.
 pub fn transcript(run: Run) -> Text {
   var text = ""
@@ -22,6 +25,12 @@ pub fn transcript(run: Run) -> Text {
   }
 
   text + "{ending_text(run.ending)}\n"
+}
+
+pub table conclusion(verdict: Verdict) -> Str {
+  :same      => "Both versions printed the same output and ended the same way.\n"
+  :different => "The versions DIFFER. This is a bug in unthrow, so don't use the converted program.\n"
+  :unknown   => "The versions agreed until a run was abandoned. The rest couldn't be compared.\n"
 }
 
 fn ending_text(ending: Ending) -> Text {

@@ -1,0 +1,23 @@
+import ./interpreter { Ending }
+import ./values { Error }
+
+fn verdict(first: Str, first_ending: Ending, second: Str, second_ending: Ending) -> Verdict {
+  compare(run_of(first, first_ending), run_of(second, second_ending))
+}
+
+fn run_of(words: Str, ending: Ending) -> Run {
+  Run { output: words.words().map(word => word), ending }
+}
+
+fn failed_with(number: Int) -> Ending { :uncaught(Error { kind: "A", fields: [:int(number)] }) }
+
+test verdict {
+  "a b", :finished, "a b", :finished       => :same
+  "a b", :finished, "b a", :finished       => :different
+  "a", failed_with(1), "a", failed_with(1) => :same
+  "a", failed_with(1), "a", failed_with(2) => :different
+  "a b", :finished, "a", :out_of_stack     => :unknown
+  "a", :out_of_stack, "a", :out_of_stack   => :unknown
+  "a", :finished, "a b", :out_of_stack     => :different
+  "a", :out_of_stack, "b", :out_of_stack   => :different
+}
