@@ -1,3 +1,6 @@
+import ./interpreter
+import ./random_scripts
+
 test "everything but the functions that involve errors stays as it was" {
   before = "// Keep.\r\nerror  A;\nfn   safe( n:Int )->Int\{ return ((n)) ; // é\n print(1); }  "
   after = " // Keep too.\nfn main( )\{quiet( );}"
@@ -16,4 +19,43 @@ test "a function that would become too deep is named" {
     at: 29,
     message: "once it's converted, this nests more than 1000 levels deep",
   }
+}
+
+// Returns the original's run.
+fn check_conversion(seed: u64, max_steps: Size) -> interpreter.Run {
+  original = script.load(random_scripts.from_seed(seed))
+  converted = convert(original)
+  for name, function in original.program.functions {
+    returns = converted.program.functions[name].returns
+    expect returns
+      == if original.errors_of(name).is_empty() {
+        function.returns
+      } else {
+        :result(function.returns)
+      }
+  }
+
+  run = interpreter.run(original.program, max_steps)
+  expect interpreter.run(converted.program, max_steps) == run
+  run
+}
+
+test "a random script does the same after conversion, wherever it's stopped" (
+  seed: u64,
+  steps: u8,
+) {
+  _ = check_conversion(seed, steps)
+}
+
+test "random scripts do the same after conversion, and they reach handlers and every ending" {
+  set_time_limit(120s)
+  var handled = 0, endings = Set<Text>()
+  for seed in 0..300 {
+    run = check_conversion(u64(seed), 2000)
+    handled += run.output.count(line => line.starts_with("handler"))
+    endings.add(run.ending.name)
+  }
+
+  expect handled > 1000
+  expect endings == Set.of<Text>(["finished", "uncaught", "stopped"])
 }
