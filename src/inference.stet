@@ -7,20 +7,33 @@ import ./syntax { Function, Program }
 // Every function starts with no errors, and gains one only when its body can throw it. So a cycle
 // of calls never makes an error out of nothing.
 pub fn infer(program: Program) -> Escapes {
-  functions = program.functions
   calls = call_graph(program)
   callers = calls.reversed()
-  callees_first = calls.strongly_connected_components().order
+  cycles = calls.strongly_connected_components()
 
+  // Callees come first, and each cycle settles before its callers are looked at. Otherwise a large
+  // caller would be looked at again for each step that an error takes around a cycle.
   var escapes = Escapes()
-  callers.iterate_to_fixed_point(callees_first, List.filled(functions.size, true), index => {
-    function = functions.value_at(index)
-    errors = unlisted_errors(function, escapes)
-    escapes.get_or_insert(function.name, Set()).add_all(errors)
-    not errors.is_empty()
-  })
+  for cycle in 0..cycles.count {
+    var due = Deque<u32>(), is_due = Set.of(cycles.members(cycle))
+    for node in is_due { due.push_back(node) }
+    while due.pop_front() is some(node) {
+      is_due.swap_remove(node)
+      if not update(program.functions.value_at(node), edit escapes) { continue }
+      for caller in callers.successors(node) {
+        if cycles.labels[caller] == cycle and is_due.add(caller) { due.push_back(caller) }
+      }
+    }
+  }
 
   escapes
+}
+
+// Returns whether the function gained an error.
+fn update(function: Function, edit escapes: Escapes) -> Bool {
+  errors = unlisted_errors(function, escapes)
+  escapes.get_or_insert(function.name, Set()).add_all(errors)
+  not errors.is_empty()
 }
 
 // Returns the errors that can leave a function's body, and that `escapes` doesn't have for it yet.

@@ -1,0 +1,51 @@
+#!/bin/sh
+# Runs the built program on large and deep scripts.
+set -eu
+
+# Converts and runs the script on standard input, and checks the exit code and one line of output.
+check() {
+  code=0
+  timeout 50 "$PROGRAM" - > out 2>&1 || code=$?
+  if [ "$code" != "$1" ] || ! grep -qxF -- "$2" out; then
+    echo "expected exit code $1 and '$2', but got $code and: $(tail -n 3 out)"
+    exit 1
+  fi
+}
+
+repeat() {
+  awk -v count="$1" -v text="$2" 'BEGIN { for (i = 0; i < count; i++) printf "%s", text }'
+}
+
+prelude='error A; fn bad(n: Int) -> Int { if n > 0 { throw A; } return n; }'
+
+# An error has to cross a cycle of 30,000 functions from either end, and main calls them all.
+for thrower in 1 30000; do
+  awk -v thrower=$thrower 'BEGIN {
+    print "error A; fn f0(c: Bool) {} fn f30001(c: Bool) {}"
+    for (i = 1; i <= 30000; i++)
+      printf "fn f%d(c: Bool) { if c { f%d(c); f%d(c); %s } }\n", i, i + 1, i - 1,
+        (i == thrower ? "throw A;" : "")
+    print "fn main() {"
+    for (i = 1; i <= 30000; i++) printf "f%d(false);\n", i
+    print "}"
+  }' | check 0 "f$((30001 - thrower)): A"
+done
+
+echo "$prelude fn main() { $(repeat 50000 'try { bad(1); } catch A { print(7); }') }" \
+  | check 0 '| 7'
+
+# These are just inside the limit on nesting, and then far past it.
+echo "$prelude fn main() { print(1 $(repeat 990 '+ bad(0)')); }" | check 0 '| 1'
+echo "$prelude fn main() { $(repeat 990 'if bad(0) > 0 {} else ') { print(2); } }" | check 0 '| 2'
+echo "fn main() { print(1 $(repeat 1000000 '+ 1')); }" \
+  | check 1 '-:1:13: this nests more than 1000 levels deep'
+
+# An endless recursion ends cleanly, however much of the interpreter's stack each call takes.
+echo 'fn main() { main(); }' | check 0 'stopped: too many calls are in progress'
+abandoned='abandoned: the interpreter ran out of stack'
+echo "$prelude fn main() { $(repeat 300 'try { bad(1); } catch {') main(); $(repeat 300 '}') }" \
+  | check 4 "$abandoned"
+echo "$prelude fn main() { $(repeat 300 'while true {') main(); $(repeat 300 '}') }" \
+  | check 4 "$abandoned"
+echo "$prelude fn f() -> Int { return $(repeat 300 'bad(') f() $(repeat 300 ')'); }
+  fn main() { f(); }" | check 4 "$abandoned"
