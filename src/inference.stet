@@ -1,45 +1,101 @@
 // Infers which errors can escape each function.
 import graph { Graph }
 import ./flow { Escapes }
+import ./possible
 import ./survey
-import ./syntax { Function, Program }
+import ./syntax { Program, Statement }
+
+// Every error that can leave a function's body is listed for that function.
+pub spec fn is_complete(program: Program, escapes: Escapes) -> Bool {
+  every name, function in program.functions {
+    every kind: Text {
+      if possible.block_exit(function.body, :error(kind), escapes, []) {
+        possible.is_listed(escapes, name, kind)
+      }
+    }
+  }
+}
+
+// No error is listed that a complete table could do without.
+pub spec fn is_minimal(program: Program, escapes: Escapes) -> Bool {
+  every other: Escapes {
+    if is_complete(program, other) { possible.is_within(escapes, other) }
+  }
+}
 
 // Every function starts with no errors, and gains one only when its body can throw it. So a cycle
 // of calls never makes an error out of nothing.
 pub fn infer(program: Program) -> Escapes {
-  calls = call_graph(program)
-  callers = calls.reversed()
-  cycles = calls.strongly_connected_components()
+  claim is_complete(program, result)
+  claim is_minimal(program, result)
 
-  // Callees come first, and each cycle settles before its callers are looked at. Otherwise a large
-  // caller would be looked at again for each step that an error takes around a cycle.
   var escapes = Escapes()
-  for cycle in 0..cycles.count {
-    var due = Deque<u32>(), is_due = Set.of(cycles.members(cycle))
-    for node in is_due { due.push_back(node) }
-    while due.pop_front() is some(node) {
-      is_due.swap_remove(node)
-      if not update(program.functions.value_at(node), edit escapes) { continue }
-      for caller in callers.successors(node) {
-        if cycles.labels[caller] == cycle and is_due.add(caller) { due.push_back(caller) }
-      }
-    }
+  for name, _ in program.functions { escapes[name] = Set() }
+
+  // One round is enough. Looking again means that a slip in the call graph can't lose an error.
+  while program.functions.any(
+    (name, function) => not unlisted_errors(name, function.body, escapes).is_empty()
+  ) {
+    invariant is_minimal(program, escapes)
+
+    spread(program, edit escapes)
   }
 
   escapes
 }
 
+// Callees come first, and each cycle settles before its callers are looked at. Otherwise a large
+// caller would be looked at again for each step that an error takes around a cycle.
+fn spread(program: Program, edit escapes: Escapes) {
+  claim if is_minimal(program, old escapes) { is_minimal(program, escapes) }
+
+  calls = call_graph(program)
+  callers = calls.reversed()
+  cycles = calls.strongly_connected_components()
+  for cycle in 0..cycles.count {
+    var due = Deque<u32>(), is_due = Set.of(cycles.members(cycle))
+    for node in is_due { due.push_back(node) }
+    while due.pop_front() is some(node) {
+      is_due.swap_remove(node)
+      if not update(program, program.functions.key_at(node), edit escapes) { continue }
+      for caller in callers.successors(node) {
+        if cycles.labels[caller] == cycle and is_due.add(caller) { due.push_back(caller) }
+      }
+    }
+  }
+}
+
 // Returns whether the function gained an error.
-fn update(function: Function, edit escapes: Escapes) -> Bool {
-  errors = unlisted_errors(function, escapes)
-  escapes.get_or_insert(function.name, Set()).add_all(errors)
+fn update(program: Program, name: Text, edit escapes: Escapes) -> Bool {
+  claim if is_minimal(program, old escapes) { is_minimal(program, escapes) }
+
+  body = program.functions[name].body
+  prove every other: Escapes {
+    if is_complete(program, other) and possible.is_within(escapes, other) {
+      every kind: Text {
+        if possible.block_exit(body, :error(kind), escapes, []) {
+          possible.is_listed(other, name, kind)
+        }
+      }
+    }
+  } by {
+    possible.block_grows(body, escapes, [], other, [])
+  }
+
+  errors = unlisted_errors(name, body, escapes)
+  escapes.get_or_insert(name, Set()).add_all(errors)
   not errors.is_empty()
 }
 
-// Returns the errors that can leave a function's body, and that `escapes` doesn't have for it yet.
-fn unlisted_errors(function: Function, escapes: Escapes) -> Set<Text> {
-  errors = flow.of_block(function.body, escapes, Set()).errors
-  if escapes.get(function.name) is some(listed) { errors.difference(listed) } else { errors }
+fn unlisted_errors(name: Text, body: [Statement], escapes: Escapes) -> Set<Text> {
+  claim every kind: Text {
+    result.has(kind)
+      == (possible.block_exit(body, :error(kind), escapes, [])
+        and not possible.is_listed(escapes, name, kind))
+  }
+
+  errors = flow.of_block(body, escapes, Set()).errors
+  if escapes.get(name) is some(listed) { errors.difference(listed) } else { errors }
 }
 
 // A function's node is its position in the program. The built-in functions are left out.

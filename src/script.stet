@@ -4,6 +4,7 @@ import ./flow { Escapes }
 import ./inference
 import ./mistake { Mistake }
 import ./parser
+import ./possible
 import ./syntax { Dialect, Program }
 
 pub type Script {
@@ -26,4 +27,11 @@ pub fn load(text: Str, dialect: Dialect = :original) -> Script {
 }
 
 // Returns the kinds of error that can escape a function, sorted by name.
-pub fn Script.errors_of(self, function: Str) -> List<Text> { @escapes[function].keys().sorted() }
+pub fn Script.errors_of(self, function: Text) -> List<Text> {
+  claim every kind: Text {
+    result.has(kind) == possible.is_listed(@escapes, function, kind)
+  }
+
+  kinds = @escapes.get(function) else return []
+  kinds.keys().sorted()
+}
