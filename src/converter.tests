@@ -35,8 +35,8 @@ fn check_conversion(seed: u64, max_steps: Size) -> interpreter.Run {
       }
   }
 
-  run = interpreter.run(original.program, max_steps)
-  expect interpreter.run(converted.program, max_steps) == run
+  run = interpreter.run(original, max_steps)
+  expect interpreter.run(converted, max_steps) == run
   run
 }
 

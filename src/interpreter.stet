@@ -1,5 +1,8 @@
-// Runs a program that has passed the checker. A script's exception is a failure with an `Error`.
-import ./syntax { Builtin, Expression, Handler, Inspection, Program, Statement }
+// Runs a script. Its exceptions are failures with an `Error`. The claims add up to the one on
+// `Machine.call`, that a call only throws what the inference listed for it.
+import ./possible
+import ./script { Script }
+import ./syntax { Builtin, Expression, Handler, Inspection, Statement }
 import ./values { Error, Fault, Value }
 
 // Conversion adds and removes no calls, so an endless recursion stops both versions at one point.
@@ -15,19 +18,23 @@ pub type Ending = finished | uncaught(Error) | stopped(Fault) | out_of_stack
 pub data Run { output: List<Text>, ending: Ending }
 
 // A step is a call of one of the script's functions, or the start of a turn of a loop.
-pub fn run(program: Program, max_steps: Size? = none) -> Run {
-  var machine = Machine { program, steps_left: max_steps }
+pub fn run(script: Script, max_steps: Size? = none) -> Run {
+  var machine = Machine { script, steps_left: max_steps }
   ending = machine.run_main()
   Run { output: machine.output, ending }
 }
 
-type Machine { program: read Program, steps_left: Size?, output: List<Text> = [] }
+type Machine { script: read Script, steps_left: Size?, output: List<Text> = [] }
 
 // The variables of one call. The checker keeps a name from being used outside its scope.
 type Variables = Map<Text, Value>
 
 // What surrounds the code that's running. `handling` is what the nearest enclosing handler caught.
 data Context { calls: Size = 0, levels: Size = 0, handling: read Error? = none }
+
+spec fn Context.caught(self) -> [Text] {
+  if @handling is some(error) { [error.kind] } else { [] }
+}
 
 type OutOfStack {}
 
@@ -37,6 +44,16 @@ fn Context.deeper(self) -> Context {
 }
 
 type Outcome = next | broke | continued | left(label: Text) | returned(Value)
+
+spec fn Outcome.exit(self) -> possible.Exit {
+  match self {
+    :next => :jump(:next)
+    :broke => :jump(:broke)
+    :continued => :jump(:continued)
+    :left(label) => :jump(:left(label))
+    :returned(_) => :jump(:returned)
+  }
+}
 
 fn Machine.run_main(edit self) -> Ending {
   value = @call("main", [], Context {}) catch failure {
@@ -56,8 +73,11 @@ fn Machine.step(edit self) {
   @steps_left = left - 1
 }
 
-fn Machine.call(edit self, name: Str, take arguments: List<Value>, caller: Context) -> Value {
-  function = @program.functions.get(name) else return @builtin(name, arguments)
+fn Machine.call(edit self, name: Text, take arguments: List<Value>, caller: Context) -> Value {
+  claim identical(@script, old @script)
+  claim if fails Error { kind, .. } { possible.is_listed(@script.escapes, name, kind) }
+
+  function = @script.program.functions.get(name) else return @builtin(name, arguments)
   @step()
   if caller.calls == max_calls { fail Fault.too_many_calls }
 
@@ -88,6 +108,15 @@ fn Machine.block(
   edit variables: Variables,
   outer: Context,
 ) -> Outcome {
+  claim identical(@script, old @script)
+  claim if succeeds {
+    possible.block_exit(statements, result.exit(), @script.escapes, outer.caught())
+  }
+
+  claim if fails Error { kind, .. } {
+    possible.block_exit(statements, :error(kind), @script.escapes, outer.caught())
+  }
+
   context = outer.deeper()
   for statement in statements {
     outcome = @statement(statement, edit variables, context)
@@ -103,6 +132,15 @@ fn Machine.statement(
   edit variables: Variables,
   context: Context,
 ) -> Outcome {
+  claim identical(@script, old @script)
+  claim if succeeds {
+    possible.statement_exit(statement, result.exit(), @script.escapes, context.caught())
+  }
+
+  claim if fails Error { kind, .. } {
+    possible.statement_exit(statement, :error(kind), @script.escapes, context.caught())
+  }
+
   match statement.action {
     :comment(_) => :next
     :define(variable, expression) | :assign(variable, expression) => {
@@ -128,9 +166,7 @@ fn Machine.statement(
       fields: @evaluate_all(arguments, variables, context),
     }
     :rethrow => fail (context.handling else panic("the checker found a handler around this"))
-    :attempt(body, handlers) => @block(body, edit variables, context) catch Error(error) {
-      @handle(error, handlers, edit variables, context)
-    }
+    :attempt(body, handlers) => @attempt(body, handlers, edit variables, context)
     :declare_error(variable) => {
       variables[variable] = :unit  // An earlier turn of a loop may have left an error here.
       :next
@@ -150,6 +186,15 @@ fn Machine.repeat(
   edit variables: Variables,
   context: Context,
 ) -> Outcome {
+  claim identical(@script, old @script)
+  claim if succeeds {
+    possible.loop_exit(condition, body, result.exit(), @script.escapes, context.caught())
+  }
+
+  claim if fails Error { kind, .. } {
+    possible.loop_exit(condition, body, :error(kind), @script.escapes, context.caught())
+  }
+
   loop {
     @step()
     if not @evaluate(condition, variables, context).as_bool() { return :next }
@@ -159,20 +204,34 @@ fn Machine.repeat(
   }
 }
 
-fn Machine.handle(
+fn Machine.attempt(
   edit self,
-  error: Error,
+  body: [Statement],
   handlers: [Handler],
   edit variables: Variables,
   context: Context,
 ) -> Outcome {
-  for handler in handlers {
-    if handler.kind is some(kind) and kind != error.kind { continue }
-    for index, name in handler.bindings { variables[name] = error.fields[index] }
-    return @block(handler.body, edit variables, Context { ..context, handling: error })
+  claim identical(@script, old @script)
+  claim if succeeds {
+    possible.attempt_exit(body, handlers, result.exit(), @script.escapes, context.caught())
   }
 
-  fail error
+  claim if fails Error { kind, .. } {
+    possible.attempt_exit(body, handlers, :error(kind), @script.escapes, context.caught())
+  }
+
+  @block(body, edit variables, context) catch Error(error) {
+    index = handlers.find_where(handler => handler.kind is none or handler.kind == error.kind)
+      else fail error
+    prove every exit: possible.Exit {
+      if possible.block_exit(handlers[index].body, exit, @script.escapes, [error.kind]) {
+        possible.handler_exit(body, handlers, index, exit, @script.escapes, context.caught())
+      }
+    }
+
+    for field, name in handlers[index].bindings { variables[name] = error.fields[field] }
+    @block(handlers[index].body, edit variables, Context { ..context, handling: error })
+  }
 }
 
 fn Machine.evaluate(
@@ -181,6 +240,9 @@ fn Machine.evaluate(
   variables: Variables,
   outer: Context,
 ) -> Value {
+  claim identical(@script, old @script)
+  claim if fails Error { kind, .. } { possible.throws(expression, kind, @script.escapes) }
+
   context = outer.deeper()
   match expression {
     :int(number) => :int(number)
@@ -211,7 +273,7 @@ fn Machine.inspect(self, value: Value, inspection: Inspection) -> Value {
     (:err(error), :error) => :error(error)
     (:error(error), :is_kind(kind)) => :bool(error.kind == kind)
     (:error(error), :field(kind, name)) if error.kind == kind => {
-      index = @program.kinds[kind].find_where(field => field.name == name)
+      index = @script.program.kinds[kind].find_where(field => field.name == name)
       error.fields[index else panic("the checker found this field")]
     }
     else => panic("converted code only takes apart what it knows to be there")
@@ -224,6 +286,9 @@ fn Machine.evaluate_all(
   variables: Variables,
   context: Context,
 ) -> List<Value> {
+  claim identical(@script, old @script)
+  claim if fails Error { kind, .. } { possible.any_throws(expressions, kind, @script.escapes) }
+
   var results = List<Value>()
   for expression in expressions { results.push(@evaluate(expression, variables, context)) }
   results

@@ -1,17 +1,13 @@
-import ./checker
-import ./parser
-
 const helpers = `error A(n: Int); error B; fn say(n: Int) -> Int { print(n); return n; } `
   + `fn bad(n: Int) -> Int { throw A(n); } fn down(n: Int) { if n > 1 { down(n - 1); } }`
 
 // Runs these statements as main, and lists the output and then the ending.
 fn ran(body: Str) -> Text {
-  described_run(parser.parse("{helpers} fn main() \{ {body} }"))
+  described_run(script.load("{helpers} fn main() \{ {body} }"))
 }
 
-fn described_run(program: Program) -> Text {
-  checker.check(program)
-  outcome = run(program, max_steps: 100_000)
+fn described_run(loaded: Script) -> Text {
+  outcome = run(loaded, max_steps: 100_000)
   ending = match outcome.ending {
     :uncaught(error) => error.describe()
     :stopped(fault) => "{fault}"
@@ -47,7 +43,7 @@ fn ran_on_engine(body: Str) -> Text {
   half =
     `fn half(n: Int) -> Result<Int> { if n % 2 == 1 { return Err(A(0, n)); } return Ok(n / 2); }`
   source = "error A(m: Int, n: Int); error B; {half} fn main() -> Result<Unit> \{ {body} }"
-  described_run(parser.parse(source, :engine))
+  described_run(script.load(source, :engine))
 }
 
 test ran_on_engine {

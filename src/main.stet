@@ -53,9 +53,9 @@ fn convert(source: Str, options: Options) -> Status {
   io.write_stdout(report.section("Converted program", report.program(converted)))
   io.write_stdout(report.section("Possible errors", report.possible_errors(original)))
 
-  original_run = interpreter.run(original.program, options.max_steps)
+  original_run = interpreter.run(original, options.max_steps)
   io.write_stdout(report.section("Original run", report.transcript(original_run)))
-  converted_run = interpreter.run(converted.program, options.max_steps)
+  converted_run = interpreter.run(converted, options.max_steps)
   io.write_stdout(report.section("Converted run", report.transcript(converted_run)))
 
   verdict = comparison.compare(original_run, converted_run)

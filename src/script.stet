@@ -12,6 +12,8 @@ pub type Script {
   pub readonly program: Program,
   pub readonly escapes: Escapes,
 }
+  claim inference.is_complete(@program, @escapes)
+  claim inference.is_minimal(@program, @escapes)
 
 pub fn load(text: Str, dialect: Dialect = :original) -> Script {
   program = parser.parse(text, dialect)
