@@ -2,9 +2,19 @@
 // own, and then a test. An error leaves by `return Err(…)`, or inside a `try`, by being stored and
 // breaking out to the handlers.
 import ./flow { Escapes }
+import ./possible
 import ./syntax { Action, BinaryOperator, Expression, Function, Handler, Kinds, Statement, Type }
 
 pub fn lower(function: Function, kinds: Kinds, escapes: Escapes) -> Function {
+  spec lets_error_escape = any kind: Text { possible.is_listed(escapes, function.name, kind) }
+  claim if lets_error_escape {
+    result.returns is :result(inner) and inner == function.returns
+  } else {
+    result.returns == function.returns
+  }
+
+  claim result.name == function.name and result.parameters == function.parameters
+
   returns_result = flow.can_fail(function.name, escapes)
   var lowering = Lowering { kinds, escapes, returns_result }
   var body = lowering.block(function.body, Scope {})
