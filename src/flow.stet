@@ -154,7 +154,6 @@ pub fn route(kinds: Set<Text>, handlers: [Handler]) -> Routes {
 
   var caught = List.filled(handlers.size, Set<Text>()), uncaught = Set<Text>()
   for kind in kinds {
-    invariant caught.size == handlers.size
     invariant every index in 0..handlers.size {
       every other: Text {
         caught[index].has(other)

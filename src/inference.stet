@@ -36,6 +36,7 @@ pub fn infer(program: Program) -> Escapes {
   while program.functions.any(
     (name, function) => not unlisted_errors(name, function.body, escapes).is_empty()
   ) {
+    // It's minimal all along, and complete once the loop ends.
     invariant is_minimal(program, escapes)
 
     spread(program, edit escapes)

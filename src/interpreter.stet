@@ -6,7 +6,7 @@ import ./syntax { Builtin, Expression, Handler, Inspection, Statement }
 import ./values { Error, Fault, Value }
 
 // Conversion adds and removes no calls, so an endless recursion stops both versions at one point.
-pub const max_calls = 5000
+const max_calls = 5000
 
 // This many blocks and expressions, one inside another, fit on the interpreter's own stack.
 const max_levels = 50_000

@@ -129,6 +129,7 @@ fn Lowering.repeat(edit self, condition: Expression, body: [Statement], scope: S
   :repeat(:bool(true), turn.statements)
 }
 
+// The new code has this shape, without the parts that can't be reached:
 //   done1: {
 //     let _error1: Error;
 //     try1: { BODY  break done1; }

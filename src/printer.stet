@@ -8,7 +8,7 @@ pub fn function_text(function: Function) -> Text {
   printer.text
 }
 
-pub fn signature(function: Function) -> Text {
+fn signature(function: Function) -> Text {
   parameters = function.parameters.map(each => "{each.name}: {type_text(each.type)}").join(", ")
   arrow: Text = if function.returns is :unit { "" } else { " -> {type_text(function.returns)}" }
   "fn {function.name}({parameters}){arrow}"
