@@ -96,3 +96,29 @@ test "a script that's wrong or missing is reported" with scenarios {
     expect run_command("").exit_code == 2
   })
 }
+
+const invoice: [u8] = embed "../examples/invoice.script"
+
+test "the invoice example" with scenarios {
+  errors = "== Possible errors ==\nbold: none\nlookup: Missing\nfit: TooLong\n"
+    + "quote: Missing, TooLong\nreply: Missing, TooLong\nline: TooLong\nmain: none\n"
+  transcript = """
+    | looking up name
+    | *name*: > Ada
+    | looking up address
+    | (no address)
+    | looking up notes
+    | giving up on notes
+    | a line had 26 characters
+    finished
+    """
+  with_tool(() => {
+    write_file("invoice.script", invoice)
+    result = run_command("invoice.script --max-steps 1000")
+    expect result.exit_code == 0
+    expect result.stdout.contains(`fn bold(text: Text) -> Text { return "*" + text + "*"; }`)
+    expect result.stdout.contains(
+      "{errors}\n== Original run ==\n{transcript}\n\n== Converted run ==\n{transcript}\n"
+    )
+  })
+}
