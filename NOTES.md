@@ -17,3 +17,26 @@ SPEC.md is a brief, so these were decided here.
 5. A function that lets no error escape keeps its return type. If it has nothing to do with errors,
    its text doesn't change at all.
 6. The new program is valid for an engine that has no `throw`, `try` or `rethrow`.
+
+## Other rules
+- A `while true` is the only condition that the inference reads, so `if false { throw A; }` counts
+  as able to throw. A call is always taken to be able to return.
+- A statement that nothing leads to, and a handler that no error reaches, add no errors. They're
+  still type-checked, and are left out of a function that's rewritten, along with their comments.
+- `rethrow` counts as able to throw any kind that reaches its handler. It throws the error as it was
+  caught, even if the handler has assigned to the names of its fields.
+- An error thrown in a handler goes to the enclosing `try`, and not to the handlers beside it. A
+  second handler for one kind, or any handler after `catch { … }`, is refused.
+- A function is rewritten if it has a `throw` or a `try`, or calls a function that can fail. It then
+  gets a standard layout, and a comment at the end of a statement moves above it.
+- An error that escapes `main` ends the run. The converted `main` returns it.
+- A variable can't hide another. A script's names can't start with `_`, which is kept for the
+  conversion, and `is`, `Ok` and `Err` are reserved.
+- A function with a return type is refused if it can reach its end. A mistake in names or types is
+  reported at the start of its statement. Only a script's first mistake is reported.
+- `/` rounds toward zero. `length` and `slice` count characters from 0, and `slice` leaves out `to`.
+- Overflow, a slice that's out of range and more than 5,000 calls in progress stop a run, as
+  dividing by zero does.
+- Statements, and expressions, can nest 1,000 deep, before and after conversion. Each `else if`, and
+  each operator in a chain, is a level. The interpreter abandons a run that's 50,000 blocks and
+  expressions deep, over all of its calls. These limits keep the compiler within its stack.
