@@ -49,13 +49,29 @@ test "a random script does the same after conversion, wherever it's stopped" (
 
 test "random scripts do the same after conversion, and they reach handlers and every ending" {
   set_time_limit(120s)
-  var handled = 0, endings = Set<Text>()
+  var handled = 0, unnamed = 0, endings = Set<Text>()
   for seed in 0..300 {
     run = check_conversion(u64(seed), 2000)
     handled += run.output.count(line => line.starts_with("handler"))
-    endings.add(run.ending.name)
+    unnamed += run.output.count(line => line == "unnamed fields")
+    endings.add(if run.ending is :stopped(fault) { fault.name } else { run.ending.name })
   }
 
   expect handled > 1000
-  expect endings == Set.of<Text>(["finished", "uncaught", "stopped"])
+  expect unnamed > 100
+  expect endings.has_all(Set.of<Text>(["finished", "uncaught", "division_by_zero", "bad_slice"]))
+  expect not endings.has("out_of_stack")
+}
+
+test "random scripts give the value of a call that can fail to each built-in function" {
+  lines = List
+    .filled_by(30, seed => convert(script.load(random_scripts.from_seed(u64(seed)))).text)
+    .join("\n")
+    .lines()
+    .map(line => copy line)
+  for builtin in syntax.Builtin.all {
+    expect lines.any(
+      line => line.cut_text("{builtin.name}(").1 is some(rest) and rest.contains(".value")
+    )
+  }
 }

@@ -98,6 +98,7 @@ fn Writer.handlers(edit self, outer: Place, depth: Int) -> Text {
     number = @fresh()
     var place = Place { ..outer, in_handler: true }
     fields: Text = match kind {
+      _ if @rng.chance(0.3) => ""  // A handler needn't name its kind's fields.
       "A" => "(n{number})"
       "B" => "(t{number}, n{number})"
       else => ""
@@ -107,6 +108,8 @@ fn Writer.handlers(edit self, outer: Place, depth: Int) -> Text {
     if not fields.is_empty() {
       text.add("print{fields}; ")
       place.variables.push("n{number}")
+    } else if kind is "A" | "B" {
+      text.add(`print("unnamed fields"); `)
     }
 
     text.add("{if @rng.chance(0.6) { @statements(place, depth) } else { "" }}} ")
@@ -161,15 +164,27 @@ fn Writer.expression(edit self, type: ValueType, place: Place, depth: Int) -> Te
     return @call(functions[@rng.below(functions.size)], place, depth - 1)
   }
 
-  (operands, operator): (ValueType, Text) = match (type, @rng.below(5)) {
+  (operands, operator): (ValueType, Text) = match (type, @rng.below(6)) {
     (:int, 0) => return "{@pick("- say")}({@expression(:int, place, depth - 1)})"
+    (:int, 1) => return "length({@expression(:text, place, depth - 1)})"
     (:int, _) => (:int, if @rng.chance(0.03) { @pick("/ %") } else { @pick("+ - *") })
     (:bool, 0) => return "(not {@expression(:bool, place, depth - 1)})"
-    (:bool, 1) => (:int, @pick("< >= =="))
+    (:bool, 1) => (:int, @pick("< <= > >= =="))
+    (:bool, 2) => (:text, @pick("< == !="))
     (:bool, _) => (:bool, @pick("and or and or !="))
     (:text, 0 | 1) => return "to_text({@expression(:int, place, depth - 1)})"
+    (:text, 2 | 3) => return @slice(place, depth - 1)
     (:text, _) => (:text, "+")
   }
 
   "(({@expression(operands, place, depth - 1)}) {operator} ({@expression(operands, place, depth - 1)}))"
+}
+
+// Any of the operands may throw. A slice that's out of range ends the run, so few of them are.
+fn Writer.slice(edit self, place: Place, depth: Int) -> Text {
+  text = @expression(:text, place, depth)
+  start = @expression(:int, place, depth)
+  end = @expression(:int, place, depth)
+  if @rng.chance(0.05) { return "slice({text}, {start}, {end})" }
+  "slice(\"héllo\" + {text}, ({start}) % 2 + 1, ({end}) % 2 + 4)"
 }
