@@ -2,13 +2,18 @@
 """Checks both of the built program's runs against Python's own exceptions.
 
 The two runs share a parser and an interpreter, so they could agree and both be wrong. Each random
-program here is written twice, as a script and in Python, and all three have to do the same.
+program here is written twice, as a script and in Python, and all three have to do the same. So does
+the printed program, when engine.py runs it.
 """
 import collections
 import json
 import os
 import random
 import subprocess
+import sys
+
+sys.dont_write_bytecode = True
+import engine
 
 KINDS = {"A": ["Int"], "B": ["Text", "Int", "Int"], "C": [], "D": ["Bool", "Text"]}
 RETURNS = ["Int", "Text", "Bool", None]  # Function f0 returns an Int, and so on.
@@ -176,6 +181,14 @@ def python_transcript(python):
     return "\n".join(lines)
 
 
+def engine_transcript(report):
+    program = report.partition("== Converted program ==\n")[2].partition("== Possible errors ==\n")[0]
+    lines = []
+    ending = engine.Engine(program, builtins(lines)).functions["main"]()
+    lines.append(failure(*ending.error) if type(ending) is engine.Err else "finished")
+    return "\n".join(lines)
+
+
 seen = collections.Counter()
 for seed in range(500):
     script, python = Writer(seed).program()
@@ -183,6 +196,7 @@ for seed in range(500):
     result = subprocess.run([os.environ["PROGRAM"], "-"], input=script, capture_output=True, encoding="utf-8")
     runs = f"== Original run ==\n{expected}\n\n== Converted run ==\n{expected}\n\n"
     assert result.returncode == 0 and runs in result.stdout, f"seed {seed}: {result.stderr}\n{script}"
+    assert engine_transcript(result.stdout) == expected, f"seed {seed}, on engine.py:\n{script}"
 
     for kind in KINDS:
         seen[f"caught {kind}"] += expected.count(f" of {kind}: ")
