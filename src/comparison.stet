@@ -11,6 +11,11 @@ pub fn compare(first: Run, second: Run) -> Verdict {
       and first.ending == second.ending
       and first.ending is not :out_of_stack)
 
+  // A difference is only excused if a run was abandoned, and all that it printed was right.
+  claim (result is :unknown)
+    == ((first.ending is :out_of_stack and first.output.is_prefix_of(second.output))
+      or (second.ending is :out_of_stack and second.output.is_prefix_of(first.output)))
+
   if was_cut_short(first, second) or was_cut_short(second, first) { return :unknown }
   if first.output == second.output and first.ending == second.ending { :same } else { :different }
 }

@@ -6,7 +6,7 @@ import ./converter
 import ./interpreter
 import ./mistake { Mistake }
 import ./report
-import ./script
+import ./script { Script }
 
 // Rewrites a script's exceptions as return values, and runs both versions.
 data Options {
@@ -26,6 +26,9 @@ table Status   | code: u8 {
 }
 
 fn main() -> u8 {
+  // Runs that differ are never reported as a success, even if the report can't be written.
+  claim if comparison.compare returned :different { result == 3 or result == 2 }
+
   options = cli.read<Options>("unthrow") catch e { return cli.report(e) }
   status = run(options) catch e { complain(:io_failed, "unthrow: {e}") }
   status.code
@@ -43,6 +46,15 @@ fn run(options: Options) -> Status {
 
 // Each section is printed as soon as it's known, since a script may run for ever.
 fn convert(source: Str, options: Options) -> Status {
+  // A full run only succeeds if the script was compared with its own conversion.
+  claim if succeeds and result is :success and not options.program_only {
+    any converter.convert(from) returned to {
+      any run_both(first, second, _) returned :success {
+        identical(first, from) and identical(second, to)
+      }
+    }
+  }
+
   original = script.load(source)
   converted = converter.convert(original)
   if options.program_only {
@@ -52,10 +64,22 @@ fn convert(source: Str, options: Options) -> Status {
 
   io.write_stdout(report.section("Converted program", report.program(converted)))
   io.write_stdout(report.section("Possible errors", report.possible_errors(original)))
+  run_both(original, converted, options.max_steps)
+}
 
-  original_run = interpreter.run(original, options.max_steps)
+fn run_both(original: Script, converted: Script, max_steps: Size?) -> Status {
+  // It only succeeds if a run of each version had the same output and the same ending.
+  claim if succeeds and result is :success {
+    any interpreter.run(first, _) returned first_run {
+      identical(first, original) and any interpreter.run(second, _) returned second_run {
+        identical(second, converted) and first_run == second_run
+      }
+    }
+  }
+
+  original_run = interpreter.run(original, max_steps)
   io.write_stdout(report.section("Original run", report.transcript(original_run)))
-  converted_run = interpreter.run(converted, options.max_steps)
+  converted_run = interpreter.run(converted, max_steps)
   io.write_stdout(report.section("Converted run", report.transcript(converted_run)))
 
   verdict = comparison.compare(original_run, converted_run)

@@ -97,6 +97,53 @@ test "a script that's wrong or missing is reported" with scenarios {
   })
 }
 
+// No script is known to convert wrongly, so this is given a wrong conversion of `halves`.
+fn compare_with(conversion: Str) -> u8 {
+  original = script.load(halves) catch _ { panic("it's valid") }
+  converted = script.load(conversion, :engine) catch _ { panic("it's valid") }
+  status = run_both(original, converted, none) catch _ { Status.io_failed }
+  status.code
+}
+
+test "runs that differ in their output or their ending exit with 3, and say so" with scenarios {
+  (right, wrong, transcript): (Text, Text, Text) = each(
+    (`print("a\nb");`, `print("b\na");`, "| b\n| a\nfailed with Odd(3)"),
+    (`print("a\nb");`, "", "failed with Odd(3)"),
+    ("Odd(n)", "Odd(n + 1)", "| a\n| b\nfailed with Odd(4)"),
+    ("Err(_result2.error)", "Ok()", "| a\n| b\nfinished"),
+  )
+  expected = """
+    == Original run ==
+    | a
+    | b
+    failed with Odd(3)
+
+    == Converted run ==
+    {transcript}
+
+    The versions DIFFER. This is a bug in unthrow, so don't use the converted program.
+
+    """
+  scenarios.run(
+    () => compare_with(converted_halves.replace(right, wrong)),
+    autostart: false,
+    () => {
+      expect run_command("") == CommandResult { exit_code: 3, stdout: expected }
+    },
+  )
+}
+
+test "a run that's abandoned exits with 4, and says so" with scenarios {
+  with_tool(() => {
+    source = "fn main() \{ {`while true {`.repeat(15)} main(); {"}".repeat(15)} }"
+    result = run_command("-", input: source)
+    expect result.exit_code == 4
+    expect result.stdout.ends_with(
+      "The versions agreed until a run was abandoned. The rest couldn't be compared.\n"
+    )
+  })
+}
+
 const invoice: [u8] = embed "../examples/invoice.script"
 
 test "the invoice example" with scenarios {
