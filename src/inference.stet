@@ -1,6 +1,7 @@
 // Infers which errors can escape each function.
 import graph { Graph }
 import ./flow { Escapes }
+import ./plain
 import ./possible
 import ./survey
 import ./syntax { Program, Statement }
@@ -104,4 +105,36 @@ fn call_graph(program: Program) -> Graph {
   Graph.of_lists(program.functions.map((_, function) => {
     survey.of(function.body).callees.filter_map(callee => program.functions.position(callee))
   }))
+}
+
+// An error is only listed for one of the program's functions, and not for one whose code is plain.
+pub proof fn has_a_source(program: Program, escapes: Escapes, name: Text, kind: Text) {
+  require is_complete(program, escapes), is_minimal(program, escapes)
+  require possible.is_listed(escapes, name, kind)
+  claim program.functions.get(name) is some(function) and not plain.block(function.body, escapes)
+
+  // Otherwise the table would be complete without that function.
+  fewer = without(escapes, name)
+  if program.functions.get(name) is some(function) and not plain.block(function.body, escapes) {
+    return
+  }
+
+  prove every other, function in program.functions {
+    every thrown: Text {
+      if possible.block_exit(function.body, :error(thrown), fewer, []) {
+        possible.is_listed(fewer, other, thrown)
+      }
+    }
+  } by {
+    possible.block_grows(function.body, fewer, [], escapes, [])
+    if other == name { plain.block_never_throws(function.body, escapes, thrown) }
+  }
+
+  prove is_complete(program, fewer)
+}
+
+spec fn without(escapes: Escapes, name: Text) -> Escapes {
+  var fewer = escapes
+  _ = fewer.swap_remove(name)
+  fewer
 }

@@ -13,6 +13,8 @@ const keywords: List<Text> = [
 ]
 
 pub fn parse(source: Str, dialect: Dialect = :original) -> Program {
+  claim if succeeds { result.is_keyed_by_name() }
+
   var parser = Parser(source, dialect)
   parser.program() catch TooDeep(_) { fail mistake.too_deep(parser.peek().at) }
 }
@@ -106,6 +108,8 @@ fn Parser.list<T: Owned>(edit self, item: fn(edit Parser) -> T fails Mistake | T
 }
 
 fn Parser.program(edit self) -> Program {
+  claim if succeeds { result.is_keyed_by_name() }
+
   var program = Program { kinds: Map(), functions: Map() }
   while @peek().kind is not :end {
     at = @peek().at

@@ -12,10 +12,13 @@ pub type Script {
   pub readonly program: Program,
   pub readonly escapes: Escapes,
 }
+  claim @program.is_keyed_by_name()
   claim inference.is_complete(@program, @escapes)
   claim inference.is_minimal(@program, @escapes)
 
 pub fn load(text: Str, dialect: Dialect = :original) -> Script {
+  claim if succeeds { result.text == text }
+
   program = parser.parse(text, dialect)
   checker.check(program)
   escapes = inference.infer(program)

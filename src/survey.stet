@@ -1,49 +1,81 @@
 // Finds what a function's text mentions, whether or not that code can run.
+import ./flow { Escapes }
+import ./plain
+import ./possible
 import ./syntax { Expression, Statement }
 
 pub data Survey { callees: Set<Text> = Set(), uses_exceptions: Bool = false }
 
+pub spec fn Survey.is_plain(self, escapes: Escapes) -> Bool {
+  not @uses_exceptions and every callee in @callees {
+    every kind: Text { not possible.is_listed(escapes, callee, kind) }
+  }
+}
+
 pub fn of(body: [Statement]) -> Survey {
+  claim every escapes: Escapes { result.is_plain(escapes) == plain.block(body, escapes) }
+
   var survey = Survey {}
   survey.block(body)
   survey
 }
 
 fn Survey.block(edit self, statements: [Statement]) {
-  for statement in statements {
-    match statement.action {
-      :comment(_) | :break_loop | :continue_loop | :return_value(none) => {}
-      :declare_error(_) | :leave(_) => {}
-      :block(_, body) => @block(body)
-      :define(_, value) | :assign(_, value) | :evaluate(value) | :return_value(some(value)) =>
-        @expression(value)
-      :branch(condition, then, otherwise) => {
-        @expression(condition)
-        @block(then)
-        @block(otherwise)
-      }
-      :repeat(condition, body) => {
-        @expression(condition)
-        @block(body)
-      }
-      :throw(_, arguments) => {
-        @uses_exceptions = true
-        for argument in arguments { @expression(argument) }
-      }
-      :rethrow => @uses_exceptions = true
-      :attempt(body, handlers) => {
-        @uses_exceptions = true
-        @block(body)
-        for handler in handlers { @block(handler.body) }
-      }
+  claim every escapes: Escapes {
+    @is_plain(escapes) == ((old self).is_plain(escapes) and plain.block(statements, escapes))
+  }
+
+  for index, statement in statements {
+    invariant every escapes: Escapes {
+      @is_plain(escapes)
+        == ((old self).is_plain(escapes) and plain.block(statements[..index], escapes))
+    }
+
+    @statement(statement)
+  }
+}
+
+fn Survey.statement(edit self, statement: Statement) {
+  claim every escapes: Escapes {
+    @is_plain(escapes) == ((old self).is_plain(escapes) and plain.statement(statement, escapes))
+  }
+
+  match statement.action {
+    :comment(_) | :break_loop | :continue_loop | :return_value(none) => {}
+    :declare_error(_) | :leave(_) => {}
+    :block(_, body) => @block(body)
+    :define(_, value) | :assign(_, value) | :evaluate(value) | :return_value(some(value)) =>
+      @expression(value)
+    :branch(condition, then, otherwise) => {
+      @expression(condition)
+      @block(then)
+      @block(otherwise)
+    }
+    :repeat(condition, body) => {
+      @expression(condition)
+      @block(body)
+    }
+    :throw(_, arguments) => {
+      @uses_exceptions = true
+      @expressions(arguments)
+    }
+    :rethrow => @uses_exceptions = true
+    :attempt(body, handlers) => {
+      @uses_exceptions = true
+      @block(body)
+      for handler in handlers { @block(handler.body) }
     }
   }
 }
 
 fn Survey.expression(edit self, expression: Expression) {
+  claim every escapes: Escapes {
+    @is_plain(escapes) == ((old self).is_plain(escapes) and plain.expression(expression, escapes))
+  }
+
   match expression {
     :int(_) | :bool(_) | :text(_) | :variable(_) | :ok(none) | :inspect(_, _) => {}
-    :new_error(_, arguments) => for argument in arguments { @expression(argument) }
+    :new_error(_, arguments) => @expressions(arguments)
     :unary(_, inner) | :ok(some(inner)) | :err(inner) => @expression(inner)
     :binary(_, left, right) => {
       @expression(left)
@@ -51,7 +83,22 @@ fn Survey.expression(edit self, expression: Expression) {
     }
     :call(function, arguments) => {
       @callees.add(function)
-      for argument in arguments { @expression(argument) }
+      @expressions(arguments)
     }
+  }
+}
+
+fn Survey.expressions(edit self, expressions: [Expression]) {
+  claim every escapes: Escapes {
+    @is_plain(escapes) == ((old self).is_plain(escapes) and plain.expressions(expressions, escapes))
+  }
+
+  for index, expression in expressions {
+    invariant every escapes: Escapes {
+      @is_plain(escapes)
+        == ((old self).is_plain(escapes) and plain.expressions(expressions[..index], escapes))
+    }
+
+    @expression(expression)
   }
 }

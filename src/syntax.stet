@@ -93,5 +93,9 @@ pub type Kinds = Map<Text, List<Parameter>>
 // `functions` is in the script's order.
 pub data Program { kinds: Kinds, functions: Map<Text, Function> }
 
+pub spec fn Program.is_keyed_by_name(self) -> Bool {
+  every name, function in @functions { function.name == name }
+}
+
 // The functions that every script has. None of them throws.
 pub type Builtin = print | length | slice | to_text
