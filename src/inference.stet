@@ -3,6 +3,7 @@ import graph { Graph }
 import ./flow { Escapes }
 import ./plain
 import ./possible
+import ./remaining
 import ./survey
 import ./syntax { Program, Statement }
 
@@ -24,32 +25,63 @@ pub spec fn is_minimal(program: Program, escapes: Escapes) -> Bool {
   }
 }
 
+spec fn lists_only_thrown(program: Program, escapes: Escapes) -> Bool {
+  remaining.lists_only(escapes, remaining.thrown(program))
+}
+
 // Every function starts with no errors, and gains one only when its body can throw it. So a cycle
 // of calls never makes an error out of nothing.
 pub fn infer(program: Program) -> Escapes {
   claim is_complete(program, result)
   claim is_minimal(program, result)
+  claim terminates
 
   var escapes = Escapes()
   for name, _ in program.functions { escapes[name] = Set() }
 
-  // One round is enough. Looking again means that a slip in the call graph can't lose an error.
-  while program.functions.any(
-    (name, function) => not unlisted_errors(name, function.body, escapes).is_empty()
-  ) {
+  // One round is enough. Looking again means that a slip in the call graph can't lose an error, and
+  // starting each round with a gain means that it can't keep the loop going either.
+  while first_incomplete(program, escapes) is some(name) {
     // It's minimal all along, and complete once the loop ends.
-    invariant is_minimal(program, escapes)
+    invariant is_minimal(program, escapes) and lists_only_thrown(program, escapes)
+    decreases remaining.count(program, escapes)
 
+    _ = update(program, name, edit escapes)
     spread(program, edit escapes)
   }
 
   escapes
 }
 
+// The function can throw an error that isn't listed for it yet.
+spec fn lacks_an_error(program: Program, name: Text, escapes: Escapes) -> Bool {
+  program.functions.get(name) is some(function) and any kind: Text {
+    possible.block_exit(function.body, :error(kind), escapes, [])
+      and not possible.is_listed(escapes, name, kind)
+  }
+}
+
+fn first_incomplete(program: Program, escapes: Escapes) -> Text? {
+  claim if result is some(name) {
+    lacks_an_error(program, name, escapes)
+  } else {
+    is_complete(program, escapes)
+  }
+
+  for name, function in program.functions {
+    if not unlisted_errors(name, function.body, escapes).is_empty() { return name }
+  }
+
+  none
+}
+
 // Callees come first, and each cycle settles before its callers are looked at. Otherwise a large
 // caller would be looked at again for each step that an error takes around a cycle.
 fn spread(program: Program, edit escapes: Escapes) {
+  proved require lists_only_thrown(program, escapes)
   claim if is_minimal(program, old escapes) { is_minimal(program, escapes) }
+  claim lists_only_thrown(program, escapes)
+  claim remaining.count(program, escapes) <= remaining.count(program, old escapes)
 
   calls = call_graph(program)
   callers = calls.reversed()
@@ -58,6 +90,8 @@ fn spread(program: Program, edit escapes: Escapes) {
     var due = Deque<u32>(), is_due = Set.of(cycles.members(cycle))
     for node in is_due { due.push_back(node) }
     while due.pop_front() is some(node) {
+      decreases (remaining.count(program, escapes), due.size)
+
       is_due.swap_remove(node)
       if not update(program, program.functions.key_at(node), edit escapes) { continue }
       for caller in callers.successors(node) {
@@ -69,7 +103,12 @@ fn spread(program: Program, edit escapes: Escapes) {
 
 // Returns whether the function gained an error.
 fn update(program: Program, name: Text, edit escapes: Escapes) -> Bool {
+  proved require lists_only_thrown(program, escapes)
   claim if is_minimal(program, old escapes) { is_minimal(program, escapes) }
+  claim lists_only_thrown(program, escapes)
+  claim remaining.count(program, escapes) + (if result { 1 } else { 0 })
+    <= remaining.count(program, old escapes)
+  claim if lacks_an_error(program, name, old escapes) { result }
 
   body = program.functions[name].body
   prove every other: Escapes {
@@ -85,7 +124,12 @@ fn update(program: Program, name: Text, edit escapes: Escapes) -> Bool {
   }
 
   errors = unlisted_errors(name, body, escapes)
+  prove every kind in errors { remaining.thrown(program).has(kind) } by {
+    remaining.block_lacks(body, kind, escapes, [])
+  }
+
   escapes.get_or_insert(name, Set()).add_all(errors)
+  proof remaining.count_falls(program, old escapes, escapes, name)
   not errors.is_empty()
 }
 
