@@ -1,5 +1,6 @@
-// Runs a script. Its exceptions are failures with an `Error`. The claims add up to the one on
-// `Machine.call`, that a call only throws what the inference listed for it.
+// Runs a script. Its exceptions are failures with an `Error`. The claims add up to two: that a run
+// does what meaning.stet says, and that a call only throws what the inference listed for it.
+import ./meaning
 import ./possible
 import ./script { Script }
 import ./syntax { Builtin, Expression, Handler, Inspection, Statement }
@@ -17,14 +18,30 @@ pub type Ending = finished | uncaught(Error) | stopped(Fault) | out_of_stack
 // `output` has what each call of `print` wrote.
 pub data Run { output: List<Text>, ending: Ending }
 
+// It says nothing about a run that's abandoned, or one that a valid script can't make.
+pub spec fn Run.follows(self, wanted: meaning.Evaluated) -> Bool {
+  @ending is :out_of_stack
+    or wanted.answer is :failed(:invalid)
+    or (@output == wanted.world.output and match wanted.answer {
+      :failed(:threw(error)) => @ending == :uncaught(error)
+      :failed(:stopped(fault)) => @ending == :stopped(fault)
+      else => @ending is :finished
+    })
+}
+
+// A run would take years to make this many steps.
+pub const no_limit: Size = 1 << 56
+
 // A step is a call of one of the script's functions, or the start of a turn of a loop.
 pub fn run(script: Script, max_steps: Size? = none) -> Run {
-  var machine = Machine { script, steps_left: max_steps }
+  claim result.follows(meaning.run(script.program, script.dialect, max_steps else no_limit))
+
+  var machine = Machine { script, steps_left: max_steps else no_limit }
   ending = machine.run_main()
   Run { output: machine.output, ending }
 }
 
-type Machine { script: read Script, steps_left: Size?, output: List<Text> = [] }
+type Machine { script: read Script, steps_left: Size, output: List<Text> = [] }
 
 // The variables of one call. The checker keeps a name from being used outside its scope.
 type Variables = Map<Text, Value>
@@ -55,6 +72,61 @@ spec fn Outcome.exit(self) -> possible.Exit {
   }
 }
 
+// The spec functions from here to `run_main` put the machine in the terms of meaning.stet.
+
+spec fn Outcome.meant(self) -> meaning.Outcome {
+  match self {
+    :next => :next
+    :broke => :broke
+    :continued => :continued
+    :left(label) => :left(label)
+    :returned(value) => :returned(value)
+  }
+}
+
+spec fn Context.meant(self, script: Script) -> meaning.Context {
+  meaning.Context {
+    program: script.program,
+    dialect: script.dialect,
+    calls_left: max_calls - @calls,
+  }
+}
+
+spec fn Context.error(self) -> Error? {
+  if @handling is some(error) { error } else { none }
+}
+
+spec fn Machine.world(self) -> meaning.World {
+  meaning.World { output: @output, steps_left: @steps_left }
+}
+
+spec fn Machine.state(self, variables: Variables) -> meaning.State {
+  meaning.State { variables: SpecMap.of(variables), world: @world() }
+}
+
+spec fn Machine.gave(self, wanted: meaning.Evaluated, answer: meaning.Answer) -> Bool {
+  wanted.answer is :failed(:invalid) or wanted == @world().gives(answer)
+}
+
+spec fn Machine.listed(
+  self,
+  wanted: meaning.Listed,
+  found: [Value],
+  failure: meaning.Failure?,
+) -> Bool {
+  wanted.failure is some(:invalid)
+    or wanted == meaning.Listed { world: @world(), values: found, failure }
+}
+
+spec fn Machine.did(
+  self,
+  wanted: meaning.Done,
+  variables: Variables,
+  outcome: meaning.Outcome,
+) -> Bool {
+  wanted.outcome is :failed(:invalid) or identical(wanted, @state(variables).ends(outcome))
+}
+
 fn Machine.run_main(edit self) -> Ending {
   value = @call("main", [], Context {}) catch failure {
     return match failure {
@@ -68,38 +140,49 @@ fn Machine.run_main(edit self) -> Ending {
 }
 
 fn Machine.step(edit self) {
-  left = @steps_left else return
-  if left == 0 { fail Fault.out_of_steps }
-  @steps_left = left - 1
+  if @steps_left == 0 { fail Fault.out_of_steps }
+  @steps_left -= 1
 }
 
 fn Machine.call(edit self, name: Text, take arguments: List<Value>, caller: Context) -> Value {
   claim identical(@script, old @script)
+  spec wanted = meaning.call(name, old arguments, (old self).world(), caller.meant(old @script))
+  claim if succeeds { @gave(wanted, :value(result)) }
+  claim if fails Error(error) { @gave(wanted, :failed(:threw(error))) }
+  claim if fails Fault(fault) { @gave(wanted, :failed(:stopped(fault))) }
+
   claim if fails Error { kind, .. } { possible.is_listed(@script.escapes, name, kind) }
 
   function = @script.program.functions.get(name) else return @builtin(name, arguments)
   @step()
-  if caller.calls == max_calls { fail Fault.too_many_calls }
+  if caller.calls >= max_calls { fail Fault.too_many_calls }
 
   var variables = Variables()
-  for index, argument in take arguments { variables[function.parameters[index].name] = argument }
+  spec given = arguments
+  for index, argument in take arguments {
+    invariant identical(
+      SpecMap.of(variables),
+      meaning.parameters(function.parameters, given[..index]),
+    )
+
+    variables[function.parameters[index].name] = argument
+  }
 
   context = Context { calls: caller.calls + 1, levels: caller.levels }
   outcome = @block(function.body, edit variables, context)
   if outcome is :returned(value) { value } else { :unit }
 }
 
-fn Machine.builtin(edit self, name: Str, arguments: [Value]) -> Value {
-  match Builtin.from_name(name) else panic("the checker found this function") {
-    :print => {
-      @output.push(arguments.map(argument => argument.printed()).join(""))
-      :unit
-    }
-    :length => :int(arguments[0].as_text().char_count())
-    :slice =>
-      :text(values.slice(arguments[0].as_text(), arguments[1].as_int(), arguments[2].as_int()))
-    :to_text => :text(arguments[0].printed())
-  }
+fn Machine.builtin(edit self, name: Text, arguments: [Value]) -> Value {
+  claim identical(@script, old @script)
+  spec wanted = meaning.builtin(name, arguments, (old self).world())
+  claim if succeeds { @gave(wanted, :value(result)) }
+  claim if fails Fault(fault) { @gave(wanted, :failed(:stopped(fault))) }
+
+  function = Builtin.from_name(name) else panic("the checker found this function")
+  if function is not :print { return values.builtin(function, arguments) }
+  @output.push(values.line(arguments))
+  :unit
 }
 
 fn Machine.block(
@@ -109,6 +192,16 @@ fn Machine.block(
   outer: Context,
 ) -> Outcome {
   claim identical(@script, old @script)
+  spec wanted = meaning.block(
+    statements,
+    (old self).state(old variables),
+    outer.meant(old @script),
+    outer.error(),
+  )
+  claim if succeeds { @did(wanted, variables, result.meant()) }
+  claim if fails Error(error) { @did(wanted, variables, :failed(:threw(error))) }
+  claim if fails Fault(fault) { @did(wanted, variables, :failed(:stopped(fault))) }
+
   claim if succeeds {
     possible.block_exit(statements, result.exit(), @script.escapes, outer.caught())
   }
@@ -118,7 +211,16 @@ fn Machine.block(
   }
 
   context = outer.deeper()
-  for statement in statements {
+  spec start = @state(variables)
+  for index, statement in statements {
+    invariant @did(
+      meaning.block(statements[..index], start, outer.meant(@script), outer.error()),
+      variables,
+      :next,
+    )
+
+    proof meaning.block_splits(statements, index + 1, start, outer.meant(@script), outer.error())
+    proof unfold meaning.block(statements[..index + 1], start, outer.meant(@script), outer.error())
     outcome = @statement(statement, edit variables, context)
     if outcome is not :next { return outcome }
   }
@@ -133,6 +235,16 @@ fn Machine.statement(
   context: Context,
 ) -> Outcome {
   claim identical(@script, old @script)
+  spec wanted = meaning.perform(
+    statement.action,
+    (old self).state(old variables),
+    context.meant(old @script),
+    context.error(),
+  )
+  claim if succeeds { @did(wanted, variables, result.meant()) }
+  claim if fails Error(error) { @did(wanted, variables, :failed(:threw(error))) }
+  claim if fails Fault(fault) { @did(wanted, variables, :failed(:stopped(fault))) }
+
   claim if succeeds {
     possible.statement_exit(statement, result.exit(), @script.escapes, context.caught())
   }
@@ -187,6 +299,17 @@ fn Machine.repeat(
   context: Context,
 ) -> Outcome {
   claim identical(@script, old @script)
+  spec wanted = meaning.repeat(
+    condition,
+    body,
+    (old self).state(old variables),
+    context.meant(old @script),
+    context.error(),
+  )
+  claim if succeeds { @did(wanted, variables, result.meant()) }
+  claim if fails Error(error) { @did(wanted, variables, :failed(:threw(error))) }
+  claim if fails Fault(fault) { @did(wanted, variables, :failed(:stopped(fault))) }
+
   claim if succeeds {
     possible.loop_exit(condition, body, result.exit(), @script.escapes, context.caught())
   }
@@ -196,6 +319,19 @@ fn Machine.repeat(
   }
 
   loop {
+    invariant wanted.outcome is :failed(:invalid)
+      or identical(
+        wanted,
+        meaning.repeat(condition, body, @state(variables), context.meant(@script), context.error()),
+      )
+
+    proof unfold meaning.repeat(
+      condition,
+      body,
+      @state(variables),
+      context.meant(@script),
+      context.error(),
+    )
     @step()
     if not @evaluate(condition, variables, context).as_bool() { return :next }
     outcome = @block(body, edit variables, context)
@@ -212,6 +348,17 @@ fn Machine.attempt(
   context: Context,
 ) -> Outcome {
   claim identical(@script, old @script)
+  spec wanted = meaning.attempt(
+    body,
+    handlers,
+    (old self).state(old variables),
+    context.meant(old @script),
+    context.error(),
+  )
+  claim if succeeds { @did(wanted, variables, result.meant()) }
+  claim if fails Error(error) { @did(wanted, variables, :failed(:threw(error))) }
+  claim if fails Fault(fault) { @did(wanted, variables, :failed(:stopped(fault))) }
+
   claim if succeeds {
     possible.attempt_exit(body, handlers, result.exit(), @script.escapes, context.caught())
   }
@@ -229,8 +376,20 @@ fn Machine.attempt(
       }
     }
 
-    for field, name in handlers[index].bindings { variables[name] = error.fields[field] }
+    bind(handlers[index].bindings, error.fields, edit variables)
     @block(handlers[index].body, edit variables, Context { ..context, handling: error })
+  }
+}
+
+fn bind(names: [Text], fields: [Value], edit variables: Variables) {
+  spec before = SpecMap.of(old variables)
+  claim identical(SpecMap.of(variables), meaning.bound(names, fields, before))
+
+  for index, name in names {
+    invariant identical(SpecMap.of(variables), meaning.bound(names[..index], fields, before))
+
+    variables[name] = fields[index]
+    proof unfold meaning.bound(names[..index + 1], fields, before)
   }
 }
 
@@ -241,6 +400,11 @@ fn Machine.evaluate(
   outer: Context,
 ) -> Value {
   claim identical(@script, old @script)
+  spec wanted = meaning.evaluate(expression, (old self).state(variables), outer.meant(old @script))
+  claim if succeeds { @gave(wanted, :value(result)) }
+  claim if fails Error(error) { @gave(wanted, :failed(:threw(error))) }
+  claim if fails Fault(fault) { @gave(wanted, :failed(:stopped(fault))) }
+
   claim if fails Error { kind, .. } { possible.throws(expression, kind, @script.escapes) }
 
   context = outer.deeper()
@@ -267,6 +431,10 @@ fn Machine.evaluate(
 }
 
 fn Machine.inspect(self, value: Value, inspection: Inspection) -> Value {
+  claim if meaning.inspect(value, inspection, @script.program.kinds) is :value(wanted) {
+    result == wanted
+  }
+
   match (value, inspection) {
     (_, :is_err) => :bool(value is :err(_))
     (:ok(inner), :value) => inner
@@ -287,9 +455,27 @@ fn Machine.evaluate_all(
   context: Context,
 ) -> List<Value> {
   claim identical(@script, old @script)
+  spec wanted =
+    meaning.evaluate_all(expressions, (old self).state(variables), context.meant(old @script))
+  claim if succeeds { @listed(wanted, result, none) }
+  claim if fails Error(error) { @listed(wanted, [], some(:threw(error))) }
+  claim if fails Fault(fault) { @listed(wanted, [], some(:stopped(fault))) }
+
   claim if fails Error { kind, .. } { possible.any_throws(expressions, kind, @script.escapes) }
 
   var results = List<Value>()
-  for expression in expressions { results.push(@evaluate(expression, variables, context)) }
+  spec start = @state(variables)
+  for index, expression in expressions {
+    invariant @listed(
+      meaning.evaluate_all(expressions[..index], start, context.meant(@script)),
+      results,
+      none,
+    )
+
+    proof meaning.list_stops(expressions, index + 1, start, context.meant(@script))
+    proof unfold meaning.evaluate_all(expressions[..index + 1], start, context.meant(@script))
+    results.push(@evaluate(expression, variables, context))
+  }
+
   results
 }

@@ -9,6 +9,7 @@ import ./syntax { Dialect, Program }
 
 pub type Script {
   pub readonly text: Text,
+  pub readonly dialect: Dialect,
   pub readonly program: Program,
   pub readonly escapes: Escapes,
 }
@@ -17,7 +18,7 @@ pub type Script {
   claim inference.is_minimal(@program, @escapes)
 
 pub fn load(text: Str, dialect: Dialect = :original) -> Script {
-  claim if succeeds { result.text == text }
+  claim if succeeds { result.text == text and result.dialect == dialect }
 
   program = parser.parse(text, dialect)
   checker.check(program)
@@ -28,7 +29,7 @@ pub fn load(text: Str, dialect: Dialect = :original) -> Script {
     }
   }
 
-  Script { text, program, escapes }
+  Script { text, dialect, program, escapes }
 }
 
 // Returns the kinds of error that can escape a function, sorted by name.

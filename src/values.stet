@@ -1,6 +1,6 @@
 // The values of a running script, and the operations on them. The checker has seen to their types.
 import ./lexer
-import ./syntax { BinaryOperator, UnaryOperator }
+import ./syntax { BinaryOperator, Builtin, UnaryOperator }
 
 pub type Value = unit | int(Int) | bool(Bool) | text(Text) | error(Error) | ok(Value) | err(Error)
 
@@ -92,8 +92,21 @@ fn divisor(value: Value) -> Int {
   value.as_int()
 }
 
+// Returns what a call of `print` writes.
+pub fn line(arguments: [Value]) -> Text { arguments.map(argument => argument.printed()).join("") }
+
+// Returns the value of a call of a built-in function.
+pub fn builtin(function: Builtin, arguments: [Value]) -> Value {
+  match function {
+    :print => :unit
+    :length => :int(arguments[0].as_text().char_count())
+    :slice => :text(slice(arguments[0].as_text(), arguments[1].as_int(), arguments[2].as_int()))
+    :to_text => :text(arguments[0].printed())
+  }
+}
+
 // Returns the characters from `start` up to, but not including, `end`.
-pub fn slice(text: Str, start: Int, end: Int) -> Text {
+fn slice(text: Str, start: Int, end: Int) -> Text {
   characters = text.char_list()
   if not (0 <= start <= end <= characters.size) { fail Fault.bad_slice }
   var part = ""
