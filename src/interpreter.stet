@@ -79,7 +79,7 @@ spec fn Outcome.meant(self) -> meaning.Outcome {
     :next => :next
     :broke => :broke
     :continued => :continued
-    :left(label) => :left(label)
+    :left(label) => :left(meaning.Label { name: label })
     :returned(value) => :returned(value)
   }
 }

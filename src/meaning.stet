@@ -4,6 +4,7 @@
 // A run has a limit on its steps, which can be any number, so a script that never ends is covered
 // as far as you like. A run is `:invalid` if it gets to something that the parser or the checker
 // should have refused, such as a wrong type, or a statement from the other dialect.
+import ./possible
 import ./syntax {
   Action, BinaryOperator, Builtin, Dialect, Expression, Handler, Inspection, Kinds, Parameter,
   Program, Statement, UnaryOperator,
@@ -20,16 +21,13 @@ pub spec data State { variables: Variables, world: World }
 // `calls_left` is the number of calls that may yet be in progress at once.
 pub spec data Context { program: Program, dialect: Dialect, calls_left: Int }
 
+// As an ordinary record, this keeps its text within the limits of real code.
+pub data Label { name: Text }
+
 pub spec type Failure = threw(Error) | stopped(Fault) | invalid
 pub spec type Answer = value(Value) | failed(Failure)
 
-pub spec type Outcome =
-  | next
-  | broke
-  | continued
-  | left(label: Text)
-  | returned(Value)
-  | failed(Failure)
+pub spec type Outcome = next | broke | continued | left(Label) | returned(Value) | failed(Failure)
 
 // What became of an expression, of a list of them, and of a statement.
 pub spec data Evaluated { world: World, answer: Answer }
@@ -81,8 +79,12 @@ pub spec fn call(name: Text, arguments: [Value], world: World, context: Context)
   }
 
   start = State { variables: parameters(function.parameters, arguments), world: world.stepped() }
-  done = block(function.body, start, context.inside_call(), none)
-  done.state.world.gives(match done.outcome {
+  block(function.body, start, context.inside_call(), none).as_call()
+}
+
+// What a call gives, if this is how its function's body ended.
+pub spec fn Done.as_call(self) -> Evaluated {
+  @state.world.gives(match @outcome {
     :next => :value(:unit)
     :returned(value) => :value(value)
     :failed(failure) => :failed(failure)
@@ -176,9 +178,13 @@ pub spec fn perform(action: Action, state: State, context: Context, handling: Er
     :declare_error(variable) => state.set(variable, :unit).ends(:next)
     :block(label, body) => {
       done = block(body, state, context, handling)
-      if done.outcome is :left(target) and label == target { done.state.ends(:next) } else { done }
+      if done.outcome is :left(target) and label == target.name {
+        done.state.ends(:next)
+      } else {
+        done
+      }
     }
-    :leave(label) => state.ends(:left(label))
+    :leave(label) => state.ends(:left(Label { name: label }))
   }
 }
 
@@ -222,7 +228,6 @@ pub spec fn repeat(
   }
 }
 
-// An error goes to the first handler that catches it.
 pub spec fn attempt(
   body: [Statement],
   handlers: [Handler],
@@ -237,9 +242,25 @@ pub spec fn attempt(
 
   done = block(body, state, context, handling)
   :failed(:threw(error)) = done.outcome else return done
-  index = handlers.find_where(handler => handler.kind is none or handler.kind == error.kind)
-    else return done
+  index = handler_for(handlers, error.kind) else return done
   handle(handlers[index], error, done.state, context)
+}
+
+// An error goes to the first handler that catches it.
+pub spec fn handler_for(handlers: [Handler], kind: Text) -> Int? {
+  opaque
+
+  claim every index in 0..handlers.size {
+    (result == index) == possible.goes_to(handlers, index, kind)
+  }
+
+  claim if result is some(index) {
+    possible.goes_to(handlers, index, kind)
+  } else {
+    not possible.is_caught(handlers, :error(kind))
+  }
+
+  handlers.find_where(handler => handler.kind is none or handler.kind == kind)
 }
 
 pub spec fn handle(handler: Handler, error: Error, state: State, context: Context) -> Done {
