@@ -7,7 +7,9 @@ import ./syntax { Expression, Handler, Statement }
 // The kinds of error that can escape each function. One that isn't listed has none.
 pub type Escapes = Map<Text, Set<Text>>
 
-pub fn can_fail(function: Str, escapes: Escapes) -> Bool {
+pub fn can_fail(function: Text, escapes: Escapes) -> Bool {
+  claim result == possible.can_fail(escapes, function)
+
   escapes.get(function) is some(kinds) and not kinds.is_empty()
 }
 

@@ -2,7 +2,10 @@
 // own, and then a test. An error leaves by `return Err(…)`, or inside a `try`, by being stored and
 // breaking out to the handlers.
 import ./flow { Escapes }
+import ./meaning
+import ./plain
 import ./possible
+import ./simulation { Catcher, Counts, Mark, Site }
 import ./syntax { Action, BinaryOperator, Expression, Function, Handler, Kinds, Statement, Type }
 
 pub fn lower(function: Function, kinds: Kinds, escapes: Escapes) -> Function {
@@ -34,6 +37,32 @@ type Lowering {
   temporaries: Size = 0,
   tries: Size = 0,
 }
+  claim every method {
+    identical(self, Lowering { ..old self, temporaries: @temporaries, tries: @tries })
+      and (old self).counts().is_within(@counts())
+  }
+
+spec fn Lowering.counts(self) -> Counts { Counts { temporaries: @temporaries, tries: @tries } }
+
+spec fn Lowering.mark(self, code: Code) -> Mark {
+  Mark { code: code.statements, counts: @counts() }
+}
+
+spec fn Lowering.site(self, scope: Scope) -> Site {
+  Site {
+    kinds: @kinds,
+    escapes: @escapes,
+    returns_result: @returns_result,
+    catcher: catcher_of(scope.catcher),
+    handling: catcher_of(scope.handling),
+    caught: scope.caught.keys(),
+  }
+}
+
+spec fn catcher_of(owner: Try?) -> Catcher? {
+  this = owner else return none
+  Catcher { variable: this.variable(), label: this.body_label() }
+}
 
 // One of a function's `try` statements, which has its own variable and labels.
 data Try { number: Size }
@@ -57,6 +86,8 @@ fn Code.add_if(edit self, take condition: Expression, take then: Code) {
 
 // Sends an error value to where a `throw` in this scope would have gone.
 fn Code.raise(edit self, take error: Expression, scope: Scope) {
+  claim @statements == old @statements + simulation.raising(error, catcher_of(scope.catcher))
+
   catcher = scope.catcher else return @add(:return_value(:err(error)))
   @add(:assign(catcher.variable(), error))
   @add(:leave(catcher.body_label()))
@@ -185,6 +216,8 @@ fn Lowering.handler(edit self, handler: Handler, owner: Try, scope: Scope) -> Co
 }
 
 fn Lowering.can_fail(self, expression: Expression) -> Bool {
+  claim result == not plain.expression(expression, @escapes)
+
   not flow.errors_of(expression, @escapes).is_empty()
 }
 
@@ -197,23 +230,63 @@ fn Lowering.expression(
   scope: Scope,
   edit code: Code,
 ) -> Expression {
-  if not @can_fail(expression) { return expression }
+  spec site = (old self).site(scope)
+  spec from = (old self).mark(old code)
+  claim simulation.computes(expression, result, site, from, @mark(code))
+  claim if plain.expression(expression, @escapes) { code.statements == from.code }
+  claim if expression is :call(_, _) { result is :call(_, _) | :inspect(_, _) }
+
+  if not @can_fail(expression) {
+    proof simulation.kept_expression(expression, site, from)
+    return expression
+  }
 
   match expression {
-    :unary(operator, inner) => :unary(operator, @expression(inner, scope, edit code))
-    :binary(operator, left, right) => @binary(operator, left, right, scope, edit code)
-    :call(function, arguments) => {
-      call = Expression.call(function, @operands(arguments, scope, edit code))
-      if not flow.can_fail(function, @escapes) { return call }
-
-      outcome = @store("result", call, edit code)
-      var on_error = Code {}
-      on_error.raise(:inspect(outcome, :error), scope)
-      code.add_if(:inspect(outcome, :is_err), on_error)
-      :inspect(outcome, :value)
+    :unary(operator, inner) => {
+      remainder = @expression(inner, scope, edit code)
+      proof simulation.unary(operator, inner, remainder, site, from, @mark(code))
+      :unary(operator, remainder)
     }
+    :binary(operator, left, right) => @binary(operator, left, right, scope, edit code)
+    :call(function, arguments) => @call(function, arguments, scope, edit code)
     else => panic("nothing else in an original script contains a call")
   }
+}
+
+fn Lowering.call(
+  edit self,
+  function: Text,
+  arguments: List<Expression>,
+  scope: Scope,
+  edit code: Code,
+) -> Expression {
+  spec site = (old self).site(scope)
+  spec from = (old self).mark(old code)
+  claim simulation.computes(:call(function, arguments), result, site, from, @mark(code))
+  claim result is :call(_, _) | :inspect(_, _)
+
+  operands = @operands(arguments, scope, edit code)
+  spec (remainders, middle) = (operands, @mark(code))
+  if not flow.can_fail(function, @escapes) {
+    proof simulation.plain_call(function, arguments, remainders, site, from, middle)
+    return :call(function, operands)
+  }
+
+  outcome = @store(:result, :call(function, operands), edit code)
+  proof simulation.tested_call(
+    function,
+    arguments,
+    remainders,
+    outcome,
+    site,
+    from,
+    middle,
+    @counts(),
+  )
+  var on_error = Code {}
+  on_error.raise(:inspect(outcome, :error), scope)
+  code.add_if(:inspect(outcome, :is_err), on_error)
+  :inspect(outcome, :value)
 }
 
 fn Lowering.binary(
@@ -224,24 +297,53 @@ fn Lowering.binary(
   scope: Scope,
   edit code: Code,
 ) -> Expression {
-  first = @expression(left, scope, edit code)
-  if not @can_fail(right) { return :binary(operator, first, right) }
+  spec site = (old self).site(scope)
+  spec from = (old self).mark(old code)
+  claim simulation.computes(:binary(operator, left, right), result, site, from, @mark(code))
+
+  if not @can_fail(right) {
+    first = @expression(left, scope, edit code)
+    proof simulation.left_operand(operator, left, first, right, site, from, @mark(code))
+    return :binary(operator, first, right)
+  }
+
   if operator is not :both | :either {
-    settled = @settle(first, edit code)
-    return :binary(operator, settled, @expression(right, scope, edit code))
+    first = @settled(left, scope, edit code)
+    spec middle = @mark(code)
+    second = @expression(right, scope, edit code)
+    proof simulation.both_operands(
+      operator,
+      left,
+      first,
+      right,
+      second,
+      site,
+      from,
+      middle,
+      @mark(code),
+    )
+    return :binary(operator, first, second)
   }
 
   // The right side only runs if the left doesn't decide.
-  answer = @store("value", first, edit code)
-  var second = Code {}
-  second.add(:assign(answer, @expression(right, scope, edit second)))
+  first = @expression(left, scope, edit code)
+  spec (remainder, computed) = (first, @mark(code))
+  answer = @store(:value, first, edit code)
+  spec middle = @mark(code)
+  proof simulation.stored(left, remainder, answer, site, from, computed, middle)
+
+  var then = Code {}
+  second = @expression(right, scope, edit then)
+  spec (last, inner) = (second, @mark(then))
+  then.add(:assign(answer, second))
+  proof simulation.short_circuit(operator, left, answer, right, last, site, from, middle, inner)
   is_undecided: Expression = if operator is :both {
     :variable(answer)
   } else {
     :unary(:invert, :variable(answer))
   }
 
-  code.add_if(is_undecided, second)
+  code.add_if(is_undecided, then)
   :variable(answer)
 }
 
@@ -251,11 +353,39 @@ fn Lowering.operands(
   scope: Scope,
   edit code: Code,
 ) -> List<Expression> {
-  last_fallible = operands.find_last_where(operand => @can_fail(operand)) else return operands
+  spec site = (old self).site(scope)
+  spec from = (old self).mark(old code)
+  claim simulation.computes_all(operands, result, site, from, @mark(code))
+
+  last_fallible = operands.find_last_where(operand => @can_fail(operand)) else {
+    proof simulation.kept_operands(operands, site, from)
+    return operands
+  }
+
   var remainders = List<Expression>()
+  proof simulation.kept_operands([], site, from)
   for index, operand in operands {
-    remainder = @expression(operand, scope, edit code)
-    remainders.push(if index < last_fallible { @settle(remainder, edit code) } else { remainder })
+    invariant simulation.computes_all(operands[..index], remainders, site, from, @mark(code))
+    invariant index > last_fallible or simulation.are_settled(remainders)
+
+    spec middle = @mark(code)
+    remainder = if index < last_fallible {
+      @settled(operand, scope, edit code)
+    } else {
+      @expression(operand, scope, edit code)
+    }
+
+    proof simulation.next_operand(
+      operands[..index],
+      remainders,
+      operand,
+      remainder,
+      site,
+      from,
+      middle,
+      @mark(code),
+    )
+    remainders.push(remainder)
   }
 
   remainders
@@ -263,15 +393,29 @@ fn Lowering.operands(
 
 // Evaluates an operand now, because a call to its right is about to move ahead of it. Even
 // arithmetic can't wait, since it may stop the script. A variable can, since no call changes it.
-fn Lowering.settle(edit self, take operand: Expression, edit code: Code) -> Expression {
-  if operand is :int(_) | :bool(_) | :text(_) | :variable(_) | :inspect(_, _) { return operand }
-  :variable(@store("value", operand, edit code))
+fn Lowering.settled(edit self, operand: Expression, scope: Scope, edit code: Code) -> Expression {
+  spec site = (old self).site(scope)
+  spec from = (old self).mark(old code)
+  claim simulation.computes(operand, result, site, from, @mark(code))
+    and simulation.is_settled(result)
+
+  value = @expression(operand, scope, edit code)
+  if value is :int(_) | :bool(_) | :text(_) | :variable(_) | :inspect(_, _) { return value }
+  spec (remainder, middle) = (value, @mark(code))
+  name = @store(:value, value, edit code)
+  proof simulation.stored(operand, remainder, name, site, from, middle, @mark(code))
+  :variable(name)
 }
 
+type Role = value | result
+
 // Puts a value in a new variable, and returns that variable's name.
-fn Lowering.store(edit self, role: Str, take value: Expression, edit code: Code) -> Text {
+fn Lowering.store(edit self, role: Role, take value: Expression, edit code: Code) -> Text {
+  claim simulation.is_new(result, (old self).counts(), @counts())
+  claim code.statements == old code.statements + simulation.line(:define(result, value))
+
   @temporaries += 1
-  name = "_{role}{@temporaries}"
+  name: Text = if role is :value { "_value{@temporaries}" } else { "_result{@temporaries}" }
   code.add(:define(name, value))
   name
 }

@@ -9,6 +9,10 @@ pub spec fn is_listed(escapes: Escapes, function: Text, kind: Text) -> Bool {
   escapes.get(function) is some(kinds) and kinds.has(kind)
 }
 
+pub spec fn can_fail(escapes: Escapes, function: Text) -> Bool {
+  any kind: Text { is_listed(escapes, function, kind) }
+}
+
 // An expression can throw whatever is listed for a function that it calls.
 pub spec fn throws(expression: Expression, kind: Text, escapes: Escapes) -> Bool {
   match expression {

@@ -1,0 +1,409 @@
+// Defines what it means for new code to do what the original does. The claims in lowering.stet use
+// these words, and each of its rewrites has a lemma in one of this module's parts.
+//
+// Each definition is about every start from which the two versions could run, and supposes that the
+// functions they call agree. simulation/programs.stet shows that they do.
+part simulation/expressions, simulation/unchanged
+
+import ./flow { Escapes }
+import ./inference
+import ./meaning { Context, Done, Evaluated, Listed, State, Variables, World, is_made_up }
+import ./plain
+import ./possible
+import ./predicted
+import ./syntax { Action, BinaryOperator, Expression, Kinds, Program, Statement, UnaryOperator }
+import ./values { Error, Value }
+
+// The two versions of a program.
+pub spec data Setting { original: Program, converted: Program, escapes: Escapes, calls_left: Int }
+
+spec fn Setting.before(self) -> Context {
+  Context { program: @original, dialect: :original, calls_left: @calls_left }
+}
+
+spec fn Setting.after(self) -> Context {
+  Context { program: @converted, dialect: :engine, calls_left: @calls_left }
+}
+
+spec data Call { arguments: [Value], world: World }
+
+spec fn Setting.is_sound(self) -> Bool {
+  inference.is_complete(@original, @escapes)
+    and identical(@original.kinds, @converted.kinds)
+    and @calls_agree()
+}
+
+spec fn Setting.calls_agree(self) -> Bool {
+  opaque
+  every name: Text {
+    every call: Call { @agrees_on(name, call) }
+  }
+}
+
+spec fn Setting.agrees_on(self, name: Text, call: Call) -> Bool {
+  answers_alike(
+    meaning.call(name, call.arguments, call.world, @before()),
+    meaning.call(name, call.arguments, call.world, @after()),
+    possible.can_fail(@escapes, name),
+  )
+}
+
+// A call has the same effects, and if its function can fail, its value or error comes in a result.
+spec fn answers_alike(wanted: Evaluated, got: Evaluated, can_fail: Bool) -> Bool {
+  match wanted.answer {
+    :failed(:invalid) => true
+    :failed(:stopped(_)) => got == wanted
+    :failed(:threw(error)) => not can_fail or got == wanted.world.gives(:value(:err(error)))
+    :value(value) => got == wanted.world.gives(:value(if can_fail { :ok(value) } else { value }))
+  }
+}
+
+// How new code hands an error to the handlers of a `try`: it sets the variable and leaves the
+// label.
+pub data Catcher { variable: Text, label: Text }
+
+// What surrounds a piece of code. `handling` is the variable that holds the error which the nearest
+// enclosing handler caught, and `caught` has the kinds that this can be.
+pub spec data Site {
+  kinds: Kinds,
+  escapes: Escapes,
+  returns_result: Bool,
+  catcher: Catcher?,
+  handling: Catcher?,
+  caught: [Text],
+}
+
+// How many names have been made up so far.
+pub spec data Counts { temporaries: Int, tries: Int }
+
+pub spec fn Counts.is_within(self, later: Counts) -> Bool {
+  @temporaries <= later.temporaries and @tries <= later.tries
+}
+
+pub spec fn Counts.has(self, name: Text) -> Bool {
+  temporary_number(name) <= @temporaries and try_number(name) <= @tries
+}
+
+// The name wasn't in use at `before`, and no later name will clash with it.
+pub spec fn is_new(name: Text, before: Counts, after: Counts) -> Bool {
+  is_made_up(name) and not before.has(name) and after.has(name)
+}
+
+pub spec fn temporary_number(name: Text) -> Int {
+  opaque
+  max(number_after("_value", name), number_after("_result", name))
+}
+
+pub spec fn try_number(name: Text) -> Int {
+  opaque
+  number_after("_error", name)
+}
+
+spec fn number_after(prefix: [u8], name: [u8]) -> Int {
+  if prefix.is_prefix_of(name) { parsed_int(name[prefix.size..]) else 0 } else { 0 }
+}
+
+// How far the rewriting of one block has got.
+pub spec data Mark { code: [Statement], counts: Counts }
+
+pub spec fn Mark.follows(self, earlier: Mark) -> Bool {
+  earlier.code.is_prefix_of(@code) and earlier.counts.is_within(@counts)
+}
+
+pub spec fn line(action: Action) -> [Statement] { [Statement { at: 0, action }] }
+
+// The states of the two versions, as a piece of code starts.
+spec data Start { setting: Setting, original: State, converted: State, handling: Error? }
+
+spec fn Start.fits(self, site: Site, counts: Counts) -> Bool {
+  @setting.is_sound()
+    and identical(@setting.escapes, site.escapes)
+    and identical(@setting.original.kinds, site.kinds)
+    and are_alike(@original, @converted)
+    and (if site.catcher is some(catcher) { is_made_up(catcher.variable) })
+    and if @handling is some(error) {
+      site.caught.has(error.kind)
+        and site.handling is some(handling)
+        and is_made_up(handling.variable)
+        and counts.has(handling.variable)
+        and @converted.variables.get(handling.variable) == Value.error(error)
+    }
+}
+
+spec fn Start.at(self, original: State, converted: State) -> Start {
+  Start { ..self, original, converted }
+}
+
+spec fn are_alike(original: State, converted: State) -> Bool {
+  original.world == converted.world and agree(original.variables, converted.variables)
+}
+
+// All of the script's own variables are the same.
+spec fn agree(original: Variables, converted: Variables) -> Bool {
+  every name: Text {
+    if not is_made_up(name) { original.get(name) == converted.get(name) }
+  }
+}
+
+// The variables that were made up earlier are left alone, apart from a catcher's.
+spec fn keeps(before: Variables, after: Variables, counts: Counts, catcher: Catcher?) -> Bool {
+  every name: Text {
+    if is_made_up(name)
+        and counts.has(name)
+        and not (catcher is some(one) and one.variable == name) {
+      after.get(name) == before.get(name)
+    }
+  }
+}
+
+// New code, which started with `variables`, ended in the way that stands for the original's ending.
+spec fn ends_alike(
+  wanted: Done,
+  got: Done,
+  variables: Variables,
+  site: Site,
+  counts: Counts,
+) -> Bool {
+  wanted.outcome is :failed(:invalid)
+    or (got.state.world == wanted.state.world and match (wanted.outcome, site.catcher) {
+      (:next | :broke | :continued, _) => got.outcome == wanted.outcome
+        and agree(wanted.state.variables, got.state.variables)
+        and keeps(variables, got.state.variables, counts, none)
+      (:returned(value), _) =>
+        got.outcome == :returned(if site.returns_result { :ok(value) } else { value })
+      (:failed(:threw(error)), none) => got.outcome == :returned(:err(error))
+      (:failed(:threw(error)), some(catcher)) => got.outcome
+          == :left(meaning.Label { name: catcher.label })
+        and got.state.variables.get(catcher.variable) == Value.error(error)
+        and agree(wanted.state.variables, got.state.variables)
+        and keeps(variables, got.state.variables, counts, catcher)
+      (:failed(_), _) => got.outcome == wanted.outcome
+      (:left(_), _) => false
+    })
+}
+
+// Runs the code that `after` adds to `before`.
+spec fn run(before: [Statement], after: [Statement], state: State, setting: Setting) -> Done {
+  opaque
+
+  claim if before.size == after.size { identical(result, state.ends(:next)) }
+  claim if before.size == 0 {
+    identical(result, meaning.block(after, state, setting.after(), none))
+  }
+
+  if before.size > after.size { return state.ends(:next) }
+  meaning.block(after[before.size..], state, setting.after(), none)
+}
+
+// The code that's added between the marks, and then the remainder, do what the expression does.
+pub spec fn computes(
+  expression: Expression,
+  remainder: Expression,
+  site: Site,
+  from: Mark,
+  to: Mark,
+) -> Bool {
+  opaque
+
+  claim if result { to.follows(from) }
+
+  to.follows(from)
+    and every start: Start { computes_at(expression, remainder, site, from, to, start) }
+}
+
+spec fn computes_at(
+  expression: Expression,
+  remainder: Expression,
+  site: Site,
+  from: Mark,
+  to: Mark,
+  start: Start,
+) -> Bool {
+  wanted = meaning.evaluate(expression, start.original, start.setting.before())
+  got = run(from.code, to.code, start.converted, start.setting)
+  if not start.fits(site, from.counts) or wanted.answer is :failed(:invalid) { return true }
+  if got.outcome is not :next {
+    return wanted.answer is :failed(failure)
+      and fails_alike(wanted.world, failure, got, start, site, from.counts)
+  }
+
+  changes_nothing(start, got.state, from.counts)
+    and wanted.answer is not :failed(:threw(_))
+    and meaning.evaluate(remainder, got.state, start.setting.after()) == wanted
+    and is_safe(remainder, to.counts)
+}
+
+// The same, for a list of expressions.
+pub spec fn computes_all(
+  expressions: [Expression],
+  remainders: [Expression],
+  site: Site,
+  from: Mark,
+  to: Mark,
+) -> Bool {
+  opaque
+
+  claim if result { to.follows(from) }
+
+  to.follows(from) and every start: Start {
+    computes_all_at(expressions, remainders, site, from, to, start)
+  }
+}
+
+spec fn computes_all_at(
+  expressions: [Expression],
+  remainders: [Expression],
+  site: Site,
+  from: Mark,
+  to: Mark,
+  start: Start,
+) -> Bool {
+  wanted = meaning.evaluate_all(expressions, start.original, start.setting.before())
+  got = run(from.code, to.code, start.converted, start.setting)
+  if not start.fits(site, from.counts) or wanted.failure is some(:invalid) { return true }
+  if got.outcome is not :next {
+    return wanted.failure is some(failure)
+      and fails_alike(wanted.world, failure, got, start, site, from.counts)
+  }
+
+  changes_nothing(start, got.state, from.counts)
+    and wanted.failure is not some(:threw(_))
+    and meaning.evaluate_all(remainders, got.state, start.setting.after()) == wanted
+    and if are_settled(remainders) { are_safe(remainders, to.counts) }
+}
+
+spec fn fails_alike(
+  world: World,
+  failure: meaning.Failure,
+  got: Done,
+  start: Start,
+  site: Site,
+  counts: Counts,
+) -> Bool {
+  ends_alike(
+    start.original.in_world(world).ends(:failed(failure)),
+    got,
+    start.converted.variables,
+    site,
+    counts,
+  )
+}
+
+spec fn changes_nothing(start: Start, state: State, counts: Counts) -> Bool {
+  agree(start.original.variables, state.variables)
+    and keeps(start.converted.variables, state.variables, counts, none)
+}
+
+// It has no effects, so it doesn't matter when it's evaluated.
+pub spec fn is_settled(expression: Expression) -> Bool {
+  expression is :int(_) | :bool(_) | :text(_) | :variable(_) | :inspect(_, _)
+}
+
+pub spec fn are_settled(expressions: [Expression]) -> Bool {
+  every index in 0..expressions.size { is_settled(expressions[index]) }
+}
+
+// If it's a variable, or a part of one, then the code for later operands won't change that.
+spec fn is_safe(expression: Expression, counts: Counts) -> Bool {
+  if expression is :variable(name) | :inspect(name, _) { not is_made_up(name) or counts.has(name) }
+}
+
+spec fn are_safe(expressions: [Expression], counts: Counts) -> Bool {
+  every index in 0..expressions.size { is_safe(expressions[index], counts) }
+}
+
+// The code that sends an error value to where a `throw` would have gone.
+pub spec fn raising(error: Expression, catcher: Catcher?) -> [Statement] {
+  one = catcher else return line(:return_value(:err(error)))
+  line(:assign(one.variable, error)) + line(:leave(one.label))
+}
+
+proof fn run_in_turn(
+  first: [Statement],
+  second: [Statement],
+  third: [Statement],
+  state: State,
+  setting: Setting,
+) {
+  require first.is_prefix_of(second), second.is_prefix_of(third)
+
+  spec done = run(first, second, state, setting)
+  claim identical(
+    run(first, third, state, setting),
+    if done.outcome is :next { run(second, third, done.state, setting) } else { done },
+  )
+
+  unfold run(first, second, state, setting)
+  unfold run(first, third, state, setting)
+  unfold run(second, third, done.state, setting)
+  meaning.block_splits(third[first.size..], second.size - first.size, state, setting.after(), none)
+  prove third[first.size..][..second.size - first.size] == second[first.size..]
+  prove third[first.size..][second.size - first.size..] == third[second.size..]
+}
+
+proof fn run_one_more(
+  first: [Statement],
+  second: [Statement],
+  action: Action,
+  state: State,
+  setting: Setting,
+) {
+  require first.is_prefix_of(second)
+
+  spec done = run(first, second, state, setting)
+  claim identical(
+    run(first, second + line(action), state, setting),
+    if done.outcome is :next {
+      meaning.perform(action, done.state, setting.after(), none)
+    } else {
+      done
+    },
+  )
+
+  added = (second + line(action))[first.size..]
+  unfold run(first, second, state, setting)
+  unfold run(first, second + line(action), state, setting)
+  unfold meaning.block(added, state, setting.after(), none)
+  prove added[..added.size - 1] == second[first.size..]
+}
+
+proof fn run_raising(
+  code: [Statement],
+  error: Expression,
+  catcher: Catcher?,
+  state: State,
+  setting: Setting,
+) {
+  spec found = meaning.evaluate(error, state, setting.after())
+  spec got = run(code, code + raising(error, catcher), state, setting)
+  claim if found.answer is :failed(failure) {
+    identical(got, state.in_world(found.world).ends(:failed(failure)))
+  }
+
+  claim if found.answer is :value(:error(thrown)) {
+    identical(got, match catcher {
+      some(one) => state.in_world(found.world)
+        .set(one.variable, :error(thrown))
+        .ends(:left(meaning.Label { name: one.label }))
+      none => state.in_world(found.world).ends(:returned(:err(thrown)))
+    })
+  }
+
+  if catcher is some(one) {
+    stored = code + line(:assign(one.variable, error))
+    run_one_more(code, code, :assign(one.variable, error), state, setting)
+    run_one_more(code, stored, :leave(one.label), state, setting)
+    unfold meaning.perform(:assign(one.variable, error), state, setting.after(), none)
+    unfold meaning.perform(
+      :leave(one.label),
+      run(code, stored, state, setting).state,
+      setting.after(),
+      none,
+    )
+    prove code + raising(error, catcher) == stored + line(:leave(one.label))
+  } else {
+    run_one_more(code, code, :return_value(:err(error)), state, setting)
+    unfold meaning.perform(:return_value(:err(error)), state, setting.after(), none)
+    unfold meaning.evaluate(:err(error), state, setting.after())
+  }
+}
