@@ -3,7 +3,7 @@
 //
 // Each definition is about every start from which the two versions could run, and supposes that the
 // functions they call agree. simulation/programs.stet shows that they do.
-part simulation/expressions, simulation/unchanged
+part simulation/expressions, simulation/statements, simulation/unchanged
 
 import ./flow { Escapes }
 import ./inference
@@ -134,6 +134,15 @@ spec fn Start.at(self, original: State, converted: State) -> Start {
   Start { ..self, original, converted }
 }
 
+spec fn Start.given(self, site: Site) -> predicted.Given {
+  predicted.Given {
+    context: @setting.before(),
+    handling: @handling,
+    escapes: site.escapes,
+    caught: site.caught,
+  }
+}
+
 spec fn are_alike(original: State, converted: State) -> Bool {
   original.world == converted.world and agree(original.variables, converted.variables)
 }
@@ -193,6 +202,65 @@ spec fn run(before: [Statement], after: [Statement], state: State, setting: Sett
 
   if before.size > after.size { return state.ends(:next) }
   meaning.block(after[before.size..], state, setting.after(), none)
+}
+
+// What `code` has added since the mark does what the statements do.
+pub spec fn lowers(statements: [Statement], site: Site, from: Mark, code: [Statement]) -> Bool {
+  opaque
+
+  claim if result { from.code.is_prefix_of(code) }
+
+  from.code.is_prefix_of(code)
+    and every start: Start { lowers_at(statements, site, from, code, start) }
+}
+
+spec fn lowers_at(
+  statements: [Statement],
+  site: Site,
+  from: Mark,
+  code: [Statement],
+  start: Start,
+) -> Bool {
+  wanted = meaning.block(statements, start.original, start.setting.before(), start.handling)
+  adds_alike(wanted, site, from, code, start)
+}
+
+spec fn adds_alike(wanted: Done, site: Site, from: Mark, code: [Statement], start: Start) -> Bool {
+  got = run(from.code, code, start.converted, start.setting)
+  if start.fits(site, from.counts) {
+    ends_alike(wanted, got, start.converted.variables, site, from.counts)
+  }
+}
+
+// The same, where `code` is a whole block.
+pub spec fn lowers_block(
+  statements: [Statement],
+  code: [Statement],
+  site: Site,
+  counts: Counts,
+) -> Bool {
+  lowers(statements, site, Mark { code: [], counts }, code)
+}
+
+// The same, for one statement.
+pub spec fn lowers_action(action: Action, site: Site, from: Mark, code: [Statement]) -> Bool {
+  opaque
+
+  claim if result { from.code.is_prefix_of(code) }
+
+  from.code.is_prefix_of(code)
+    and every start: Start { lowers_action_at(action, site, from, code, start) }
+}
+
+spec fn lowers_action_at(
+  action: Action,
+  site: Site,
+  from: Mark,
+  code: [Statement],
+  start: Start,
+) -> Bool {
+  wanted = meaning.perform(action, start.original, start.setting.before(), start.handling)
+  adds_alike(wanted, site, from, code, start)
 }
 
 // The code that's added between the marks, and then the remainder, do what the expression does.
