@@ -3,7 +3,7 @@
 //
 // Each definition is about every start from which the two versions could run, and supposes that the
 // functions they call agree. simulation/programs.stet shows that they do.
-part simulation/expressions, simulation/statements, simulation/unchanged
+part simulation/expressions, simulation/statements, simulation/tries, simulation/unchanged
 
 import ./flow { Escapes }
 import ./inference
@@ -11,7 +11,9 @@ import ./meaning { Context, Done, Evaluated, Listed, State, Variables, World, is
 import ./plain
 import ./possible
 import ./predicted
-import ./syntax { Action, BinaryOperator, Expression, Kinds, Program, Statement, UnaryOperator }
+import ./syntax {
+  Action, BinaryOperator, Expression, Handler, Kinds, Program, Statement, UnaryOperator,
+}
 import ./values { Error, Value }
 
 // The two versions of a program.
