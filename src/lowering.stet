@@ -1,11 +1,11 @@
 // Rewrites a function so that it has no exceptions. A call that can fail gets a statement of its
 // own, and then a test. An error leaves by `return Err(…)`, or inside a `try`, by being stored and
 // breaking out to the handlers.
-import ./flow { Escapes }
+import ./flow { Escapes, Routes }
 import ./meaning
 import ./plain
 import ./possible
-import ./simulation { Catcher, Counts, Mark, Site }
+import ./simulation { Catcher, Counts, Dispatch, Mark, Names, Site }
 import ./syntax { Action, BinaryOperator, Expression, Function, Handler, Kinds, Statement, Type }
 
 pub fn lower(function: Function, kinds: Kinds, escapes: Escapes) -> Function {
@@ -18,13 +18,20 @@ pub fn lower(function: Function, kinds: Kinds, escapes: Escapes) -> Function {
 
   claim result.name == function.name and result.parameters == function.parameters
 
+  // The new body makes the same calls and prints the same, and returns what the old one returned or
+  // threw.
+  spec site = simulation.top(kinds, escapes, lets_error_escape)
+  claim simulation.replaces_body(function.body, result.body, site)
+
   returns_result = flow.can_fail(function.name, escapes)
   var lowering = Lowering { kinds, escapes, returns_result }
   var body = lowering.block(function.body, Scope {})
+  spec lowered = body.statements
   if returns_result and flow.of_block(function.body, escapes, Set()).can_finish() {
     body.add(:return_value(:ok(none)))
   }
 
+  proof simulation.whole_body(function.body, lowered, body.statements, site)
   returns: Type = if returns_result { :result(function.returns) } else { function.returns }
   Function { ..function, returns, body: body.statements }
 }
@@ -60,8 +67,7 @@ spec fn Lowering.site(self, scope: Scope) -> Site {
 }
 
 spec fn catcher_of(owner: Try?) -> Catcher? {
-  this = owner else return none
-  Catcher { variable: this.variable(), label: this.body_label() }
+  if owner is some(this) { this.names().catcher } else { none }
 }
 
 // One of a function's `try` statements, which has its own variable and labels.
@@ -70,6 +76,10 @@ data Try { number: Size }
 fn Try.variable(self) -> Text { "_error{@number}" }
 fn Try.body_label(self) -> Text { "try{@number}" }
 fn Try.end_label(self) -> Text { "done{@number}" }
+
+spec fn Try.names(self) -> Names {
+  Names { catcher: Catcher { variable: @variable(), label: @body_label() }, end: @end_label() }
+}
 
 // An error from here goes to `catcher`, or if that's none, to the caller. `handling` is the `try`
 // whose handler this is in, and `caught` has the kinds that reach that handler.
@@ -94,6 +104,13 @@ fn Code.raise(edit self, take error: Expression, scope: Scope) {
 }
 
 fn Lowering.block(edit self, statements: [Statement], scope: Scope) -> Code {
+  claim simulation.lowers_block(
+    statements,
+    result.statements,
+    (old self).site(scope),
+    (old self).counts(),
+  )
+
   var code = Code {}
   @statements(statements, scope, edit code)
   code
@@ -102,62 +119,133 @@ fn Lowering.block(edit self, statements: [Statement], scope: Scope) -> Code {
 // Leaves out statements that can't be reached. The inference didn't count their errors, so there
 // may be nowhere to send those.
 fn Lowering.statements(edit self, statements: [Statement], scope: Scope, edit code: Code) {
-  for statement in statements {
+  spec site = (old self).site(scope)
+  spec from = (old self).mark(old code)
+  claim simulation.lowers(statements, site, from, code.statements)
+
+  proof simulation.no_statements(site, from)
+  for index, statement in statements {
+    invariant simulation.lowers(statements[..index], site, from, code.statements)
+
+    spec middle = @mark(code)
     @action(statement.action, scope, edit code)
-    if not flow.of_statement(statement, @escapes, scope.caught).can_finish() { return }
+    proof simulation.next_statement(statements, index, site, from, middle, code.statements)
+    if not flow.of_statement(statement, @escapes, scope.caught).can_finish() {
+      proof simulation.dead_end(statements, index, site, from, code.statements)
+      return
+    }
   }
 }
 
 fn Lowering.action(edit self, action: Action, scope: Scope, edit code: Code) {
+  spec site = (old self).site(scope)
+  spec from = (old self).mark(old code)
+  claim simulation.lowers_action(action, site, from, code.statements)
+
   match action {
-    :comment(_) | :break_loop | :continue_loop => code.add(action)
-    :define(variable, value) => code.add(:define(variable, @expression(value, scope, edit code)))
-    :assign(variable, value) => code.add(:assign(variable, @expression(value, scope, edit code)))
+    :comment(_) | :break_loop | :continue_loop => {
+      proof simulation.kept_action(action, site, from)
+      code.add(action)
+    }
+    :define(variable, value) | :assign(variable, value) => {
+      remainder = @expression(value, scope, edit code)
+      proof simulation.simple(action, value, remainder, site, from, @mark(code))
+      code.add(
+        if action is :define(_, _) {
+          :define(variable, remainder)
+        } else {
+          :assign(variable, remainder)
+        }
+      )
+    }
     :evaluate(call) => {
       // If the call can fail, it's been made by now, and all that remains is its unwanted value.
       remainder = @expression(call, scope, edit code)
-      if remainder is :call(_, _) { code.add(:evaluate(remainder)) }
+      if remainder is :call(_, _) {
+        proof simulation.simple(action, call, remainder, site, from, @mark(code))
+        code.add(:evaluate(remainder))
+      } else {
+        proof simulation.dropped_value(call, remainder, site, from, @mark(code))
+      }
     }
     :branch(condition, then, otherwise) => {
       tested = @expression(condition, scope, edit code)
-      code.add(:branch(tested, @block(then, scope).statements, @block(otherwise, scope).statements))
+      spec middle = @mark(code)
+      new_then = @block(then, scope).statements
+      spec later = @counts()
+      new_otherwise = @block(otherwise, scope).statements
+      proof simulation.branch(
+        condition, then, otherwise, tested, new_then, new_otherwise, site, from, middle, later,
+      )
+      code.add(:branch(tested, new_then, new_otherwise))
     }
-    :repeat(condition, body) => code.add(@repeat(condition, body, scope))
-    :return_value(value) => code.add(:return_value(@returned(value, scope, edit code)))
-    :throw(kind, arguments) =>
-      code.raise(:new_error(kind, @operands(arguments, scope, edit code)), scope)
+    :repeat(condition, body) => @repeat(condition, body, scope, edit code)
+    :return_value(none) => {
+      proof simulation.bare_return(site, from)
+      code.add(:return_value(if @returns_result { :ok(none) } else { none }))
+    }
+    :return_value(some(value)) => @return_value(value, scope, edit code)
+    :throw(kind, arguments) => {
+      remainders = @operands(arguments, scope, edit code)
+      proof simulation.throw(kind, arguments, remainders, site, from, @mark(code))
+      code.raise(:new_error(kind, remainders), scope)
+    }
     :rethrow => {
       handling = scope.handling else panic("the checker found a handler around this")
+      proof simulation.rethrow(handling.variable(), site, from)
       code.raise(:variable(handling.variable()), scope)
     }
-    :attempt(body, handlers) => code.add(@attempt(body, handlers, scope))
+    :attempt(body, handlers) => @attempt(body, handlers, scope, edit code)
     :declare_error(_) | :block(_, _) | :leave(_) => panic("only original scripts are lowered")
   }
 }
 
-fn Lowering.returned(edit self, value: Expression?, scope: Scope, edit code: Code) -> Expression? {
-  expression = value else return if @returns_result { :ok(none) } else { none }
+fn Lowering.return_value(edit self, value: Expression, scope: Scope, edit code: Code) {
+  spec site = (old self).site(scope)
+  spec from = (old self).mark(old code)
+  claim simulation.lowers_action(:return_value(value), site, from, code.statements)
 
   // With no handler in the way, the callee's result is this function's, whichever it holds.
-  if expression is :call(function, arguments)
+  if value is :call(function, arguments)
+      and @returns_result
       and scope.catcher is none
       and flow.can_fail(function, @escapes) {
-    return :call(function, @operands(arguments, scope, edit code))
+    remainders = @operands(arguments, scope, edit code)
+    proof simulation.tail_call(function, arguments, remainders, site, from, @mark(code))
+    return code.add(:return_value(:call(function, remainders)))
   }
 
-  remainder = @expression(expression, scope, edit code)
-  if @returns_result { :ok(remainder) } else { remainder }
+  remainder = @expression(value, scope, edit code)
+  proof simulation.simple(:return_value(value), value, remainder, site, from, @mark(code))
+  code.add(:return_value(if @returns_result { :ok(remainder) } else { remainder }))
 }
 
 // A condition that can fail moves to the top of the body, where `continue` comes back to it.
-fn Lowering.repeat(edit self, condition: Expression, body: [Statement], scope: Scope) -> Action {
-  if not @can_fail(condition) { return :repeat(condition, @block(body, scope).statements) }
+fn Lowering.repeat(
+  edit self,
+  condition: Expression,
+  body: [Statement],
+  scope: Scope,
+  edit code: Code,
+) {
+  spec site = (old self).site(scope)
+  spec from = (old self).mark(old code)
+  claim simulation.lowers_action(:repeat(condition, body), site, from, code.statements)
+
+  if not @can_fail(condition) {
+    new_body = @block(body, scope).statements
+    proof simulation.plain_loop(condition, body, new_body, site, from)
+    return code.add(:repeat(condition, new_body))
+  }
 
   var turn = Code {}, stop = Code {}
   stop.add(:break_loop)
-  turn.add_if(:unary(:invert, @expression(condition, scope, edit turn)), stop)
+  remainder = @expression(condition, scope, edit turn)
+  spec (tested, middle) = (remainder, @mark(turn))
+  turn.add_if(:unary(:invert, remainder), stop)
   @statements(body, scope, edit turn)
-  :repeat(:bool(true), turn.statements)
+  proof simulation.tested_loop(condition, body, tested, middle, turn.statements, site, from)
+  code.add(:repeat(:bool(true), turn.statements))
 }
 
 // The new code has this shape, without the parts that can't be reached:
@@ -167,51 +255,153 @@ fn Lowering.repeat(edit self, condition: Expression, body: [Statement], scope: S
 //     if _error1 is Kind { HANDLER  break done1; }
 //     PASS THE ERROR ON
 //   }
-fn Lowering.attempt(edit self, body: [Statement], handlers: [Handler], scope: Scope) -> Action {
+fn Lowering.attempt(
+  edit self,
+  body: [Statement],
+  handlers: [Handler],
+  scope: Scope,
+  edit code: Code,
+) {
+  spec site = (old self).site(scope)
+  spec from = (old self).mark(old code)
+  claim simulation.lowers_action(:attempt(body, handlers), site, from, code.statements)
+
   exits = flow.of_block(body, @escapes, scope.caught)
   routes = flow.route(exits.errors, handlers)
-  last_used = routes.caught.find_last_where(caught => not caught.is_empty())
-    else return :block(none, @block(body, scope).statements)
+  if routes.caught.all(caught => caught.is_empty()) {
+    new_body = @block(body, scope).statements
+    proof simulation.unused_handlers(body, handlers, new_body, site, from)
+    return code.add(:block(none, new_body))
+  }
 
   @tries += 1
   this = Try { number: @tries }
+  spec counts = @counts()
   var guarded = @block(body, Scope { ..scope, catcher: this })
+  spec lowered = guarded.statements
   if exits.can_finish() { guarded.add(:leave(this.end_label())) }
+  spec closed = guarded.statements
 
-  var code = Code {}
-  code.add(:declare_error(this.variable()))
-  code.add(:block(this.body_label(), guarded.statements))
+  var whole = Code {}
+  whole.add(:declare_error(this.variable()))
+  whole.add(:block(this.body_label(), guarded.statements))
+  spec dispatch = Dispatch {
+    handlers,
+    errors: exits.errors.keys(),
+    names: this.names(),
+    site,
+    head: Mark { code: whole.statements, counts },
+  }
+
+  prove simulation.guards(dispatch, body, lowered, closed, from.counts)
+
+  @handlers(handlers, routes, this, scope, edit whole, proof_only(dispatch))
+  spec handled = whole.statements
+  if not routes.uncaught.is_empty() { whole.raise(:variable(this.variable()), scope) }
+  proof simulation.whole_try(dispatch, body, lowered, closed, handled, whole.statements, from)
+  code.add(:block(this.end_label(), whole.statements))
+}
+
+fn Lowering.handlers(
+  edit self,
+  handlers: [Handler],
+  routes: Routes,
+  owner: Try,
+  scope: Scope,
+  edit code: Code,
+  dispatch: ProofOnly<Dispatch>,
+) {
+  proved require dispatch.handlers == handlers
+    and dispatch.names == owner.names()
+    and dispatch.has_own_end()
+  proved require identical(dispatch.site, @site(scope))
+  proved require dispatch.head.code == code.statements and dispatch.head.counts.is_within(@counts())
+  proved require are_routes_of(routes, dispatch)
+  claim simulation.dispatches(dispatch, handlers.size, code.statements)
+
+  proof simulation.no_handlers(dispatch)
   for index, handler in handlers {
+    invariant simulation.dispatches(dispatch, index, code.statements)
+
     caught = routes.caught[index]
-    if caught.is_empty() { continue }
+    prove dispatch.sends(index, caught.keys())
+    spec (before, counts) = (code.statements, @counts())
+    if caught.is_empty() {
+      proof simulation.unreached_handler(dispatch, index, before)
+      continue
+    }
 
     // A handler's own errors go to the enclosing `try`, and not to the handlers beside it.
-    var handling = @handler(handler, this, Scope { catcher: scope.catcher, handling: this, caught })
-    if handler.kind is some(kind) and (index < last_used or not routes.uncaught.is_empty()) {
+    var handling =
+      @handler(handler, owner, Scope { catcher: scope.catcher, handling: owner, caught })
+    spec lowered = handling.statements
+    prove simulation.is_next_handler(dispatch, index, caught.keys(), lowered, counts)
+    is_last =
+      routes.uncaught.is_empty() and routes.caught[index + 1..].all(later => later.is_empty())
+    if handler.kind is some(kind) and not is_last {
       if flow.of_block(handler.body, @escapes, caught).can_finish() {
-        handling.add(:leave(this.end_label()))
+        handling.add(:leave(owner.end_label()))
       }
 
-      code.add_if(:inspect(this.variable(), :is_kind(kind)), handling)
+      proof simulation.tested_handler(
+        dispatch,
+        index,
+        kind,
+        caught.keys(),
+        lowered,
+        handling.statements,
+        counts,
+        before,
+      )
+      code.add_if(:inspect(owner.variable(), :is_kind(kind)), handling)
     } else {
+      prove every kind: Text {
+        if dispatch.errors.has(kind) and meaning.handler_for(handlers, kind) is some(later) {
+          routes.caught[later].has(kind) and later <= index
+        }
+      }
+
       code.add(:comment("// Only {caught.keys().sorted().join(" or ")} can get here."))
+      proof simulation.last_handler(
+        dispatch,
+        index,
+        caught.keys(),
+        lowered,
+        counts,
+        before,
+        code.statements,
+      )
       code.statements.append(handling.statements)
     }
   }
+}
 
-  if not routes.uncaught.is_empty() { code.raise(:variable(this.variable()), scope) }
-  :block(this.end_label(), code.statements)
+spec fn are_routes_of(routes: Routes, dispatch: Dispatch) -> Bool {
+  routes.caught.size == dispatch.handlers.size
+    and (every index in 0..routes.caught.size {
+      dispatch.sends(index, routes.caught[index].keys())
+    })
+    and routes.uncaught.is_empty() == dispatch.is_closed(dispatch.handlers.size)
 }
 
 fn Lowering.handler(edit self, handler: Handler, owner: Try, scope: Scope) -> Code {
+  proved require scope.handling == owner
+  spec site = (old self).site(scope)
+  claim simulation.lowers_handler(handler, result.statements, site, (old self).counts())
+
   var code = Code {}
   if handler.kind is some(kind) {
     for index, name in handler.bindings {
+      invariant code.statements.size == index
+        and simulation.binds(handler, owner.variable(), @kinds, code.statements)
+
       code.add(:define(name, :inspect(owner.variable(), :field(kind, @kinds[kind][index].name))))
     }
   }
 
+  spec middle = @mark(code)
   @statements(handler.body, scope, edit code)
+  proof simulation.bound_handler(handler, owner.variable(), site, middle, code.statements)
   code
 }
 
@@ -256,7 +446,7 @@ fn Lowering.expression(
 fn Lowering.call(
   edit self,
   function: Text,
-  arguments: List<Expression>,
+  arguments: [Expression],
   scope: Scope,
   edit code: Code,
 ) -> Expression {

@@ -3,7 +3,11 @@
 //
 // Each definition is about every start from which the two versions could run, and supposes that the
 // functions they call agree. simulation/programs.stet shows that they do.
-part simulation/expressions, simulation/statements, simulation/tries, simulation/unchanged
+part simulation/expressions
+part simulation/functions
+part simulation/statements
+part simulation/tries
+part simulation/unchanged
 
 import ./flow { Escapes }
 import ./inference
