@@ -3,13 +3,15 @@
 import ./flow { Escapes }
 import ./inference
 import ./lowering
+import ./meaning
 import ./mistake { Mistake }
 import ./plain
 import ./possible
 import ./printer
 import ./script { Script }
+import ./simulation
 import ./survey
-import ./syntax { Function }
+import ./syntax { Function, Program }
 
 // The new version of each function that's replaced, by its name.
 type Rewritten = Map<Text, Function>
@@ -39,18 +41,80 @@ fn rewrite(original: Script) -> Rewritten {
     has_right_signature(result.get(name) else function, function, original.escapes)
   }
 
+  // The program that has the new functions does what the original does, wherever it's stopped.
+  claim every converted: Program {
+    every max_steps: Size {
+      if is_made_from(converted, original.program, result) {
+        meaning.runs_alike(original.program, converted, max_steps)
+      }
+    }
+  }
+
   var rewritten = Rewritten()
   for name, function in original.program.functions {
+    invariant every done, _ in rewritten { not _rest.has(done) }
+    invariant every done, before in original.program.functions {
+      _rest.has(done) or stands_in(rewritten.get(done) else before, before, original)
+    }
+
     if needs_rewriting(function, original.escapes) {
       rewritten[name] = lowering.lower(function, original.program.kinds, original.escapes)
     } else {
       prove every kind: Text { not possible.is_listed(original.escapes, name, kind) } by {
         inference.has_a_source(original.program, original.escapes, name, kind)
       }
+
+      proof simulation.kept_body(
+        function.body,
+        simulation.top(original.program.kinds, original.escapes, false),
+      )
     }
   }
 
+  proof runs_alike(original, rewritten)
   rewritten
+}
+
+// It's the original, with each of the new functions in place of the old one.
+spec fn is_made_from(converted: Program, original: Program, rewritten: Rewritten) -> Bool {
+  identical(converted.kinds, original.kinds) and every name: Text {
+    converted.functions.get(name)
+      == if original.functions.get(name) is some(function) {
+        some(rewritten.get(name) else function)
+      } else {
+        none
+      }
+  }
+}
+
+spec fn stands_in(new: Function, function: Function, original: Script) -> Bool {
+  can_fail = possible.can_fail(original.escapes, function.name)
+  site = simulation.top(original.program.kinds, original.escapes, can_fail)
+  new.parameters == function.parameters and simulation.replaces_body(function.body, new.body, site)
+}
+
+proof fn runs_alike(original: Script, rewritten: Rewritten) {
+  require every name, function in original.program.functions {
+    stands_in(rewritten.get(name) else function, function, original)
+  }
+
+  claim every converted: Program {
+    every max_steps: Size {
+      if is_made_from(converted, original.program, rewritten) {
+        meaning.runs_alike(original.program, converted, max_steps)
+      }
+    }
+  } by {
+    prove every name: Text {
+      every kind: Text {
+        if possible.is_listed(original.escapes, name, kind) { original.program.functions.has(name) }
+      }
+    } by {
+      inference.has_a_source(original.program, original.escapes, name, kind)
+    }
+
+    simulation.whole_program(original.program, converted, original.escapes, max_steps)
+  }
 }
 
 spec fn has_right_signature(new: Function, function: Function, escapes: Escapes) -> Bool {

@@ -52,7 +52,7 @@ pub spec fn State.ends(self, outcome: Outcome) -> Done { Done { state: self, out
 pub spec fn World.stepped(self) -> World { World { output: @output, steps_left: @steps_left - 1 } }
 
 // The limit on calls in progress, from NOTES.md.
-const max_calls = 5000
+pub const max_calls = 5000
 
 pub spec fn run(program: Program, dialect: Dialect, max_steps: Int) -> Evaluated {
   world = World { output: [], steps_left: max_steps }
@@ -63,6 +63,12 @@ pub spec fn run(program: Program, dialect: Dialect, max_steps: Int) -> Evaluated
     (:engine, :value(:err(error))) => :failed(:threw(error))
     else => :failed(:invalid)
   })
+}
+
+// Both print the same things in the same order, and end the same way, after as many steps.
+pub spec fn runs_alike(original: Program, converted: Program, max_steps: Int) -> Bool {
+  wanted = run(original, :original, max_steps)
+  wanted.answer is :failed(:invalid) or run(converted, :engine, max_steps) == wanted
 }
 
 pub spec fn call(name: Text, arguments: [Value], world: World, context: Context) -> Evaluated {

@@ -5,6 +5,7 @@
 // functions they call agree. simulation/programs.stet shows that they do.
 part simulation/expressions
 part simulation/functions
+part simulation/programs
 part simulation/statements
 part simulation/tries
 part simulation/unchanged
