@@ -1,5 +1,6 @@
 import ./interpreter
 import ./random_scripts
+import ./syntax { Expression, Statement }
 
 test "everything but the functions that involve errors stays as it was" {
   before = "// Keep.\r\nerror  A;\nfn   safe( n:Int )->Int\{ return ((n)) ; // é\n print(1); }  "
@@ -73,5 +74,52 @@ test "random scripts give the value of a call that can fail to each built-in fun
     expect lines.any(
       line => line.cut_text("{builtin.name}(").1 is some(rest) and rest.contains(".value")
     )
+  }
+}
+
+// Gives a tree the form that it has when its text is read back, apart from its positions. The only
+// change is that a minus sign becomes part of the number after it.
+fn normalized(statements: [Statement]) -> List<Statement> {
+  statements.map(statement => Statement {
+    at: 0,
+    action: match statement.action {
+      :define(variable, value) => :define(variable, signed(value))
+      :assign(variable, value) => :assign(variable, signed(value))
+      :evaluate(call) => :evaluate(signed(call))
+      :branch(condition, then, otherwise) =>
+        :branch(signed(condition), normalized(then), normalized(otherwise))
+      :repeat(condition, body) => :repeat(signed(condition), normalized(body))
+      :return_value(some(value)) => :return_value(signed(value))
+      :block(label, body) => :block(label, normalized(body))
+      else => statement.action
+    },
+  })
+}
+
+fn signed(expression: Expression) -> Expression {
+  match expression {
+    :unary(:negate, inner) if signed(inner) is :int(number) and number >= 0 => :int(-number)
+    :unary(operator, inner) => :unary(operator, signed(inner))
+    :binary(operator, left, right) => :binary(operator, signed(left), signed(right))
+    :call(function, arguments) => :call(function, arguments.map(each => signed(each)))
+    :new_error(kind, arguments) => :new_error(kind, arguments.map(each => signed(each)))
+    :ok(some(value)) => :ok(signed(value))
+    :err(error) => :err(signed(error))
+    else => expression
+  }
+}
+
+// The proof is about the trees, and a run only covers one path through their text.
+test "the new text reads back as the very program that the proof is about" (seed: u64) {
+  original = script.load(random_scripts.from_seed(seed))
+  rewritten = rewrite(original)
+  converted = convert(original).program
+  expect converted.kinds == original.program.kinds
+  expect converted.functions.keys() == original.program.functions.keys()
+  for name, function in original.program.functions {
+    wanted = rewritten.get(name) else function
+    found = converted.functions[name]
+    expect found.parameters == wanted.parameters and found.returns == wanted.returns
+    expect normalized(found.body) == normalized(wanted.body)
   }
 }
