@@ -52,11 +52,6 @@ fn rewrite(original: Script) -> Rewritten {
 
   var rewritten = Rewritten()
   for name, function in original.program.functions {
-    invariant every done, _ in rewritten { not _rest.has(done) }
-    invariant every done, before in original.program.functions {
-      _rest.has(done) or stands_in(rewritten.get(done) else before, before, original)
-    }
-
     if needs_rewriting(function, original.escapes) {
       rewritten[name] = lowering.lower(function, original.program.kinds, original.escapes)
     } else {

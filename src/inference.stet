@@ -173,8 +173,6 @@ pub proof fn has_a_source(program: Program, escapes: Escapes, name: Text, kind: 
     possible.block_grows(function.body, fewer, [], escapes, [])
     if other == name { plain.block_never_throws(function.body, escapes, thrown) }
   }
-
-  prove is_complete(program, fewer)
 }
 
 spec fn without(escapes: Escapes, name: Text) -> Escapes {

@@ -220,7 +220,6 @@ fn Machine.block(
     )
 
     proof meaning.block_splits(statements, index + 1, start, outer.meant(@script), outer.error())
-    proof unfold meaning.block(statements[..index + 1], start, outer.meant(@script), outer.error())
     outcome = @statement(statement, edit variables, context)
     if outcome is not :next { return outcome }
   }
@@ -325,13 +324,6 @@ fn Machine.repeat(
         meaning.repeat(condition, body, @state(variables), context.meant(@script), context.error()),
       )
 
-    proof unfold meaning.repeat(
-      condition,
-      body,
-      @state(variables),
-      context.meant(@script),
-      context.error(),
-    )
     @step()
     if not @evaluate(condition, variables, context).as_bool() { return :next }
     outcome = @block(body, edit variables, context)
@@ -473,7 +465,6 @@ fn Machine.evaluate_all(
     )
 
     proof meaning.list_stops(expressions, index + 1, start, context.meant(@script))
-    proof unfold meaning.evaluate_all(expressions[..index + 1], start, context.meant(@script))
     results.push(@evaluate(expression, variables, context))
   }
 

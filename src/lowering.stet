@@ -326,10 +326,7 @@ fn Lowering.handlers(
     caught = routes.caught[index]
     prove dispatch.sends(index, caught.keys())
     spec (before, counts) = (code.statements, @counts())
-    if caught.is_empty() {
-      proof simulation.unreached_handler(dispatch, index, before)
-      continue
-    }
+    if caught.is_empty() { continue }
 
     // A handler's own errors go to the enclosing `try`, and not to the handlers beside it.
     var handling =
@@ -392,9 +389,6 @@ fn Lowering.handler(edit self, handler: Handler, owner: Try, scope: Scope) -> Co
   var code = Code {}
   if handler.kind is some(kind) {
     for index, name in handler.bindings {
-      invariant code.statements.size == index
-        and simulation.binds(handler, owner.variable(), @kinds, code.statements)
-
       code.add(:define(name, :inspect(owner.variable(), :field(kind, @kinds[kind][index].name))))
     }
   }
@@ -432,11 +426,7 @@ fn Lowering.expression(
   }
 
   match expression {
-    :unary(operator, inner) => {
-      remainder = @expression(inner, scope, edit code)
-      proof simulation.unary(operator, inner, remainder, site, from, @mark(code))
-      :unary(operator, remainder)
-    }
+    :unary(operator, inner) => :unary(operator, @expression(inner, scope, edit code))
     :binary(operator, left, right) => @binary(operator, left, right, scope, edit code)
     :call(function, arguments) => @call(function, arguments, scope, edit code)
     else => panic("nothing else in an original script contains a call")
@@ -555,6 +545,7 @@ fn Lowering.operands(
   var remainders = List<Expression>()
   proof simulation.kept_operands([], site, from)
   for index, operand in operands {
+    // The operands so far are dealt with, and none that a later call moves ahead of has any effect.
     invariant simulation.computes_all(operands[..index], remainders, site, from, @mark(code))
     invariant index > last_fallible or simulation.are_settled(remainders)
 

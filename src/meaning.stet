@@ -505,10 +505,7 @@ pub proof fn block_splits(
 
   if at < statements.size {
     block_splits(statements[..statements.size - 1], at, state, context, handling)
-    unfold block(statements, state, context, handling)
   }
-
-  unfold block(statements[at..], first.state, context, handling)
 }
 
 pub proof fn list_stops(expressions: [Expression], at: Int, state: State, context: Context) {
@@ -520,7 +517,6 @@ pub proof fn list_stops(expressions: [Expression], at: Int, state: State, contex
 
   if at < expressions.size {
     list_stops(expressions[..expressions.size - 1], at, state, context)
-    unfold evaluate_all(expressions, state, context)
   }
 }
 

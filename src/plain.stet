@@ -44,13 +44,4 @@ pub proof fn block_never_throws(statements: [Statement], escapes: Escapes, kind:
 proof fn statement_never_throws(code: Statement, escapes: Escapes, kind: Text) {
   require statement(code, escapes)
   claim not possible.statement_exit(code, :error(kind), escapes, [])
-
-  match code.action {
-    :block(_, body) | :repeat(_, body) => block_never_throws(body, escapes, kind)
-    :branch(_, then, otherwise) => {
-      block_never_throws(then, escapes, kind)
-      block_never_throws(otherwise, escapes, kind)
-    }
-    else => {}
-  }
 }

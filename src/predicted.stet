@@ -83,16 +83,8 @@ pub proof fn statement(code: Statement, state: State, given: Given) {
     possible.statement_exit(code, exit, given.escapes, given.caught)
   }
 
-  unfold meaning.perform(code.action, state, given.context, given.handling)
   match code.action {
-    :define(_, value) | :assign(_, value) | :evaluate(value) | :return_value(some(value)) =>
-      expression(value, state, given.context, given.escapes)
-    :branch(condition, then, otherwise) => {
-      expression(condition, state, given.context, given.escapes)
-      tested = state.in_world(meaning.evaluate(condition, state, given.context).world)
-      block(then, tested, given)
-      block(otherwise, tested, given)
-    }
+    :branch(condition, _, _) => expression(condition, state, given.context, given.escapes)
     :repeat(condition, body) => repeat(condition, body, state, given)
     :throw(_, arguments) => expressions(arguments, state, given.context, given.escapes)
     :attempt(body, handlers) => attempt(body, handlers, state, given)
@@ -157,7 +149,6 @@ pub proof fn handler(code: Handler, error: Error, state: State, given: Given) {
     possible.block_exit(code.body, exit, given.escapes, given.caught)
   }
 
-  unfold meaning.handle(code, error, state, given.context)
   variables = meaning.bound(code.bindings, error.fields, state.variables)
   block(code.body, State { variables, world: state.world }, given)
 }
@@ -169,7 +160,6 @@ pub proof fn expression(code: Expression, state: State, context: Context, escape
     possible.throws(code, error.kind, escapes)
   }
 
-  unfold meaning.evaluate(code, state, context)
   match code {
     :unary(_, inner) | :ok(some(inner)) | :err(inner) => expression(inner, state, context, escapes)
     :binary(_, left, right) => {
@@ -186,7 +176,6 @@ pub proof fn expression(code: Expression, state: State, context: Context, escape
       found = meaning.evaluate_all(arguments, state, context)
       call(name, found.values, found.world, context, escapes)
     }
-    :new_error(_, arguments) => expressions(arguments, state, context, escapes)
     else => {}
   }
 }
@@ -198,7 +187,6 @@ proof fn expressions(code: [Expression], state: State, context: Context, escapes
     possible.any_throws(code, error.kind, escapes)
   }
 
-  unfold meaning.evaluate_all(code, state, context)
   if code.last() is some(last) {
     earlier = code[..code.size - 1]
     expressions(earlier, state, context, escapes)

@@ -71,9 +71,6 @@ pub proof fn count_falls(program: Program, before: Escapes, after: Escapes, name
       unlisted(kinds, name, after) < unlisted(kinds, name, before)
     }
   }
-
-  unfold count(program, after)
-  unfold count(program, before)
 }
 
 // The lemmas below say that code can't throw a kind that's in none of its `throw` statements, that
@@ -97,16 +94,7 @@ proof fn statement_lacks(statement: Statement, kind: Text, escapes: Escapes, cau
   match statement.action {
     :define(_, value) | :assign(_, value) | :evaluate(value) | :return_value(some(value)) =>
       expression_lacks(value, kind, escapes)
-    :branch(condition, then, otherwise) => {
-      expression_lacks(condition, kind, escapes)
-      block_lacks(then, kind, escapes, caught)
-      block_lacks(otherwise, kind, escapes, caught)
-    }
-    :repeat(condition, body) => {
-      expression_lacks(condition, kind, escapes)
-      block_lacks(body, kind, escapes, caught)
-    }
-    :block(_, body) => block_lacks(body, kind, escapes, caught)
+    :branch(condition, _, _) | :repeat(condition, _) => expression_lacks(condition, kind, escapes)
     :throw(_, arguments) => prove every index in 0..arguments.size {
       not possible.throws(arguments[index], kind, escapes)
     } by {
@@ -120,8 +108,6 @@ proof fn statement_lacks(statement: Statement, kind: Text, escapes: Escapes, cau
             not possible.block_exit(handlers[index].body, :error(kind), escapes, kinds)
           }
         }
-      } by {
-        block_lacks(handlers[index].body, kind, escapes, kinds)
       }
     }
     else => {}

@@ -1,5 +1,5 @@
 // Defines what it means for new code to do what the original does. The claims in lowering.stet use
-// these words, and each of its rewrites has a lemma in one of this module's parts.
+// these words, and this module's parts have the lemmas for its rewrites.
 //
 // Each definition is about every start from which the two versions could run, and supposes that the
 // functions they call agree. simulation/programs.stet shows that they do.
@@ -16,9 +16,7 @@ import ./meaning { Context, Done, Evaluated, Listed, State, Variables, World, is
 import ./plain
 import ./possible
 import ./predicted
-import ./syntax {
-  Action, BinaryOperator, Expression, Handler, Kinds, Program, Statement, UnaryOperator,
-}
+import ./syntax { Action, BinaryOperator, Expression, Handler, Kinds, Program, Statement }
 import ./values { Error, Value }
 
 // The two versions of a program.
@@ -408,12 +406,7 @@ proof fn run_in_turn(
     if done.outcome is :next { run(second, third, done.state, setting) } else { done },
   )
 
-  unfold run(first, second, state, setting)
-  unfold run(first, third, state, setting)
-  unfold run(second, third, done.state, setting)
   meaning.block_splits(third[first.size..], second.size - first.size, state, setting.after(), none)
-  prove third[first.size..][..second.size - first.size] == second[first.size..]
-  prove third[first.size..][second.size - first.size..] == third[second.size..]
 }
 
 proof fn run_one_more(
@@ -434,12 +427,6 @@ proof fn run_one_more(
       done
     },
   )
-
-  added = (second + line(action))[first.size..]
-  unfold run(first, second, state, setting)
-  unfold run(first, second + line(action), state, setting)
-  unfold meaning.block(added, state, setting.after(), none)
-  prove added[..added.size - 1] == second[first.size..]
 }
 
 proof fn run_raising(
@@ -468,17 +455,6 @@ proof fn run_raising(
     stored = code + line(:assign(one.variable, error))
     run_one_more(code, code, :assign(one.variable, error), state, setting)
     run_one_more(code, stored, :leave(one.label), state, setting)
-    unfold meaning.perform(:assign(one.variable, error), state, setting.after(), none)
-    unfold meaning.perform(
-      :leave(one.label),
-      run(code, stored, state, setting).state,
-      setting.after(),
-      none,
-    )
     prove code + raising(error, catcher) == stored + line(:leave(one.label))
-  } else {
-    run_one_more(code, code, :return_value(:err(error)), state, setting)
-    unfold meaning.perform(:return_value(:err(error)), state, setting.after(), none)
-    unfold meaning.evaluate(:err(error), state, setting.after())
   }
 }

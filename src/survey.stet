@@ -25,14 +25,7 @@ fn Survey.block(edit self, statements: [Statement]) {
     @is_plain(escapes) == ((old self).is_plain(escapes) and plain.block(statements, escapes))
   }
 
-  for index, statement in statements {
-    invariant every escapes: Escapes {
-      @is_plain(escapes)
-        == ((old self).is_plain(escapes) and plain.block(statements[..index], escapes))
-    }
-
-    @statement(statement)
-  }
+  for statement in statements { @statement(statement) }
 }
 
 fn Survey.statement(edit self, statement: Statement) {
@@ -93,12 +86,5 @@ fn Survey.expressions(edit self, expressions: [Expression]) {
     @is_plain(escapes) == ((old self).is_plain(escapes) and plain.expressions(expressions, escapes))
   }
 
-  for index, expression in expressions {
-    invariant every escapes: Escapes {
-      @is_plain(escapes)
-        == ((old self).is_plain(escapes) and plain.expressions(expressions[..index], escapes))
-    }
-
-    @expression(expression)
-  }
+  for expression in expressions { @expression(expression) }
 }

@@ -1,4 +1,4 @@
-// A lemma for each way in which an expression is rewritten.
+// The lemmas for rewriting an expression.
 part of simulation
 
 // These two pick out what a definition says about one start.
@@ -13,8 +13,6 @@ proof fn use_computes(
 ) {
   require computes(expression, remainder, site, from, to)
   claim computes_at(expression, remainder, site, from, to, start)
-
-  unfold computes(expression, remainder, site, from, to)
 }
 
 proof fn use_computes_all(
@@ -27,8 +25,6 @@ proof fn use_computes_all(
 ) {
   require computes_all(expressions, remainders, site, from, to)
   claim computes_all_at(expressions, remainders, site, from, to, start)
-
-  unfold computes_all(expressions, remainders, site, from, to)
 }
 
 pub proof fn kept_expression(expression: Expression, site: Site, mark: Mark) {
@@ -37,10 +33,7 @@ pub proof fn kept_expression(expression: Expression, site: Site, mark: Mark) {
 
   prove every start: Start { computes_at(expression, expression, site, mark, mark, start) } by {
     same_value(expression, start.original, start.converted, start.setting)
-    unfold meaning.evaluate(expression, start.original, start.setting.before())
   }
-
-  unfold computes(expression, expression, site, mark, mark)
 }
 
 pub proof fn kept_operands(expressions: [Expression], site: Site, mark: Mark) {
@@ -53,44 +46,7 @@ pub proof fn kept_operands(expressions: [Expression], site: Site, mark: Mark) {
     kept_operands(earlier, site, mark)
     kept_expression(last, site, mark)
     next_operand(earlier, earlier, last, last, site, mark, mark, mark)
-    prove earlier + [last] == expressions
-  } else {
-    prove every start: Start {
-      computes_all_at(expressions, expressions, site, mark, mark, start)
-    } by {
-      unfold meaning.evaluate_all(expressions, start.original, start.setting.before())
-      unfold meaning.evaluate_all(expressions, start.converted, start.setting.after())
-    }
-
-    unfold computes_all(expressions, expressions, site, mark, mark)
   }
-}
-
-pub proof fn unary(
-  operator: UnaryOperator,
-  inner: Expression,
-  remainder: Expression,
-  site: Site,
-  from: Mark,
-  to: Mark,
-) {
-  require computes(inner, remainder, site, from, to)
-
-  spec whole = Expression.unary(operator, inner)
-  spec rest = Expression.unary(operator, remainder)
-  claim computes(whole, rest, site, from, to)
-
-  prove every start: Start { computes_at(whole, rest, site, from, to, start) } by {
-    use_computes(inner, remainder, site, from, to, start)
-    unfold meaning.evaluate(whole, start.original, start.setting.before())
-    unfold meaning.evaluate(
-      rest,
-      run(from.code, to.code, start.converted, start.setting).state,
-      start.setting.after(),
-    )
-  }
-
-  unfold computes(whole, rest, site, from, to)
 }
 
 // The right operand can't fail, so it stays where it is.
@@ -112,15 +68,10 @@ pub proof fn left_operand(
   prove every start: Start { computes_at(whole, rest, site, from, to, start) } by {
     got = run(from.code, to.code, start.converted, start.setting)
     world = meaning.evaluate(left, start.original, start.setting.before()).world
-    use_computes(left, first, site, from, to, start)
-    unfold meaning.evaluate(whole, start.original, start.setting.before())
-    unfold meaning.evaluate(rest, got.state, start.setting.after())
     if got.outcome is :next {
       same_value(right, start.original.in_world(world), got.state.in_world(world), start.setting)
     }
   }
-
-  unfold computes(whole, rest, site, from, to)
 }
 
 // A remainder is put in a new variable.
@@ -142,22 +93,8 @@ pub proof fn stored(
   prove every start: Start {
     computes_at(expression, :variable(name), site, from, to, start)
   } by {
-    use_computes(expression, remainder, site, from, middle, start)
     run_one_more(from.code, middle.code, :define(name, remainder), start.converted, start.setting)
-    unfold meaning.perform(
-      :define(name, remainder),
-      run(from.code, middle.code, start.converted, start.setting).state,
-      start.setting.after(),
-      none,
-    )
-    unfold meaning.evaluate(
-      :variable(name),
-      run(from.code, to.code, start.converted, start.setting).state,
-      start.setting.after(),
-    )
   }
-
-  unfold computes(expression, :variable(name), site, from, to)
 }
 
 // A settled operand has the same value after the code for later ones has run.
@@ -177,9 +114,6 @@ proof fn stays_settled(
       and keeps(before.variables, after.variables, counts, none) {
     meaning.evaluate(operand, after, setting.after()) == after.world.gives(found.answer)
   }
-
-  unfold meaning.evaluate(operand, before, setting.after())
-  unfold meaning.evaluate(operand, after, setting.after())
 }
 
 proof fn stay_settled(
@@ -201,10 +135,8 @@ proof fn stay_settled(
   }
 
   unfold meaning.evaluate_all(operands, before, setting.after())
-  unfold meaning.evaluate_all(operands, after, setting.after())
   if operands.last() is some(last) {
     stay_settled(operands[..operands.size - 1], before, after, counts, setting)
-    stays_settled(last, before, after, counts, setting)
   }
 }
 
@@ -230,7 +162,6 @@ pub proof fn both_operands(
   prove every start: Start { computes_at(whole, rest, site, from, to, start) } by {
     halfway = run(from.code, middle.code, start.converted, start.setting).state
     end = run(middle.code, to.code, halfway, start.setting).state
-    use_computes(left, first, site, from, middle, start)
     use_computes(
       right,
       second,
@@ -242,10 +173,7 @@ pub proof fn both_operands(
     run_in_turn(from.code, middle.code, to.code, start.converted, start.setting)
     stays_settled(first, halfway, end, middle.counts, start.setting)
     unfold meaning.evaluate(whole, start.original, start.setting.before())
-    unfold meaning.evaluate(rest, end, start.setting.after())
   }
-
-  unfold computes(whole, rest, site, from, to)
 }
 
 pub spec fn is_undecided(operator: BinaryOperator, answer: Text) -> Expression {
@@ -278,7 +206,6 @@ pub proof fn short_circuit(
   prove every start: Start { computes_at(whole, :variable(answer), site, from, to, start) } by {
     after = start.setting.after()
     halfway = run(from.code, middle.code, start.converted, start.setting).state
-    use_computes(left, :variable(answer), site, from, middle, start)
     use_computes(
       right,
       second,
@@ -298,20 +225,12 @@ pub proof fn short_circuit(
     unfold meaning.evaluate(whole, start.original, start.setting.before())
     unfold meaning.evaluate(:variable(answer), halfway, after)
     unfold meaning.evaluate(:unary(:invert, :variable(answer)), halfway, after)
-    unfold meaning.perform(
-      :assign(answer, second),
-      run([], inner.code, halfway, start.setting).state,
-      after,
-      none,
-    )
     unfold meaning.evaluate(
       :variable(answer),
       run(from.code, to.code, start.converted, start.setting).state,
       after,
     )
   }
-
-  unfold computes(whole, :variable(answer), site, from, to)
 }
 
 proof fn run_if(condition: Expression, then: [Statement], state: State, setting: Setting) {
@@ -322,9 +241,6 @@ proof fn run_if(condition: Expression, then: [Statement], state: State, setting:
   claim if found.answer is :value(:bool(truth)) {
     identical(got, if truth { run([], then, tested, setting) } else { tested.ends(:next) })
   }
-
-  unfold meaning.perform(:branch(condition, then, []), state, setting.after(), none)
-  unfold meaning.block([], tested, setting.after(), none)
 }
 
 // An operand's code can only move ahead of those to its left if they're settled.
@@ -390,17 +306,8 @@ pub proof fn plain_call(
 
   prove every start: Start { computes_at(whole, rest, site, from, to, start) } by {
     found = meaning.evaluate_all(arguments, start.original, start.setting.before())
-    use_computes_all(arguments, remainders, site, from, to, start)
     calls_alike(name, found.values, found.world, start.setting)
-    unfold meaning.evaluate(whole, start.original, start.setting.before())
-    unfold meaning.evaluate(
-      rest,
-      run(from.code, to.code, start.converted, start.setting).state,
-      start.setting.after(),
-    )
   }
-
-  unfold computes(whole, rest, site, from, to)
 }
 
 // The call's result is stored in `outcome`, and tested at once.
@@ -438,13 +345,5 @@ pub proof fn tested_call(
     run_one_more(from.code, middle.code + line(store), test, start.converted, start.setting)
     run_if(:inspect(outcome, :is_err), on_error, called, start.setting)
     run_raising([], :inspect(outcome, :error), site.catcher, called, start.setting)
-    unfold meaning.evaluate(whole, start.original, start.setting.before())
-    unfold meaning.perform(store, ready, after, none)
-    unfold meaning.evaluate(:call(name, remainders), ready, after)
-    unfold meaning.evaluate(:inspect(outcome, :is_err), called, after)
-    unfold meaning.evaluate(:inspect(outcome, :error), called, after)
-    unfold meaning.evaluate(:inspect(outcome, :value), called, after)
   }
-
-  unfold computes(whole, :inspect(outcome, :value), site, from, to)
 }

@@ -40,7 +40,6 @@ pub proof fn whole_body(body: [Statement], lowered: [Statement], code: [Statemen
   claim replaces_body(body, code, site)
 
   prove every start: Start { replaces_body_at(body, code, site, start) } by {
-    end = run([], lowered, start.converted, start.setting).state
     use_lowers(
       body,
       site,
@@ -50,9 +49,5 @@ pub proof fn whole_body(body: [Statement], lowered: [Statement], code: [Statemen
     )
     predicted.block(body, start.original, start.given(site))
     run_one_more([], lowered, ending, start.converted, start.setting)
-    unfold meaning.perform(ending, end, start.setting.after(), none)
-    unfold meaning.evaluate(:ok(none), end, start.setting.after())
   }
-
-  unfold replaces_body(body, code, site)
 }

@@ -28,8 +28,6 @@ proof fn all_calls_agree(setting: Setting) {
   prove every name: Text {
     every call: Call { setting.agrees_on(name, call) }
   } by {
-    unfold meaning.call(name, call.arguments, call.world, setting.before())
-    unfold meaning.call(name, call.arguments, call.world, setting.after())
     if setting.original.functions.get(name) is some(function)
         and setting.converted.functions.get(name) is some(new) {
       site = top(setting.original.kinds, setting.escapes, possible.can_fail(setting.escapes, name))
@@ -38,7 +36,6 @@ proof fn all_calls_agree(setting: Setting) {
         world: call.world.stepped(),
       }
 
-      unfold replaces_body(function.body, new.body, site)
       prove replaces_body_at(function.body, new.body, site, Start {
         setting: inside,
         original: state,
@@ -47,8 +44,6 @@ proof fn all_calls_agree(setting: Setting) {
       })
     }
   }
-
-  unfold setting.calls_agree()
 }
 
 pub proof fn whole_program(

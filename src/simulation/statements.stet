@@ -1,4 +1,4 @@
-// A lemma for each way in which a statement is rewritten, apart from a `try`.
+// The lemmas for rewriting a statement, apart from a `try`.
 part of simulation
 
 proof fn use_lowers(
@@ -10,8 +10,6 @@ proof fn use_lowers(
 ) {
   require lowers(statements, site, from, code)
   claim lowers_at(statements, site, from, code, start)
-
-  unfold lowers(statements, site, from, code)
 }
 
 // If the first piece of code goes on, the second starts as well as the first did.
@@ -36,15 +34,7 @@ proof fn goes_on(
   }
 }
 
-pub proof fn no_statements(site: Site, from: Mark) {
-  claim lowers([], site, from, from.code)
-
-  prove every start: Start { lowers_at([], site, from, from.code, start) } by {
-    unfold meaning.block([], start.original, start.setting.before(), start.handling)
-  }
-
-  unfold lowers([], site, from, from.code)
-}
+pub proof fn no_statements(site: Site, from: Mark) { claim lowers([], site, from, from.code) }
 
 pub proof fn next_statement(
   statements: [Statement],
@@ -59,32 +49,15 @@ pub proof fn next_statement(
   require lowers_action(statements[index].action, site, middle, code)
   claim lowers(statements[..index + 1], site, from, code)
 
-  unfold lowers_action(statements[index].action, site, middle, code)
   prove every start: Start { lowers_at(statements[..index + 1], site, from, code, start) } by {
     wanted =
       meaning.block(statements[..index], start.original, start.setting.before(), start.handling)
     got = run(from.code, middle.code, start.converted, start.setting)
-    use_lowers(statements[..index], site, from, middle.code, start)
     run_in_turn(from.code, middle.code, code, start.converted, start.setting)
-    unfold meaning.block(
-      statements[..index + 1],
-      start.original,
-      start.setting.before(),
-      start.handling,
-    )
     if wanted.outcome is :next {
       goes_on(start, wanted.state, got.state, site, from.counts, middle.counts)
-      prove lowers_action_at(
-        statements[index].action,
-        site,
-        middle,
-        code,
-        start.at(wanted.state, got.state),
-      )
     }
   }
-
-  unfold lowers(statements[..index + 1], site, from, code)
 }
 
 // What follows a statement that can't finish is left out.
@@ -100,7 +73,6 @@ pub proof fn dead_end(
   claim lowers(statements, site, from, code)
 
   prove every start: Start { lowers_at(statements, site, from, code, start) } by {
-    use_lowers(statements[..index + 1], site, from, code, start)
     meaning.block_splits(
       statements,
       index + 1,
@@ -110,8 +82,6 @@ pub proof fn dead_end(
     )
     predicted.block(statements[..index + 1], start.original, start.given(site))
   }
-
-  unfold lowers(statements, site, from, code)
 }
 
 pub proof fn kept_action(action: Action, site: Site, from: Mark) {
@@ -119,14 +89,6 @@ pub proof fn kept_action(action: Action, site: Site, from: Mark) {
 
   spec code = from.code + line(action)
   claim lowers_action(action, site, from, code)
-
-  prove every start: Start { lowers_action_at(action, site, from, code, start) } by {
-    run_one_more(from.code, from.code, action, start.converted, start.setting)
-    unfold meaning.perform(action, start.original, start.setting.before(), start.handling)
-    unfold meaning.perform(action, start.converted, start.setting.after(), none)
-  }
-
-  unfold lowers_action(action, site, from, code)
 }
 
 // The statement that does with the remainder what `action` does with its expression.
@@ -157,15 +119,8 @@ pub proof fn simple(
   claim lowers_action(action, site, from, code)
 
   prove every start: Start { lowers_action_at(action, site, from, code, start) } by {
-    ready = run(from.code, middle.code, start.converted, start.setting).state
-    use_computes(value, remainder, site, from, middle, start)
     run_one_more(from.code, middle.code, last, start.converted, start.setting)
-    unfold meaning.perform(action, start.original, start.setting.before(), start.handling)
-    unfold meaning.perform(last, ready, start.setting.after(), none)
-    unfold meaning.evaluate(:ok(remainder), ready, start.setting.after())
   }
-
-  unfold lowers_action(action, site, from, code)
 }
 
 // The call has been made, and its value isn't wanted.
@@ -179,41 +134,12 @@ pub proof fn dropped_value(
   require computes(call, remainder, site, from, to),
     call is not :call(_, _) or is_settled(remainder)
   claim lowers_action(:evaluate(call), site, from, to.code)
-
-  prove every start: Start {
-    lowers_action_at(:evaluate(call), site, from, to.code, start)
-  } by {
-    ready = run(from.code, to.code, start.converted, start.setting).state
-    use_computes(call, remainder, site, from, to, start)
-    unfold meaning.perform(:evaluate(call), start.original, start.setting.before(), start.handling)
-    if is_settled(remainder) {
-      stays_settled(remainder, ready, ready, to.counts, start.setting)
-    }
-  }
-
-  unfold lowers_action(:evaluate(call), site, from, to.code)
 }
 
 pub proof fn bare_return(site: Site, from: Mark) {
   spec last = Action.return_value(if site.returns_result { :ok(none) } else { none })
   spec code = from.code + line(last)
   claim lowers_action(:return_value(none), site, from, code)
-
-  prove every start: Start {
-    lowers_action_at(:return_value(none), site, from, code, start)
-  } by {
-    run_one_more(from.code, from.code, last, start.converted, start.setting)
-    unfold meaning.perform(
-      :return_value(none),
-      start.original,
-      start.setting.before(),
-      start.handling,
-    )
-    unfold meaning.perform(last, start.converted, start.setting.after(), none)
-    unfold meaning.evaluate(:ok(none), start.converted, start.setting.after())
-  }
-
-  unfold lowers_action(:return_value(none), site, from, code)
 }
 
 // The callee's result is returned with no test.
@@ -236,17 +162,10 @@ pub proof fn tail_call(
 
   prove every start: Start { lowers_action_at(action, site, from, code, start) } by {
     found = meaning.evaluate_all(arguments, start.original, start.setting.before())
-    ready = run(from.code, middle.code, start.converted, start.setting).state
     use_computes_all(arguments, remainders, site, from, middle, start)
     calls_alike(name, found.values, found.world, start.setting)
     run_one_more(from.code, middle.code, last, start.converted, start.setting)
-    unfold meaning.perform(action, start.original, start.setting.before(), start.handling)
-    unfold meaning.evaluate(:call(name, arguments), start.original, start.setting.before())
-    unfold meaning.perform(last, ready, start.setting.after(), none)
-    unfold meaning.evaluate(:call(name, remainders), ready, start.setting.after())
   }
-
-  unfold lowers_action(action, site, from, code)
 }
 
 pub proof fn throw(
@@ -269,11 +188,7 @@ pub proof fn throw(
     use_computes_all(arguments, remainders, site, from, middle, start)
     run_in_turn(from.code, middle.code, code, start.converted, start.setting)
     run_raising(middle.code, error, site.catcher, ready, start.setting)
-    unfold meaning.perform(action, start.original, start.setting.before(), start.handling)
-    unfold meaning.evaluate(error, ready, start.setting.after())
   }
-
-  unfold lowers_action(action, site, from, code)
 }
 
 pub proof fn rethrow(variable: Text, site: Site, from: Mark) {
@@ -285,7 +200,6 @@ pub proof fn rethrow(variable: Text, site: Site, from: Mark) {
   prove every start: Start { lowers_action_at(:rethrow, site, from, code, start) } by {
     run_raising(from.code, :variable(variable), site.catcher, start.converted, start.setting)
     unfold meaning.perform(:rethrow, start.original, start.setting.before(), start.handling)
-    unfold meaning.evaluate(:variable(variable), start.converted, start.setting.after())
   }
 
   unfold lowers_action(:rethrow, site, from, code)
@@ -315,10 +229,7 @@ pub proof fn branch(
   prove every start: Start { lowers_action_at(action, site, from, code, start) } by {
     world = meaning.evaluate(condition, start.original, start.setting.before()).world
     ready = run(from.code, middle.code, start.converted, start.setting)
-    use_computes(condition, tested, site, from, middle, start)
     run_one_more(from.code, middle.code, last, start.converted, start.setting)
-    unfold meaning.perform(action, start.original, start.setting.before(), start.handling)
-    unfold meaning.perform(last, ready.state, start.setting.after(), none)
     if ready.outcome is :next
         and meaning.evaluate(condition, start.original, start.setting.before()).answer
           is :value(_) {
@@ -344,8 +255,6 @@ pub proof fn branch(
       )
     }
   }
-
-  unfold lowers_action(action, site, from, code)
 }
 
 // Runs a block that the code has got to since `start`, with the two versions still in step.
@@ -388,13 +297,6 @@ proof fn one_for_one(action: Action, last: Action, site: Site, from: Mark) {
 
   spec code = from.code + line(last)
   claim lowers_action(action, site, from, code)
-
-  prove every start: Start { lowers_action_at(action, site, from, code, start) } by {
-    prove performs_alike(action, last, site, from.counts, start)
-    run_one_more(from.code, from.code, last, start.converted, start.setting)
-  }
-
-  unfold lowers_action(action, site, from, code)
 }
 
 spec fn performs_alike(
@@ -431,11 +333,7 @@ pub proof fn plain_loop(
 
   prove every start: Start { performs_alike(action, last, site, from.counts, start) } by {
     plain_turns(condition, body, code, site, from.counts, start)
-    unfold meaning.perform(action, start.original, start.setting.before(), start.handling)
-    unfold meaning.perform(last, start.converted, start.setting.after(), none)
   }
-
-  one_for_one(action, last, site, from)
 }
 
 proof fn plain_turns(
@@ -461,8 +359,6 @@ proof fn plain_turns(
     counts,
   )
 
-  unfold meaning.repeat(condition, body, start.original, before, start.handling)
-  unfold meaning.repeat(condition, code, start.converted, after, none)
   if start.original.world.steps_left > 0 {
     stepped = start.original.world.stepped()
     same_value(
@@ -485,7 +381,6 @@ proof fn plain_turns(
     wanted = meaning.block(body, start.original.in_world(world), before, start.handling)
     got = meaning.block(code, start.converted.in_world(world), after, none)
     if wanted.outcome is :next | :continued {
-      goes_on(start, wanted.state, got.state, site, counts, counts)
       plain_turns(condition, body, code, site, counts, start.at(wanted.state, got.state))
     }
   }
@@ -526,8 +421,6 @@ pub proof fn tested_loop(
 
   prove every start: Start { performs_alike(action, last, site, from.counts, start) } by {
     tested_turns(condition, body, tested, middle, code, site, from.counts, start)
-    unfold meaning.perform(action, start.original, start.setting.before(), start.handling)
-    unfold meaning.perform(last, start.converted, start.setting.after(), none)
   }
 
   one_for_one(action, last, site, from)
@@ -573,11 +466,8 @@ proof fn tested_turn(
   run_in_turn([], heading, code, start.converted, start.setting)
   run_if(:unary(:invert, tested), line(:break_loop), ready.state, start.setting)
   run_one_more([], [], :break_loop, converted, start.setting)
-  unfold meaning.evaluate(:unary(:invert, tested), ready.state, start.setting.after())
-  unfold meaning.perform(:break_loop, converted, start.setting.after(), none)
   if ready.outcome is :next and found.answer is :value(:bool(true)) {
     goes_on(start, original, converted, site, counts, middle.counts)
-    use_lowers(body, site, Mark { ..middle, code: heading }, code, start.at(original, converted))
   }
 }
 
@@ -609,12 +499,10 @@ proof fn tested_turns(
   if start.original.world.steps_left > 0 {
     world = start.original.world.stepped()
     stepped = start.at(start.original.in_world(world), start.converted.in_world(world))
-    unfold meaning.evaluate(:bool(true), stepped.converted, after)
     tested_turn(condition, body, tested, middle, code, site, counts, stepped)
     wanted = turn_of(condition, body, stepped)
     got = run([], code, stepped.converted, start.setting)
     if wanted.outcome is :next | :continued {
-      goes_on(start, wanted.state, got.state, site, counts, counts)
       tested_turns(
         condition,
         body,

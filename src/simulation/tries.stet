@@ -21,14 +21,10 @@ pub proof fn unused_handlers(
   claim lowers_action(action, site, from, from.code + line(last))
 
   prove every start: Start { performs_alike(action, last, site, from.counts, start) } by {
-    inner_block(body, code, site, from.counts, from.counts, start, start.original, start.converted)
     predicted.block(body, start.original, start.given(site))
     unfold meaning.perform(action, start.original, start.setting.before(), start.handling)
     unfold meaning.attempt(body, handlers, start.original, start.setting.before(), start.handling)
-    unfold meaning.perform(last, start.converted, start.setting.after(), none)
   }
-
-  one_for_one(action, last, site, from)
 }
 
 // Starting with an error of one of the site's kinds, `code` does what the handler does.
@@ -97,14 +93,9 @@ proof fn run_bindings(
   claim keeps(start.converted.variables, got.state.variables, counts, none)
 
   unfold meaning.block(code, start.converted, start.setting.after(), none)
-  unfold meaning.bound(handler.bindings[..code.size], error.fields, start.original.variables)
   if code.last() is some(last) and last.action is :define(_, value) {
     earlier = code[..code.size - 1]
     run_bindings(handler, variable, error, earlier, site, counts, start)
-    state = meaning.block(earlier, start.converted, start.setting.after(), none).state
-    unfold meaning.perform(last.action, state, start.setting.after(), none)
-    unfold meaning.evaluate(value, state, start.setting.after())
-    prove handler.bindings[..code.size][..code.size - 1] == handler.bindings[..earlier.size]
   }
 }
 
@@ -123,13 +114,7 @@ pub proof fn bound_handler(
 
   prove every start: Start { lowers_handler_at(handler, code, site, middle.counts, start) } by {
     if start.handling is some(error) {
-      unfold meaning.handle(handler, error, start.original, start.setting.before())
       if meaning.can_bind(handler, error, start.setting.before()) {
-        prove handler.bindings.size == 0 or handler.kind is not none by {
-          prove handler.bindings.size == 0 or start.setting.before().allows(handler.bindings[0])
-        }
-
-        prove handler.bindings[..middle.code.size] == handler.bindings
         original = State {
           ..start.original,
           variables: meaning.bound(handler.bindings, error.fields, start.original.variables),
@@ -143,8 +128,6 @@ pub proof fn bound_handler(
       }
     }
   }
-
-  unfold lowers_handler(handler, code, site, middle.counts)
 }
 
 // The two labels and the variable of one `try`.
@@ -215,23 +198,7 @@ pub spec fn Dispatch.has_own_end(self) -> Bool {
   if @site.catcher is some(outer) { outer.label != @names.end }
 }
 
-pub proof fn no_handlers(dispatch: Dispatch) {
-  claim dispatches(dispatch, 0, dispatch.head.code)
-
-  unfold dispatches(dispatch, 0, dispatch.head.code)
-}
-
-pub proof fn unreached_handler(dispatch: Dispatch, index: Int, code: [Statement]) {
-  require dispatches(dispatch, index, code), dispatch.sends(index, [])
-  claim dispatches(dispatch, index + 1, code)
-
-  unfold dispatches(dispatch, index, code)
-  prove every start: Start { dispatches_at(dispatch, index + 1, code, start) } by {
-    prove dispatches_at(dispatch, index, code, start)
-  }
-
-  unfold dispatches(dispatch, index + 1, code)
-}
+pub proof fn no_handlers(dispatch: Dispatch) { claim dispatches(dispatch, 0, dispatch.head.code) }
 
 // The handler at `index` is reached by the kinds in `caught`, and `handling` is its new code.
 pub spec fn is_next_handler(
@@ -284,7 +251,6 @@ proof fn run_handler(
 
   if meaning.handler_for(dispatch.handlers, error.kind) == index {
     site = dispatch.handler_site(caught)
-    unfold lowers_handler(dispatch.handlers[index], handling, site, counts)
     prove start.fits(site, counts)
     prove lowers_handler_at(dispatch.handlers[index], handling, site, counts, start)
     predicted.handler(dispatch.handlers[index], error, start.original, start.given(site))
@@ -320,9 +286,6 @@ proof fn run_leaving(
       done
     },
   )
-
-  run_one_more([], code, :leave(label), state, setting)
-  unfold meaning.perform(:leave(label), done.state, setting.after(), none)
 }
 
 // The handler's code comes after a test of the error's kind.
@@ -349,9 +312,7 @@ pub proof fn tested_handler(
   spec longer = code + line(:branch(test, closed, []))
   claim dispatches(dispatch, index + 1, longer)
 
-  unfold dispatches(dispatch, index, code)
   prove every start: Start { dispatches_at(dispatch, index + 1, longer, start) } by {
-    prove dispatches_at(dispatch, index, code, start)
     if start.handling is some(error) {
       run_handler(dispatch, index, caught, handling, counts, error, start)
       run_one_more(
@@ -363,12 +324,8 @@ pub proof fn tested_handler(
       )
       run_if(test, closed, start.converted, start.setting)
       run_leaving(handling, closed, can_finish, dispatch.names.end, start.converted, start.setting)
-      unfold meaning.evaluate(test, start.converted, start.setting.after())
-      cases meaning.handler_for(dispatch.handlers, error.kind) == index
     }
   }
-
-  unfold dispatches(dispatch, index + 1, longer)
 }
 
 // Only this handler's errors are left, so its code needs no test.
@@ -391,22 +348,14 @@ pub proof fn last_handler(
   spec longer = commented + handling
   claim dispatches(dispatch, index + 1, longer)
 
-  unfold dispatches(dispatch, index, code)
-  prove longer[commented.size..] == handling
   prove every start: Start { dispatches_at(dispatch, index + 1, longer, start) } by {
-    prove dispatches_at(dispatch, index, code, start)
     if start.handling is some(error) {
       action = commented[commented.size - 1].action
       run_handler(dispatch, index, caught, handling, counts, error, start)
       run_one_more(dispatch.head.code, code, action, start.converted, start.setting)
       run_in_turn(dispatch.head.code, commented, longer, start.converted, start.setting)
-      unfold meaning.perform(action, start.converted, start.setting.after(), none)
-      unfold run(commented, longer, start.converted, start.setting)
-      cases meaning.handler_for(dispatch.handlers, error.kind) == index
     }
   }
-
-  unfold dispatches(dispatch, index + 1, longer)
 }
 
 // The head declares the error's variable, and runs the body's new code inside its label.
@@ -483,13 +432,6 @@ proof fn run_head(
     start.converted,
     start.setting,
   )
-  unfold meaning.perform(
-    :declare_error(catcher.variable),
-    start.converted,
-    start.setting.after(),
-    none,
-  )
-  unfold meaning.perform(:block(catcher.label, closed), declared, start.setting.after(), none)
   prove identical(got, leaving(run([], closed, declared, start.setting), catcher.label))
 
   prove start.at(start.original, declared).fits(inside, dispatch.head.counts)
@@ -542,8 +484,6 @@ proof fn run_handlers(
     dispatch.head.counts,
   )
 
-  unfold dispatches(dispatch, dispatch.handlers.size, handled)
-  prove dispatches_at(dispatch, dispatch.handlers.size, handled, start)
   run_in_turn(dispatch.head.code, handled, code, start.converted, start.setting)
   run_raising(
     handled,
@@ -551,11 +491,6 @@ proof fn run_handlers(
     dispatch.site.catcher,
     start.converted,
     start.setting,
-  )
-  unfold meaning.evaluate(
-    :variable(dispatch.names.catcher.variable),
-    start.converted,
-    start.setting.after(),
   )
 }
 
@@ -584,22 +519,11 @@ pub proof fn whole_try(
     got = run([], dispatch.head.code, start.converted, start.setting)
     run_head(dispatch, body, lowered, closed, from.counts, start)
     run_in_turn([], dispatch.head.code, code, start.converted, start.setting)
-    unfold meaning.perform(action, start.original, start.setting.before(), start.handling)
-    unfold meaning.attempt(
-      body,
-      dispatch.handlers,
-      start.original,
-      start.setting.before(),
-      start.handling,
-    )
-    unfold meaning.perform(last, start.converted, start.setting.after(), none)
     if wanted.outcome is :failed(:threw(error)) {
       run_handlers(dispatch, handled, code, error, Start {
         ..start.at(wanted.state, got.state),
         handling: error,
       })
-
-      goes_on(start, wanted.state, got.state, dispatch.site, from.counts, dispatch.head.counts)
     }
   }
 

@@ -8,7 +8,6 @@ proof fn calls_alike(name: Text, arguments: [Value], world: World, setting: Sett
     possible.can_fail(setting.escapes, name)
   }
 
-  unfold setting.calls_agree()
   predicted.call(name, arguments, world, setting.before(), setting.escapes)
 }
 
@@ -23,9 +22,6 @@ proof fn same_value(expression: Expression, original: State, converted: State, s
     or meaning.evaluate(expression, converted, setting.after()) == wanted
   claim wanted.answer is not :failed(:threw(_))
 
-  predicted.expression(expression, original, setting.before(), setting.escapes)
-  unfold meaning.evaluate(expression, original, setting.before())
-  unfold meaning.evaluate(expression, converted, setting.after())
   match expression {
     :unary(_, inner) => same_value(inner, original, converted, setting)
     :binary(_, left, right) => {
@@ -58,8 +54,6 @@ proof fn same_values(
     or meaning.evaluate_all(expressions, converted, setting.after()) == wanted
   claim wanted.failure is not some(:threw(_))
 
-  unfold meaning.evaluate_all(expressions, original, setting.before())
-  unfold meaning.evaluate_all(expressions, converted, setting.after())
   if expressions.last() is some(last) {
     earlier = expressions[..expressions.size - 1]
     same_values(earlier, original, converted, setting)
@@ -76,8 +70,6 @@ pub proof fn kept_body(body: [Statement], site: Site) {
   prove every start: Start { replaces_body_at(body, body, site, start) } by {
     same_block(body, start.original, start.converted, start.setting)
   }
-
-  unfold replaces_body(body, body, site)
 }
 
 spec fn are_same(wanted: Done, got: Done) -> Bool {
@@ -95,8 +87,6 @@ proof fn same_block(statements: [Statement], original: State, converted: State, 
     meaning.block(statements, converted, setting.after(), none),
   )
 
-  unfold meaning.block(statements, original, setting.before(), none)
-  unfold meaning.block(statements, converted, setting.after(), none)
   if statements.last() is some(last) {
     earlier = statements[..statements.size - 1]
     same_block(earlier, original, converted, setting)
@@ -116,8 +106,6 @@ proof fn same_statement(statement: Statement, original: State, converted: State,
     meaning.perform(statement.action, converted, setting.after(), none),
   )
 
-  unfold meaning.perform(statement.action, original, setting.before(), none)
-  unfold meaning.perform(statement.action, converted, setting.after(), none)
   match statement.action {
     :define(_, value) | :assign(_, value) | :evaluate(value) | :return_value(some(value)) =>
       same_value(value, original, converted, setting)
@@ -147,8 +135,6 @@ proof fn same_loop(
     meaning.repeat(condition, body, converted, setting.after(), none),
   )
 
-  unfold meaning.repeat(condition, body, original, setting.before(), none)
-  unfold meaning.repeat(condition, body, converted, setting.after(), none)
   if original.world.steps_left > 0 {
     stepped = original.world.stepped()
     same_value(condition, original.in_world(stepped), converted.in_world(stepped), setting)
