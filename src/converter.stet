@@ -13,14 +13,16 @@ import ./simulation
 import ./survey
 import ./syntax { Function, Program }
 
-// The new version of each function that's replaced, by its name.
-type Rewritten = Map<Text, Function>
-
 // The new text is loaded as the engine would load it, so what's run is what's printed.
 pub fn convert(original: Script) -> Script {
-  claim if succeeds { result.text == new_text(original, rewrite(original)) }
+  // The text is the original's, with each replacement printed in place of its function.
+  claim if succeeds { result.text == new_text(original) }
 
-  (text, starts) = splice(original, rewrite(original))
+  // The program that has those replacements does what the original does, wherever it's stopped.
+  claim keeps_behavior(original)
+
+  (text, starts) = splice(original)
+  proof whole_script(original)
   script.load(text, :engine) catch problem {
     if not problem.is_too_deep() { panic("the conversion is invalid: {problem.describe(text)}") }
 
@@ -30,117 +32,21 @@ pub fn convert(original: Script) -> Script {
   }
 }
 
-fn rewrite(original: Script) -> Rewritten {
-  // A function is left alone just if it has nothing to do with errors.
-  claim every name, function in original.program.functions {
-    result.has(name) == not plain.block(function.body, original.escapes)
-  }
-
-  // Whether or not it's replaced, its type changes just if an error can escape it.
-  claim every name, function in original.program.functions {
-    has_right_signature(result.get(name) else function, function, original.escapes)
-  }
-
-  // The program that has the new functions does what the original does, wherever it's stopped.
-  claim every converted: Program {
-    every max_steps: Size {
-      if is_made_from(converted, original.program, result) {
-        meaning.runs_alike(original.program, converted, max_steps)
-      }
-    }
-  }
-
-  var rewritten = Rewritten()
-  for name, function in original.program.functions {
-    if needs_rewriting(function, original.escapes) {
-      rewritten[name] = lowering.lower(function, original.program.kinds, original.escapes)
-    } else {
-      prove every kind: Text { not possible.is_listed(original.escapes, name, kind) } by {
-        inference.has_a_source(original.program, original.escapes, name, kind)
-      }
-
-      proof simulation.kept_body(
-        function.body,
-        simulation.top(original.program.kinds, original.escapes, false),
-      )
-    }
-  }
-
-  proof runs_alike(original, rewritten)
-  rewritten
-}
-
-// It's the original, with each of the new functions in place of the old one.
-spec fn is_made_from(converted: Program, original: Program, rewritten: Rewritten) -> Bool {
-  identical(converted.kinds, original.kinds) and every name: Text {
-    converted.functions.get(name)
-      == if original.functions.get(name) is some(function) {
-        some(rewritten.get(name) else function)
-      } else {
-        none
-      }
-  }
-}
-
-spec fn stands_in(new: Function, function: Function, original: Script) -> Bool {
-  can_fail = possible.can_fail(original.escapes, function.name)
-  site = simulation.top(original.program.kinds, original.escapes, can_fail)
-  new.parameters == function.parameters and simulation.replaces_body(function.body, new.body, site)
-}
-
-proof fn runs_alike(original: Script, rewritten: Rewritten) {
-  require every name, function in original.program.functions {
-    stands_in(rewritten.get(name) else function, function, original)
-  }
-
-  claim every converted: Program {
-    every max_steps: Size {
-      if is_made_from(converted, original.program, rewritten) {
-        meaning.runs_alike(original.program, converted, max_steps)
-      }
-    }
-  } by {
-    prove every name: Text {
-      every kind: Text {
-        if possible.is_listed(original.escapes, name, kind) { original.program.functions.has(name) }
-      }
-    } by {
-      inference.has_a_source(original.program, original.escapes, name, kind)
-    }
-
-    simulation.whole_program(original.program, converted, original.escapes, max_steps)
-  }
-}
-
-spec fn has_right_signature(new: Function, function: Function, escapes: Escapes) -> Bool {
-  lets_error_escape = any kind: Text { possible.is_listed(escapes, function.name, kind) }
-  new.name == function.name
-    and new.parameters == function.parameters
-    and if lets_error_escape {
-      new.returns is :result(inner) and inner == function.returns
-    } else {
-      new.returns == function.returns
-    }
-}
-
-fn needs_rewriting(function: Function, escapes: Escapes) -> Bool {
-  claim result == not plain.block(function.body, escapes)
-
-  found = survey.of(function.body)
-  found.uses_exceptions or found.callees.any(callee => flow.can_fail(callee, escapes))
-}
-
 // Returns the new text, and where each function that's replaced starts in that and in the original.
-fn splice(original: Script, rewritten: Rewritten) -> (Text, List<(Size, Size)>) {
-  claim result.0 == new_text(original, rewritten)
+// Each replacement is dropped once it's printed, which is much quicker than keeping them all.
+fn splice(original: Script) -> (Text, List<(Size, Size)>) {
+  claim result.0 == new_text(original)
+  claim every _, function in original.program.functions {
+    stands_in(replacement(function, original) else function, function, original)
+  }
 
   var text = "", copied = 0, starts = List<(Size, Size)>()
   for index in 0..original.program.functions.size {
-    invariant text == text_through(original, rewritten, index) and copied == end_of(original, index)
+    invariant text == text_through(original, index) and copied == end_of(original, index)
 
     function = original.program.functions.value_at(index)
     text.add(original.text[copied..function.at])
-    if rewritten.get(function.name) is some(new) {
+    if replacement(function, original) is some(new) {
       starts.push((text.size, function.at))
       text.add(printer.function_text(new))
     } else {
@@ -154,20 +60,123 @@ fn splice(original: Script, rewritten: Rewritten) -> (Text, List<(Size, Size)>) 
   (text, starts)
 }
 
-// The original text, with each new function printed in place of the old one.
-spec fn new_text(original: Script, rewritten: Rewritten) -> [u8] {
-  count = original.program.functions.size
-  text_through(original, rewritten, count)
-    + between(original, end_of(original, count), original.text.size)
+// Returns the new version of one of the script's functions, or none if it's left alone.
+fn replacement(function: Function, original: Script) -> Function? {
+  spec is_its_own = original.program.functions.get(function.name) == function
+
+  // A function is left alone just if it has nothing to do with errors.
+  claim (result is none) == plain.block(function.body, original.escapes)
+
+  // Whether or not it's replaced, its type changes just if an error can escape it.
+  claim if is_its_own {
+    has_right_signature(result else function, function, original.escapes)
+  }
+
+  claim if is_its_own { stands_in(result else function, function, original) }
+
+  if needs_rewriting(function, original.escapes) {
+    return lowering.lower(function, original.program.kinds, original.escapes)
+  }
+
+  prove every kind: Text {
+    if is_its_own {
+      not possible.is_listed(original.escapes, function.name, kind)
+    }
+  } by {
+    inference.has_a_source(original.program, original.escapes, function.name, kind)
+  }
+
+  proof simulation.kept_body(
+    function.body,
+    simulation.top(original.program.kinds, original.escapes, false),
+  )
+  none
 }
 
-// The part of that text which ends with the first `count` functions.
-spec fn text_through(original: Script, rewritten: Rewritten, count: Int) -> [u8] {
+fn needs_rewriting(function: Function, escapes: Escapes) -> Bool {
+  claim result == not plain.block(function.body, escapes)
+
+  found = survey.of(function.body)
+  found.uses_exceptions or found.callees.any(callee => flow.can_fail(callee, escapes))
+}
+
+spec fn has_right_signature(new: Function, function: Function, escapes: Escapes) -> Bool {
+  lets_error_escape = any kind: Text { possible.is_listed(escapes, function.name, kind) }
+  new.name == function.name
+    and new.parameters == function.parameters
+    and if lets_error_escape {
+      new.returns is :result(inner) and inner == function.returns
+    } else {
+      new.returns == function.returns
+    }
+}
+
+spec fn stands_in(new: Function, function: Function, original: Script) -> Bool {
+  can_fail = possible.can_fail(original.escapes, function.name)
+  site = simulation.top(original.program.kinds, original.escapes, can_fail)
+  new.parameters == function.parameters and simulation.replaces_body(function.body, new.body, site)
+}
+
+spec fn keeps_behavior(original: Script) -> Bool {
+  every converted: Program {
+    every max_steps: Size {
+      if is_made_from(converted, original) {
+        meaning.runs_alike(original.program, converted, max_steps)
+      }
+    }
+  }
+}
+
+// It's the original program, with each replacement in place of its function.
+spec fn is_made_from(converted: Program, original: Script) -> Bool {
+  identical(converted.kinds, original.program.kinds) and every name: Text {
+    converted.functions.get(name)
+      == if original.program.functions.get(name) is some(function) {
+        some(replacement(function, original) else function)
+      } else {
+        none
+      }
+  }
+}
+
+proof fn whole_script(original: Script) {
+  require every _, function in original.program.functions {
+    stands_in(replacement(function, original) else function, function, original)
+  }
+
+  claim keeps_behavior(original)
+
+  prove every name: Text {
+    every kind: Text {
+      if possible.is_listed(original.escapes, name, kind) { original.program.functions.has(name) }
+    }
+  } by {
+    inference.has_a_source(original.program, original.escapes, name, kind)
+  }
+
+  prove every converted: Program {
+    every max_steps: Size {
+      if is_made_from(converted, original) {
+        meaning.runs_alike(original.program, converted, max_steps)
+      }
+    }
+  } by {
+    simulation.whole_program(original.program, converted, original.escapes, max_steps)
+  }
+}
+
+spec fn new_text(original: Script) -> [u8] {
+  count = original.program.functions.size
+  text_through(original, count) + between(original, end_of(original, count), original.text.size)
+}
+
+// The part of the new text that ends with the first `count` functions.
+spec fn text_through(original: Script, count: Int) -> [u8] {
   if not (0 < count <= original.program.functions.size) { return [] }
   function = original.program.functions.value_at(count - 1)
-  before = text_through(original, rewritten, count - 1)
-    + between(original, end_of(original, count - 1), function.at)
-  new = rewritten.get(function.name)
+  before =
+    text_through(original, count - 1) + between(original, end_of(original, count - 1), function.at)
+  new = replacement(function, original)
     else return before + between(original, function.at, function.end)
   before + printer.function_text(new)
 }

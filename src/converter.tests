@@ -112,12 +112,11 @@ fn signed(expression: Expression) -> Expression {
 // The proof is about the trees, and a run only covers one path through their text.
 test "the new text reads back as the very program that the proof is about" (seed: u64) {
   original = script.load(random_scripts.from_seed(seed))
-  rewritten = rewrite(original)
   converted = convert(original).program
   expect converted.kinds == original.program.kinds
   expect converted.functions.keys() == original.program.functions.keys()
   for name, function in original.program.functions {
-    wanted = rewritten.get(name) else function
+    wanted = replacement(function, original) else function
     found = converted.functions[name]
     expect found.parameters == wanted.parameters and found.returns == wanted.returns
     expect normalized(found.body) == normalized(wanted.body)
