@@ -406,6 +406,7 @@ proof fn run_in_turn(
     if done.outcome is :next { run(second, third, done.state, setting) } else { done },
   )
 
+  // All that's added is one block, which can be cut where the second piece starts.
   meaning.block_splits(third[first.size..], second.size - first.size, state, setting.after(), none)
 }
 

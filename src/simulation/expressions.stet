@@ -92,8 +92,6 @@ pub proof fn stored(
 
   prove every start: Start {
     computes_at(expression, :variable(name), site, from, to, start)
-  } by {
-    run_one_more(from.code, middle.code, :define(name, remainder), start.converted, start.setting)
   }
 }
 
@@ -225,11 +223,6 @@ pub proof fn short_circuit(
     unfold meaning.evaluate(whole, start.original, start.setting.before())
     unfold meaning.evaluate(:variable(answer), halfway, after)
     unfold meaning.evaluate(:unary(:invert, :variable(answer)), halfway, after)
-    unfold meaning.evaluate(
-      :variable(answer),
-      run(from.code, to.code, start.converted, start.setting).state,
-      after,
-    )
   }
 }
 
@@ -339,7 +332,6 @@ pub proof fn tested_call(
     found = meaning.evaluate_all(arguments, start.original, start.setting.before())
     ready = run(from.code, middle.code, start.converted, start.setting).state
     called = meaning.perform(store, ready, after, none).state
-    use_computes_all(arguments, remainders, site, from, middle, start)
     calls_alike(name, found.values, found.world, start.setting)
     run_one_more(from.code, middle.code, store, start.converted, start.setting)
     run_one_more(from.code, middle.code + line(store), test, start.converted, start.setting)

@@ -23,7 +23,6 @@ pub proof fn unused_handlers(
   prove every start: Start { performs_alike(action, last, site, from.counts, start) } by {
     predicted.block(body, start.original, start.given(site))
     unfold meaning.perform(action, start.original, start.setting.before(), start.handling)
-    unfold meaning.attempt(body, handlers, start.original, start.setting.before(), start.handling)
   }
 }
 
@@ -92,7 +91,6 @@ proof fn run_bindings(
   )
   claim keeps(start.converted.variables, got.state.variables, counts, none)
 
-  unfold meaning.block(code, start.converted, start.setting.after(), none)
   if code.last() is some(last) and last.action is :define(_, value) {
     earlier = code[..code.size - 1]
     run_bindings(handler, variable, error, earlier, site, counts, start)
@@ -124,6 +122,8 @@ pub proof fn bound_handler(
         run_bindings(handler, variable, error, middle.code, site, middle.counts, start)
         run_in_turn([], middle.code, code, start.converted, start.setting)
         goes_on(start, original, converted, site, middle.counts, middle.counts)
+
+        // Once the names are bound, the handler's body runs like any other block.
         use_lowers(handler.body, site, middle, code, start.at(original, converted))
       }
     }
@@ -425,13 +425,6 @@ proof fn run_head(
   inside = Site { ..dispatch.site, catcher }
   can_finish = possible.block_exit(body, :jump(:next), dispatch.site.escapes, dispatch.site.caught)
   run_one_more([], [], :declare_error(catcher.variable), start.converted, start.setting)
-  run_one_more(
-    [],
-    line(:declare_error(catcher.variable)),
-    :block(catcher.label, closed),
-    start.converted,
-    start.setting,
-  )
   prove identical(got, leaving(run([], closed, declared, start.setting), catcher.label))
 
   prove start.at(start.original, declared).fits(inside, dispatch.head.counts)
