@@ -86,19 +86,42 @@ The engine's language has no exceptions, and has these instead:
 NOTES.md has the finer rules.
 
 ## What's proved, checked and tested
-**Proved,** for any script that has been parsed:
-- When a function runs in this interpreter, any error that it throws is among those inferred for it.
+**Proved,** for any script that loads:
+- **The conversion keeps a script's behavior.** The converted program prints the same things in the
+  same order, and ends the same way, with the same error and values if one escapes. So each error
+  reaches the same handler, and nothing that could be seen runs between a failed call and that
+  handler. It holds under any limit on steps, so it covers scripts that never end.
+- A function is rewritten just if it has a `throw`, `try` or `rethrow`, or calls a function that can
+  fail. The new text is the old, with each of those printed in its place, and no other byte changed.
+- A function's return type becomes `Result<T>` if an error was inferred for it, and stays as it was
+  if none was. Its name and parameters stay too.
+- When a function runs, any error that it throws is among those inferred for it.
 - Nothing more is inferred than the paths through the code allow, taking any condition to go either
   way. src/possible.stet defines those paths.
-- When a function is rewritten, its return type becomes `Result<T>` if an error was inferred for it,
-  and stays as it was if none was.
-- Two runs are only found to be the same if their output, its order and their endings are equal.
+- Inference ends.
+- The interpreter does what src/meaning.stet says, unless it abandons the run.
+- Two runs are only found to be the same if their output, its order and their endings are equal. A
+  difference is only excused if a run was abandoned, and had printed nothing different. If they're
+  found to differ, the exit code is 3, or 2 if the report can't be written.
+
+**Where the proofs stop:**
+- They're about syntax trees. That the printed text reads back as the same tree is only tested.
+- They take a program to mean what src/meaning.stet says, so the real engine has to agree with that.
+  It leaves arithmetic and the built-in functions to the interpreter's own code, which is only tested.
+- The two about behavior, the conversion's and the interpreter's, leave out a run that gets to
+  something ill-formed, such as a wrong type or an original name that starts with `_`. That the
+  parser and the checker refuse all such scripts is only tested.
+- They don't say that a valid script is accepted, or that unthrow never panics.
 
 **Checked on every run:** the printed program is read back and type-checked as the engine's
 language, which has no exceptions, and that's the program that's run. Unless you pass
 `--program-only`, the runs are compared, which covers just the path that `main` takes.
 
-**Only tested:** that the rewriting keeps a script's behavior. That is, each error reaches the same
-handler, nothing runs between a failed call and its handler, and output keeps its order. Hundreds
-of random scripts are run both ways, and 500 more against Python's own exceptions. Also only tested
-are parsing, type checking, printing, leaving other functions untouched, and that inference ends.
+**Only tested:** parsing, type checking, printing and the report's text. Hundreds of random scripts
+are converted, read back and run both ways. Another 500 are compared with Python's own exceptions,
+and their printed programs are also run by test/engine.py, which shares no code with unthrow. Those
+500 have no division, overflow or other fault.
+
+To read the main proof, start with the claims on `convert` in src/converter.stet. Each method in
+src/lowering.stet claims that its new code does what the old did, in the words of
+src/simulation.stet, and the lemmas are in src/simulation/.
