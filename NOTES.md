@@ -29,6 +29,7 @@ SPEC.md is a brief, so these were decided here.
   second handler for one kind, or any handler after `catch { … }`, is refused.
 - A function is rewritten if it has a `throw` or a `try`, or calls a function that can fail. It then
   gets a standard layout, and a comment at the end of a statement moves above it.
+- A byte-order mark at the start of a script is dropped, and isn't in the new program.
 - An error that escapes `main` ends the run. The converted `main` returns it.
 - A variable can't hide another. A script's names can't start with `_`, which is kept for the
   conversion, and `is`, `Ok` and `Err` are reserved.

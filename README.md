@@ -105,7 +105,8 @@ NOTES.md has the finer rules.
   found to differ, the exit code is 3, or 2 if the report can't be written.
 
 **Where the proofs stop:**
-- They're about syntax trees. That the printed text reads back as the same tree is only tested.
+- They're about syntax trees. That the printed text reads back as the same tree is only tested, and
+  so is finding where each function's text starts and ends.
 - They take a program to mean what src/meaning.stet says, so the real engine has to agree with that.
   It leaves arithmetic and the built-in functions to the interpreter's own code, which is only tested.
 - The two about behavior, the conversion's and the interpreter's, leave out a run that gets to

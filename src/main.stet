@@ -27,7 +27,9 @@ table Status   | code: u8 {
 
 fn main() -> u8 {
   // Runs that differ are never reported as a success, even if the report can't be written.
-  claim if comparison.compare returned :different { result == 3 or result == 2 }
+  claim after comparison.compare(_, _) returned :different {
+    result == 3 or (result == 2 and io.write_stdout failed _)
+  }
 
   options = cli.read<Options>("unthrow") catch e { return cli.report(e) }
   status = run(options) catch e { complain(:io_failed, "unthrow: {e}") }
