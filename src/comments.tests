@@ -1,0 +1,87 @@
+// Checks that converting keeps each comment with the code that it's about. In these scripts, the
+// comment `// 7` is about the statement `print(7);`, so they have to end up in the same block, or
+// both be left out.
+import random
+import ./converter
+import ./script
+import ./syntax { Statement }
+
+// `comments` has the number of comments about each print.
+type Writer { rng: random.Rng, comments: List<Int> = [] }
+
+fn Writer.new_mark(edit self) -> Int {
+  @comments.push(0)
+  @comments.size - 1
+}
+
+// Returns a comment that ends the line, or nothing.
+fn Writer.comment(edit self, mark: Int) -> Text {
+  if @rng.chance(0.4) { return "" }
+  @comments[mark] += 1
+  " // {mark}\n"
+}
+
+fn Writer.own_line(edit self, mark: Int) -> Text { "\n{@comment(mark)}" }
+
+// The block starts by printing `first`.
+fn Writer.block(edit self, first: Int, depth: Int) -> Text {
+  var text = "\{{@comment(first)}{@own_line(first)} print({first});"
+  if depth > 0 { text.add(@compound(depth - 1)) }
+
+  last = @new_mark()
+  endings: List<Text> = ["print();", "risky();", "throw A;", "throw B;", "return;"]
+  ending = endings[@rng.below(endings.size)]
+  text + "{@own_line(last)} print({last}); {ending}{@comment(last)}{@own_line(last)}}"
+}
+
+fn Writer.compound(edit self, depth: Int) -> Text {
+  shapes: List<Text> = [
+    "if false",
+    "if false|else if false|else",
+    "while false",
+    "try|catch A",
+    "try|catch B|catch A|catch",
+  ]
+  headings = shapes[@rng.below(shapes.size)].split('|').map(heading => copy heading)
+
+  // A comment after the last block is about the whole statement, and one after any other block is
+  // about that block.
+  whole = @new_mark()
+  var text = "{@own_line(whole)} print({whole});"
+  for index, heading in headings {
+    first = @new_mark()
+    text.add("{@own_line(if index == 0 { whole } else { first })} {heading} ")
+    text.add(@block(first, @rng.below(depth + 1)))
+    text.add(@comment(if index == headings.size - 1 { whole } else { first }))
+  }
+
+  text
+}
+
+fn check_block(statements: [Statement], comments: [Int]) {
+  var found = List<Int>(), wanted = List<Int>()
+  for statement in statements {
+    match statement.action {
+      :comment(text) => if text.trim_prefix("// ").to_int() is some(mark) { found.push(mark) }
+      :evaluate(:call("print", [:int(mark)])) => wanted.grow_by(comments[mark], mark)
+      :branch(_, then, otherwise) => {
+        check_block(then, comments)
+        check_block(otherwise, comments)
+      }
+      :repeat(_, body) | :block(_, body) => check_block(body, comments)
+      else => {}
+    }
+  }
+
+  expect found.sorted() == wanted.sorted()
+}
+
+test "each comment stays in the block of the code that it's about" (seed: u64) {
+  var writer = Writer { rng: random.new(seed) }
+  first = writer.new_mark()
+  source = `error A; error B; fn risky() { throw A; } fn main() ` + writer.block(first, depth: 3)
+  check_block(
+    converter.convert(script.load(source)).program.functions["main"].body,
+    writer.comments,
+  )
+}
