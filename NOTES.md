@@ -28,7 +28,8 @@ SPEC.md is a brief, so these were decided here.
 - An error thrown in a handler goes to the enclosing `try`, and not to the handlers beside it. A
   second handler for one kind, or any handler after `catch { … }`, is refused.
 - A function is rewritten if it has a `throw` or a `try`, or calls a function that can fail. It then
-  gets a standard layout, and a comment at the end of a statement moves above it.
+  gets a standard layout, and a comment at the end of a statement moves above it. One at the end of
+  a block that `else` or `catch` follows moves to the top of that block.
 - A byte-order mark at the start of a script is dropped, and isn't in the new program.
 - An error that escapes `main` ends the run. The converted `main` returns it.
 - A variable can't hide another. A script's names can't start with `_`, which is kept for the

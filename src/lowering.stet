@@ -117,7 +117,7 @@ fn Lowering.block(edit self, statements: [Statement], scope: Scope) -> Code {
 }
 
 // Leaves out statements that can't be reached. The inference didn't count their errors, so there
-// may be nowhere to send those.
+// may be nowhere to send those. If only comments follow, they're about the code above, and stay.
 fn Lowering.statements(edit self, statements: [Statement], scope: Scope, edit code: Code) {
   spec site = (old self).site(scope)
   spec from = (old self).mark(old code)
@@ -130,7 +130,8 @@ fn Lowering.statements(edit self, statements: [Statement], scope: Scope, edit co
     spec middle = @mark(code)
     @action(statement.action, scope, edit code)
     proof simulation.next_statement(statements, index, site, from, middle, code.statements)
-    if not flow.of_statement(statement, @escapes, scope.caught).can_finish() {
+    if not flow.of_statement(statement, @escapes, scope.caught).can_finish()
+        and statements[index + 1..].any(later => later.action is not :comment(_)) {
       proof simulation.dead_end(statements, index, site, from, code.statements)
       return
     }

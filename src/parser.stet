@@ -184,6 +184,16 @@ fn Parser.block(edit self) -> List<Statement> {
   }
 }
 
+// Reads a block that `follower` may come after. A comment between them goes in the next block,
+// unless it's at the end of this one's line.
+fn Parser.block_before(edit self, follower: Str) -> List<Statement> {
+  body = @block()
+  if not @is_at(follower) { return body }
+  var statements = @take_comments(before: @end_of_line())
+  statements.append(body)
+  statements
+}
+
 // Returns an offset that's past the last token that was read, and past a comment that trails it.
 fn Parser.end_of_line(self) -> Size {
   last = @tokens[@position - 1].at
@@ -211,7 +221,7 @@ fn Parser.statement(edit self) -> Statement {
   }
 
   if @eat_in(:original, "try") {
-    return Statement { at, action: :attempt(@block(), @handlers()) }
+    return Statement { at, action: :attempt(@block_before("catch"), @handlers()) }
   }
 
   if @dialect is :engine {
@@ -235,7 +245,7 @@ fn Parser.label(edit self) -> Text? {
 
 fn Parser.branch(edit self) -> Action {
   condition = @expression()
-  then = @block()
+  then = @block_before("else")
   if not @eat("else") { return :branch(condition, then, []) }
   :branch(condition, then, if @is_at("if") { [@statement()] } else { @block() })
 }
@@ -247,7 +257,7 @@ fn Parser.handlers(edit self) -> List<Handler> {
     @demand("catch")
     kind: Text? = if @is_at("\{") { none } else { @kind_name() }
     bindings = if @is_at("(") { @list(parser => parser.name()) } else { [] }
-    handlers.push(Handler { at, kind, bindings, body: @block() })
+    handlers.push(Handler { at, kind, bindings, body: @block_before("catch") })
   }
 
   handlers
