@@ -3,9 +3,10 @@
 set -eu
 
 # Converts and runs the script on standard input, and checks the exit code and one line of output.
+# A third argument is the number of seconds that it may take.
 check() {
   code=0
-  timeout 50 "$PROGRAM" - > out 2>&1 || code=$?
+  timeout "${3:-50}" "$PROGRAM" - > out 2>&1 || code=$?
   if [ "$code" != "$1" ] || ! grep -qxF -- "$2" out; then
     echo "expected exit code $1 and '$2', but got $code and: $(tail -n 3 out)"
     exit 1
@@ -14,6 +15,13 @@ check() {
 
 repeat() {
   awk -v count="$1" -v text="$2" 'BEGIN { for (i = 0; i < count; i++) printf "%s", text }'
+}
+
+# Prints the text once for each number below the count, with that number in place of each #.
+numbered() {
+  awk -v count="$1" -v text="$2" 'BEGIN {
+    for (i = 0; i < count; i++) { line = text; gsub(/#/, i, line); print line }
+  }'
 }
 
 prelude='error A; fn bad(n: Int) -> Int { if n > 0 { throw A; } return n; }'
@@ -33,6 +41,11 @@ done
 
 echo "$prelude fn main() { $(repeat 50000 'try { bad(1); } catch A { print(7); }') }" \
   | check 0 '| 7'
+
+# A dispatcher has 900 commands, each of which has its own error and can call the dispatcher.
+echo "$(numbered 900 'error E#; fn f#(c: Int) { if c > 0 { throw E#; } dispatch(c + 1); }')
+  fn dispatch(c: Int) { $(numbered 900 'if c == # { f#(c); } else') {} }
+  fn main() { dispatch(0); }" | check 0 'failed with E1' 15
 
 # These are just inside the limit on nesting, and then far past it.
 echo "$prelude fn main() { print(1 $(repeat 990 '+ bad(0)')); }" | check 0 '| 1'
