@@ -47,6 +47,19 @@ echo "$(numbered 900 'error E#; fn f#(c: Int) { if c > 0 { throw E#; } dispatch(
   fn dispatch(c: Int) { $(numbered 900 'if c == # { f#(c); } else') {} }
   fn main() { dispatch(0); }" | check 0 'failed with E1' 15
 
+# Every kind of chain stays quick when each of its links can throw any of 2,000 errors.
+many="$(numbered 2000 'error E#;')
+  fn f(n: Int) -> Int { $(numbered 2000 'if n < 0 { throw E#; }') return n; }"
+for chain in \
+    "$(repeat 900 'if f(0) > 0 { f(1); } else ') {}" \
+    "f(0 $(repeat 900 '+ f(0)'));" \
+    "if true $(repeat 900 'and f(0) == 0 ') {}" \
+    "$(repeat 900 'f(') 0 $(repeat 900 ')');" \
+    "print($(repeat 900 'f(0), '));" \
+    "try { f(0); } $(numbered 900 'catch E# { f(0); }')"; do
+  echo "$many fn main() { $chain print(8); }" | check 0 '| 8' 15
+done
+
 # These are just inside the limit on nesting, and then far past it.
 echo "$prelude fn main() { print(1 $(repeat 990 '+ bad(0)')); }" | check 0 '| 1'
 echo "$prelude fn main() { $(repeat 990 'if bad(0) > 0 {} else ') { print(2); } }" | check 0 '| 2'
