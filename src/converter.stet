@@ -96,8 +96,7 @@ fn replacement(function: Function, original: Script) -> Function? {
 fn needs_rewriting(function: Function, escapes: Escapes) -> Bool {
   claim result == not plain.block(function.body, escapes)
 
-  found = survey.of(function.body)
-  found.uses_exceptions or found.callees.any(callee => flow.can_fail(callee, escapes))
+  survey.of(function.body).involves_errors(escapes)
 }
 
 spec fn has_right_signature(new: Function, function: Function, escapes: Escapes) -> Bool {

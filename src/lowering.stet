@@ -6,6 +6,7 @@ import ./meaning
 import ./plain
 import ./possible
 import ./simulation { Catcher, Counts, Dispatch, Mark, Names, Site }
+import ./survey
 import ./syntax { Action, BinaryOperator, Expression, Function, Handler, Kinds, Statement, Type }
 
 pub fn lower(function: Function, kinds: Kinds, escapes: Escapes) -> Function {
@@ -123,6 +124,7 @@ fn Lowering.statements(edit self, statements: [Statement], scope: Scope, edit co
   spec from = (old self).mark(old code)
   claim simulation.lowers(statements, site, from, code.statements)
 
+  last = statements.find_last_where(statement => statement.action is not :comment(_)) else 0
   proof simulation.no_statements(site, from)
   for index, statement in statements {
     invariant simulation.lowers(statements[..index], site, from, code.statements)
@@ -130,8 +132,9 @@ fn Lowering.statements(edit self, statements: [Statement], scope: Scope, edit co
     spec middle = @mark(code)
     @action(statement.action, scope, edit code)
     proof simulation.next_statement(statements, index, site, from, middle, code.statements)
-    if not flow.of_statement(statement, @escapes, scope.caught).can_finish()
-        and statements[index + 1..].any(later => later.action is not :comment(_)) {
+
+    // Not asking about the last statement saves going over a chain of `else if` once for each link.
+    if index < last and not flow.of_statement(statement, @escapes, scope.caught).can_finish() {
       proof simulation.dead_end(statements, index, site, from, code.statements)
       return
     }
@@ -403,7 +406,7 @@ fn Lowering.handler(edit self, handler: Handler, owner: Try, scope: Scope) -> Co
 fn Lowering.can_fail(self, expression: Expression) -> Bool {
   claim result == not plain.expression(expression, @escapes)
 
-  not flow.errors_of(expression, @escapes).is_empty()
+  survey.of_expression(expression).involves_errors(@escapes)
 }
 
 // Adds the part of an expression that ends with its last call that can fail, and returns the

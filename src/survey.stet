@@ -12,11 +12,25 @@ pub spec fn Survey.is_plain(self, escapes: Escapes) -> Bool {
   }
 }
 
+pub fn Survey.involves_errors(self, escapes: Escapes) -> Bool {
+  claim result == not @is_plain(escapes)
+
+  @uses_exceptions or @callees.any(callee => flow.can_fail(callee, escapes))
+}
+
 pub fn of(body: [Statement]) -> Survey {
   claim every escapes: Escapes { result.is_plain(escapes) == plain.block(body, escapes) }
 
   var survey = Survey {}
   survey.block(body)
+  survey
+}
+
+pub fn of_expression(code: Expression) -> Survey {
+  claim every escapes: Escapes { result.is_plain(escapes) == plain.expression(code, escapes) }
+
+  var survey = Survey {}
+  survey.expression(code)
   survey
 }
 
