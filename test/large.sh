@@ -60,6 +60,10 @@ for chain in \
   echo "$many fn main() { $chain print(8); }" | check 0 '| 8' 15
 done
 
+# A text that keeps doubling stops the run before it takes all of the machine's memory.
+too_long='stopped: a text is too long'
+echo "fn main() { let t = \"x\"; $(repeat 28 't = t + t;') }" | check 0 "$too_long"
+
 # These are just inside the limit on nesting, and then far past it.
 echo "$prelude fn main() { print(1 $(repeat 990 '+ bad(0)')); }" | check 0 '| 1'
 echo "$prelude fn main() { $(repeat 990 'if bad(0) > 0 {} else ') { print(2); } }" | check 0 '| 2'
