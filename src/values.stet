@@ -4,6 +4,9 @@ import ./syntax { BinaryOperator, Builtin, UnaryOperator }
 
 pub type Value = unit | int(Int) | bool(Bool) | text(Text) | error(Error) | ok(Value) | err(Error)
 
+// Without a limit, a few dozen steps that double a text would take all of a machine's memory.
+const max_text_length = 100_000_000
+
 // An error, with a value for each of its kind's fields.
 pub data Error { kind: Text, fields: List<Value> }
 
@@ -63,6 +66,9 @@ pub fn unary(operator: UnaryOperator, operand: Value) -> Value {
 }
 
 pub fn binary(operator: BinaryOperator, left: Value, right: Value) -> Value {
+  // No operator makes a text that's over the limit.
+  claim if succeeds and result is :text(text) { text.char_count() <= max_text_length }
+
   match operator {
     :either => :bool(left.as_bool() or right.as_bool())
     :both => :bool(left.as_bool() and right.as_bool())
