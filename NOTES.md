@@ -8,6 +8,8 @@ SPEC.md is a brief, so these were decided here.
   can leave, as in JavaScript, Rust and WebAssembly. Without those, handlers would need flags.
 - **Is dividing by zero an exception?** Here it isn't. It stops either version at the same point,
   and no handler sees it. Otherwise nearly every function with arithmetic would change its type.
+- **How long can a text be?** A run stops at 100 million characters, so that a runaway script can't
+  take all of the machine's memory. The converted program doesn't depend on that number.
 
 ## Rules that must always hold
 1. Each error reaches the same handler as before, with the same values.
@@ -37,8 +39,8 @@ SPEC.md is a brief, so these were decided here.
 - A function with a return type is refused if it can reach its end. A mistake in names or types is
   reported at the start of its statement. Only a script's first mistake is reported.
 - `/` rounds toward zero. `length` and `slice` count characters from 0, and `slice` leaves out `to`.
-- Overflow, a slice that's out of range and more than 5,000 calls in progress stop a run, as
-  dividing by zero does.
+- Overflow, a slice that's out of range, joining texts into one of more than 100 million characters
+  and more than 5,000 calls in progress stop a run, as dividing by zero does.
 - Statements, and expressions, can nest 1,000 deep, before and after conversion. Each `else if`, and
   each operator in a chain, is a level. The interpreter abandons a run that's 50,000 blocks and
   expressions deep, over all of its calls. These limits keep the compiler within its stack.

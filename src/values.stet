@@ -15,6 +15,7 @@ pub table Fault    | message: Str {
   division_by_zero | "division by zero"
   overflow         | "a number doesn't fit in 64 bits"
   bad_slice        | "a slice is out of range"
+  text_too_long    | "a text is too long"
   too_many_calls   | "too many calls are in progress"
   out_of_steps     | "it reached the limit on steps"
 }
@@ -78,13 +79,19 @@ pub fn binary(operator: BinaryOperator, left: Value, right: Value) -> Value {
     :at_most => :bool(not is_less(right, left))
     :greater => :bool(is_less(right, left))
     :at_least => :bool(not is_less(left, right))
-    :add if left is :text(text) => :text(text + right.as_text())
+    :add if left is :text(text) => joined(text, right.as_text())
     :add => fitted(i128(left.as_int()) + right.as_int())
     :subtract => fitted(i128(left.as_int()) - right.as_int())
     :multiply => fitted(i128(left.as_int()) * right.as_int())
     :divide => fitted(i128(left.as_int()) / divisor(right))
     :remainder => fitted(i128(left.as_int()) % divisor(right))
   }
+}
+
+fn joined(left: Str, right: Str) -> Value {
+  text = left + right
+  if text.char_count() > max_text_length { fail Fault.text_too_long }
+  :text(text)
 }
 
 fn is_less(left: Value, right: Value) -> Bool {
