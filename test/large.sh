@@ -60,6 +60,17 @@ for chain in \
   echo "$many fn main() { $chain print(8); }" | check 0 '| 8' 15
 done
 
+# Runs the first statements 100,000 times to make the text `t`, and then the second ones.
+document() {
+  echo "fn main() { let t = \"\"; let i = 0; while i < 100000 { $1 i = i + 1; } i = 0; $2 }"
+}
+
+line='"A line of the café menu, 40 characters. "'
+document "t = t + $line;" 'print(length(t));' | check 0 '| 4000000' 15
+document 't = t + "café ";' 'let words = 0;
+  while i < length(t) { if slice(t, i, i + 1) == " " { words = words + 1; } i = i + 1; }
+  print(words);' | check 0 '| 100000' 15
+
 # A text that keeps doubling stops the run before it takes all of the machine's memory.
 too_long='stopped: a text is too long'
 echo "fn main() { let t = \"x\"; $(repeat 28 't = t + t;') }" | check 0 "$too_long"
