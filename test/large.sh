@@ -71,6 +71,22 @@ document 't = t + "café ";' 'let words = 0;
   while i < length(t) { if slice(t, i, i + 1) == " " { words = words + 1; } i = i + 1; }
   print(words);' | check 0 '| 100000' 15
 
+# Whatever a turn of a loop does with a long text, it doesn't go over all of that text.
+text=$(repeat 200000 'café ')
+for turn in \
+    't = "a" + t;' \
+    't = slice(t, 1, length(t));' \
+    't = slice(t, 0, i) + "a" + slice(t, i, length(t));' \
+    't = same(t);' \
+    'try { raise(t); } catch T(caught) { t = caught; }' \
+    'if t == "" or t < "a" or "z" <= t { break; }' \
+    't = page();'; do
+  echo "error T(t: Text); fn raise(t: Text) { throw T(t); } fn same(t: Text) -> Text { return t; }
+    fn page() -> Text { return \"$text\"; }
+    fn main() { let t = page(); let i = 0; while i < 100000 { $turn i = i + 1; } print(i); }" \
+    | check 0 '| 100000' 15
+done
+
 # A text that keeps doubling stops the run before it takes all of the machine's memory.
 too_long='stopped: a text is too long'
 echo "fn main() { let t = \"x\"; $(repeat 28 't = t + t;') }" | check 0 "$too_long"
