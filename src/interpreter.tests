@@ -11,7 +11,7 @@ fn described_run(loaded: Script) -> Text {
   ending = match outcome.ending {
     :uncaught(error) => error.describe()
     :stopped(fault) => "{fault}"
-    else => "{outcome.ending}"
+    else => outcome.ending.name
   }
 
   (outcome.output + [ending]).join(" ")
@@ -37,6 +37,19 @@ test ran {
   `down(5000);`                                         => "too_many_calls"
   `let i = 0; while i < 6000 { i = i + 1; try { bad(i); } catch {} }` => "finished"
   `while true {}`                                       => "out_of_steps"
+}
+
+test "long texts compare by their characters, however they were made" {
+  half = "é".repeat(50)
+  expect ran(
+    "let a = \"{half}{half}x\"; let b = \"{half}{half}\" + \"x\"; print(a == b, a != b, a < b);"
+  ) == "truefalsefalse finished"
+}
+
+test "a text can have 100 million characters, and no more" {
+  tenfold = "t = t + t + t + t + t + t + t + t + t + t;"
+  expect ran(`let t = "é"; ` + tenfold.repeat(8) + `print(length(t + "")); t = t + "a";`)
+    == "100000000 text_too_long"
 }
 
 fn ran_on_engine(body: Str) -> Text {

@@ -1,6 +1,7 @@
 // Reads a script into a syntax tree, by recursive descent.
 import ./lexer { Comment, Token }
 import ./mistake { Mistake }
+import ./rope { Rope }
 import ./syntax {
   Action, BinaryOperator, Dialect, Expression, Function, Handler, Inspection, Parameter, Program,
   Statement, Type, UnaryOperator, max_nesting,
@@ -310,7 +311,7 @@ fn Parser.expression(edit self, min_precedence: Int = 0) -> Expression {
 }
 
 fn Parser.operand(edit self) -> Expression {
-  if @peek().kind is :text { return :text(@advance()) }
+  if @peek().kind is :text { return :text(Rope(@advance())) }
   if @peek().kind is :number { return @number(sign: "") }
   if @eat("true") { return :bool(true) }
   if @eat("false") { return :bool(false) }

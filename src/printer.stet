@@ -96,7 +96,7 @@ pub fn expression_text(expression: Expression) -> Text {
   match expression {
     :int(number) => "{number}"
     :bool(truth) => "{truth}"
-    :text(text) => lexer.quote(text)
+    :text(text) => lexer.quote(text.text())
     :variable(name) => name
     :unary(:invert, inner) => "not {operand_text(inner, syntax.UnaryOperator.invert.precedence)}"
     :unary(:negate, inner) => "-{operand_text(inner, syntax.UnaryOperator.negate.precedence)}"

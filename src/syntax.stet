@@ -1,4 +1,5 @@
 // The syntax tree of a script, before and after conversion.
+import ./rope { Rope }
 
 // The original dialect has exceptions. The engine's has results and labeled blocks in their place.
 pub type Dialect = original | engine
@@ -32,7 +33,7 @@ pub table BinaryOperator | symbol: Str | precedence: Int {
 pub type Expression =
   | int(Int)
   | bool(Bool)
-  | text(Text)
+  | text(Rope)  // A run shares this, however often it reads the literal.
   | variable(Text)
   | unary(UnaryOperator, Expression)
   | binary(BinaryOperator, Expression, Expression)

@@ -1,8 +1,9 @@
 // The values of a running script, and the operations on them. The checker has seen to their types.
 import ./lexer
+import ./rope { Rope }
 import ./syntax { BinaryOperator, Builtin, UnaryOperator }
 
-pub type Value = unit | int(Int) | bool(Bool) | text(Text) | error(Error) | ok(Value) | err(Error)
+pub type Value = unit | int(Int) | bool(Bool) | text(Rope) | error(Error) | ok(Value) | err(Error)
 
 // Without a limit, a few dozen steps that double a text would take all of a machine's memory.
 const max_text_length = 100_000_000
@@ -30,7 +31,7 @@ pub fn Value.as_bool(self) -> Bool {
   truth
 }
 
-pub fn Value.as_text(self) -> Str {
+pub fn Value.as_text(self) -> read Rope {
   :text(text) = self else panic("the checker found a Text here")
   text
 }
@@ -45,7 +46,7 @@ pub fn Value.printed(self) -> Text {
   match self {
     :int(number) => "{number}"
     :bool(truth) => "{truth}"
-    :text(text) => text
+    :text(text) => text.text()
     :unit | :error(_) | :ok(_) | :err(_) =>
       panic("the checker found a value that can be printed here")
   }
@@ -54,8 +55,12 @@ pub fn Value.printed(self) -> Text {
 // Returns the error as a script would write it.
 pub fn Error.describe(self) -> Text {
   if @fields.is_empty() { return @kind }
-  fields =
-    @fields.map(field => if field is :text(text) { lexer.quote(text) } else { field.printed() })
+  fields = @fields.map(field => if field is :text(text) {
+    lexer.quote(text.text())
+  } else {
+    field.printed()
+  })
+
   "{@kind}({fields.join(", ")})"
 }
 
@@ -68,13 +73,13 @@ pub fn unary(operator: UnaryOperator, operand: Value) -> Value {
 
 pub fn binary(operator: BinaryOperator, left: Value, right: Value) -> Value {
   // No operator makes a text that's over the limit.
-  claim if succeeds and result is :text(text) { text.char_count() <= max_text_length }
+  claim if succeeds and result is :text(text) { text.length <= max_text_length }
 
   match operator {
     :either => :bool(left.as_bool() or right.as_bool())
     :both => :bool(left.as_bool() and right.as_bool())
-    :equal => :bool(left == right)
-    :unequal => :bool(left != right)
+    :equal => :bool(is_equal(left, right))
+    :unequal => :bool(not is_equal(left, right))
     :less => :bool(is_less(left, right))
     :at_most => :bool(not is_less(right, left))
     :greater => :bool(is_less(right, left))
@@ -88,14 +93,17 @@ pub fn binary(operator: BinaryOperator, left: Value, right: Value) -> Value {
   }
 }
 
-fn joined(left: Str, right: Str) -> Value {
-  text = left + right
-  if text.char_count() > max_text_length { fail Fault.text_too_long }
-  :text(text)
+fn joined(left: Rope, right: Rope) -> Value {
+  if left.length + right.length > max_text_length { fail Fault.text_too_long }
+  :text(rope.join(left, right))
+}
+
+fn is_equal(left: Value, right: Value) -> Bool {
+  if left is :text(text) { text.equals(right.as_text()) } else { left == right }
 }
 
 fn is_less(left: Value, right: Value) -> Bool {
-  if left is :text(text) { text < right.as_text() } else { left.as_int() < right.as_int() }
+  if left is :text(text) { text.is_before(right.as_text()) } else { left.as_int() < right.as_int() }
 }
 
 fn fitted(exact: i128) -> Value { :int(Int.of(exact) else fail Fault.overflow) }
@@ -112,17 +120,14 @@ pub fn line(arguments: [Value]) -> Text { arguments.map(argument => argument.pri
 pub fn builtin(function: Builtin, arguments: [Value]) -> Value {
   match function {
     :print => :unit
-    :length => :int(arguments[0].as_text().char_count())
+    :length => :int(arguments[0].as_text().length)
     :slice => :text(slice(arguments[0].as_text(), arguments[1].as_int(), arguments[2].as_int()))
-    :to_text => :text(arguments[0].printed())
+    :to_text => :text(Rope(arguments[0].printed()))
   }
 }
 
 // Returns the characters from `start` up to, but not including, `end`.
-fn slice(text: Str, start: Int, end: Int) -> Text {
-  characters = text.char_list()
-  if not (0 <= start <= end <= characters.size) { fail Fault.bad_slice }
-  var part = ""
-  for character in characters[start..end] { part.push_char(character) }
-  part
+fn slice(text: Rope, start: Int, end: Int) -> Rope {
+  if not (0 <= start <= end <= text.length) { fail Fault.bad_slice }
+  text.slice(start, end)
 }
