@@ -51,9 +51,17 @@ fn convert(source: Str, options: Options) -> Status {
   // A full run only succeeds if the script was compared with its own conversion.
   claim if succeeds and result is :success and not options.program_only {
     any converter.convert(from) returned to {
-      any run_both(first, second, _) returned :success {
-        identical(first, from) and identical(second, to)
+      any run_both(first, second, limit) returned :success {
+        identical(first, from) and identical(second, to) and limit == options.max_steps
       }
+    }
+  }
+
+  // The script that's converted is the one that was given, and --program-only writes the new text.
+  claim before converter.convert(from) { from.text == source }
+  claim if succeeds and options.program_only {
+    any converter.convert(_) returned to {
+      any io.write_stdout(bytes) returned _ { bytes == to.text.bytes }
     }
   }
 
@@ -78,6 +86,9 @@ fn run_both(original: Script, converted: Script, max_steps: Size?) -> Status {
       }
     }
   }
+
+  // Neither run is cut shorter than the user asked.
+  claim before interpreter.run(_, limit) { limit == max_steps }
 
   original_run = interpreter.run(original, max_steps)
   io.write_stdout(report.section("Original run", report.transcript(original_run)))
