@@ -10,6 +10,14 @@ SPEC.md is a brief, so these were decided here.
   and no handler sees it. Otherwise nearly every function with arithmetic would change its type.
 - **How long can a text be?** A run stops at 100 million characters, so that a runaway script can't
   take all of the machine's memory. The converted program doesn't depend on that number.
+- **Should a run that stops at a limit count as compared?** If both versions stop at `--max-steps`,
+  or at the limit on calls or on a text's length, they agree and the exit code is 0, though the rest
+  of the script never ran. It could be 4 instead, as it is for a run that's abandoned.
+- **Should output be shown as it's printed?** It's held until the run ends, so a script that prints
+  for ever shows nothing and fills memory, unless `--max-steps` is given. That could have a default.
+- **Which line endings do the scripts have?** They're taken to be LF or CR LF. A rewritten function
+  always gets LF, so a CR LF file ends up with both. A CR alone doesn't end a comment, so in a file
+  with only those, all that follows the first comment is ignored.
 
 ## Rules that must always hold
 1. Each error reaches the same handler as before, with the same values.
@@ -37,7 +45,8 @@ SPEC.md is a brief, so these were decided here.
 - A variable can't hide another. A script's names can't start with `_`, which is kept for the
   conversion, and `is`, `Ok` and `Err` are reserved.
 - A function with a return type is refused if it can reach its end. A mistake in names or types is
-  reported at the start of its statement. Only a script's first mistake is reported.
+  reported at the start of its statement. Only one mistake is reported, and a mistake in syntax
+  comes before any in names or types, even an earlier one.
 - `/` rounds toward zero. `length` and `slice` count characters from 0, and `slice` leaves out `to`.
 - Overflow, a slice that's out of range, joining texts into one of more than 100 million characters
   and more than 5,000 calls in progress stop a run, as dividing by zero does.

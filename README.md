@@ -10,11 +10,11 @@ compares them.
     out/unthrow examples/invoice.script --program-only     # print just the new program
     echo 'fn main() { while true {} }' | out/unthrow - --max-steps 1000
 
-A run's output is shown when the run ends, so give `--max-steps` if a script may never end.
+A run's output is held in memory until the run ends, so give `--max-steps` if a script may never end.
 
 | Exit code | Meaning |
 |-|-|
-| 0 | It's converted, and the runs agree, even if both end with an error |
+| 0 | It's converted, and the runs agree, even if both end with an error or stop at a limit |
 | 1 | The script has a mistake, which is reported as `FILE:LINE:COLUMN: message` |
 | 2 | An option is wrong, or reading or writing failed |
 | 3 | The runs differ, which would be a bug in unthrow |
@@ -88,16 +88,18 @@ NOTES.md has the finer rules.
 ## What's proved, checked and tested
 **Proved,** for any script that loads:
 - **The conversion keeps a script's behavior.** The converted program prints the same things in the
-  same order, and ends the same way, with the same error and values if one escapes. So each error
-  reaches the same handler, and nothing that could be seen runs between a failed call and that
-  handler. It holds under any limit on steps, so it covers scripts that never end.
+  same order, and ends the same way, with the same error and values if one escapes. So as far as
+  a run can show, each error reaches the same handler, and nothing runs between a failed call and
+  that handler. It holds under any limit on steps, so it covers scripts that never end.
 - A function is rewritten just if it has a `throw`, `try` or `rethrow`, or calls a function that can
   fail. The new text is the old, with each of those printed in its place, and no other byte changed.
+  `--program-only` writes that text.
 - A function's return type becomes `Result<T>` if an error was inferred for it, and stays as it was
   if none was. Its name and parameters stay too.
 - When a function runs, any error that it throws is among those inferred for it.
-- Nothing more is inferred than the paths through the code allow, taking any condition to go either
-  way. src/possible.stet defines those paths.
+- Nothing more is inferred than the paths through the code allow, taking any call to be able to
+  return, and any condition but a `while true` to go either way. src/possible.stet defines those
+  paths.
 - Inference ends.
 - The interpreter does what src/meaning.stet says, unless it abandons the run.
 - Two runs are only found to be the same if their output, its order and their endings are equal. A
@@ -108,7 +110,8 @@ NOTES.md has the finer rules.
 - They're about syntax trees. That the printed text reads back as the same tree is only tested, and
   so is finding where each function's text starts and ends.
 - They take a program to mean what src/meaning.stet says, so the real engine has to agree with that.
-  It leaves arithmetic and the built-in functions to the interpreter's own code, which is only tested.
+  It leaves arithmetic and the built-in functions to the interpreter's own code, which is only tested,
+  apart from the joining and slicing in src/rope.stet, which are proved to keep the right characters.
 - The two about behavior, the conversion's and the interpreter's, leave out a run that gets to
   something ill-formed, such as a wrong type or an original name that starts with `_`. That the
   parser and the checker refuse all such scripts is only tested.
@@ -118,10 +121,10 @@ NOTES.md has the finer rules.
 language, which has no exceptions, and that's the program that's run. Unless you pass
 `--program-only`, the runs are compared, which covers just the path that `main` takes.
 
-**Only tested:** parsing, type checking, printing and the report's text. Hundreds of random scripts
-are converted, read back and run both ways. Another 500 are compared with Python's own exceptions,
-and their printed programs are also run by test/engine.py, which shares no code with unthrow. Those
-500 have no division, overflow or other fault.
+**Only tested:** parsing, type checking, printing, where comments go, speed and the report's text.
+Hundreds of random scripts are converted, read back and run both ways. Another 500 are compared with
+Python's own exceptions, and their printed programs are also run by test/engine.py, which shares no
+code with unthrow. Those 500 have no division, overflow or other fault.
 
 To read the main proof, start with the claims on `convert` in src/converter.stet. Each method in
 src/lowering.stet claims that its new code does what the old did, in the words of
