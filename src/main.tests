@@ -84,6 +84,59 @@ test "--max-steps stops a script that never ends" with scenarios {
   })
 }
 
+// The whole report on a script that needs no converting, if both runs have this transcript.
+fn plain_report(source: Str, errors: Str, transcript: Str, conclusion: Str) -> Text {
+  "== Converted program ==\n{source}\n\n== Possible errors ==\n{errors}\n\n"
+    + "== Original run ==\n{transcript}\n\n== Converted run ==\n{transcript}\n\n{conclusion}\n"
+}
+
+const agreed_until_limit =
+  "The versions agreed until both stopped at a limit. The rest wasn't compared."
+
+test "runs that both stop at a limit exit with 4, and say so" with scenarios {
+  (command, source, errors, transcript): (Text, Text, Text, Text) = each(
+    (
+      "- --max-steps 0",
+      `fn main() { print("x"); }`,
+      "main: none",
+      "stopped: it reached the limit on steps",
+    ),
+    (
+      "-",
+      "fn again() \{ again(); }\nfn main() \{ print(\"x\"); again(); }",
+      "again: none\nmain: none",
+      "| x\nstopped: too many calls are in progress",
+    ),
+    (
+      "-",
+      `fn main() { let t = "a"; while true { t = t + t; } }`,
+      "main: none",
+      "stopped: a text is too long",
+    ),
+  )
+  stdout = plain_report(source, errors, transcript, agreed_until_limit)
+  with_tool(() => {
+    expect run_command(command, input: "{source}\n") == CommandResult { exit_code: 4, stdout }
+  })
+}
+
+test "runs that get to the script's own end exit with 0, even on their last step" with scenarios {
+  (body, ending): (Text, Text) = each(
+    ("", "finished"),
+    ("throw A;", "failed with A"),
+    ("print(1 / 0);", "stopped: division by zero"),
+    ("print(9223372036854775807 + 1);", "stopped: a number doesn't fit in 64 bits"),
+    (`print(slice("a", 0, 2));`, "stopped: a slice is out of range"),
+  )
+  with_tool(() => {
+    result = run_command("- --max-steps 1", input: "error A; fn main() \{ {body} }")
+    expect result.exit_code == 0
+    expect result.stdout.ends_with(
+      "{ending}\n\nBoth versions printed the same output and ended the same way.\n"
+    )
+  })
+}
+
 test "a script that's wrong or missing is reported" with scenarios {
   with_tool(() => {
     expect run_command("-", input: "fn main() \{\n  throw Lost;\n}")
