@@ -31,9 +31,17 @@ fn main() -> u8 {
     result == 3 or (result == 2 and io.write_stdout failed _)
   }
 
+  // The exit code is never 0 after a run that a limit cut short.
+  claim after interpreter.run(_, _) returned each { result != 0 or is_own_end(each.ending) }
+
   options = cli.read<Options>("unthrow") catch e { return cli.report(e) }
   status = run(options) catch e { complain(:io_failed, "unthrow: {e}") }
   status.code
+}
+
+// These are the ways that a script can end by itself.
+spec fn is_own_end(ending: interpreter.Ending) -> Bool {
+  ending is :finished | :uncaught(_) | :stopped(:division_by_zero | :overflow | :bad_slice)
 }
 
 fn run(options: Options) -> Status {
