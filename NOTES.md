@@ -10,9 +10,6 @@ SPEC.md is a brief, so these were decided here.
   and no handler sees it. Otherwise nearly every function with arithmetic would change its type.
 - **How long can a text be?** A run stops at 100 million characters, so that a runaway script can't
   take all of the machine's memory. The converted program doesn't depend on that number.
-- **Should a run that stops at a limit count as compared?** If both versions stop at `--max-steps`,
-  or at the limit on calls or on a text's length, they agree and the exit code is 0, though the rest
-  of the script never ran. It could be 4 instead, as it is for a run that's abandoned.
 - **Should output be shown as it's printed?** It's held until the run ends, so a script that prints
   for ever shows nothing and fills memory, unless `--max-steps` is given. That could have a default.
 - **Which line endings do the scripts have?** They're taken to be LF or CR LF. A rewritten function
@@ -27,6 +24,8 @@ SPEC.md is a brief, so these were decided here.
 5. A function that lets no error escape keeps its return type. If it has nothing to do with errors,
    its text doesn't change at all.
 6. The new program is valid for an engine that has no `throw`, `try` or `rethrow`.
+7. Without `--program-only`, exit code 0 means that both versions ran to the script's own end and
+   agreed. It never means that a limit cut them short.
 
 ## Other rules
 - A `while true` is the only condition that the inference reads, so `if false { throw A; }` counts

@@ -14,11 +14,11 @@ A run's output is held in memory until the run ends, so give `--max-steps` if a 
 
 | Exit code | Meaning |
 |-|-|
-| 0 | It's converted, and the runs agree, even if both end with an error or stop at a limit |
+| 0 | It's converted and, unless you pass `--program-only`, both versions ran to the script's own end and agreed. That end may be an error, dividing by zero, overflow or a bad slice |
 | 1 | The script has a mistake, which is reported as `FILE:LINE:COLUMN: message` |
 | 2 | An option is wrong, or reading or writing failed |
 | 3 | The runs differ, which would be a bug in unthrow |
-| 4 | A run went too deep for the interpreter, so only its start was compared |
+| 4 | Only the start of the runs was compared. Both stopped at the limit on steps, on calls in progress or on a text's length, or one went too deep for the interpreter |
 
 ## An example
 
@@ -105,6 +105,7 @@ NOTES.md has the finer rules.
 - Two runs are only found to be the same if their output, its order and their endings are equal. A
   difference is only excused if a run was abandoned, and had printed nothing different. If they're
   found to differ, the exit code is 3, or 2 if the report can't be written.
+- The exit code is never 0 after a run that stopped at a limit or was abandoned.
 
 **Where the proofs stop:**
 - They're about syntax trees. That the printed text reads back as the same tree is only tested, and

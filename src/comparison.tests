@@ -21,3 +21,12 @@ test verdict {
   "a", :finished, "a b", :out_of_stack     => :different
   "a", :out_of_stack, "b", :out_of_stack   => :different
 }
+
+test "a limit excuses no difference, and doesn't hide that a run was abandoned" {
+  limit = Ending.stopped(:out_of_steps)
+  expect verdict("a", limit, "a", limit) == :same_until_limit
+  expect verdict("a", limit, "a b", limit) == :different
+  expect verdict("a", limit, "a", :finished) == :different
+  expect verdict("a", limit, "a", :stopped(:too_many_calls)) == :different
+  expect verdict("a", limit, "a", :out_of_stack) == :unknown
+}

@@ -108,7 +108,7 @@ fn run_both(original: Script, converted: Script, max_steps: Size?) -> Status {
   match verdict {
     :same => :success
     :different => :runs_differ
-    :unknown => :not_compared
+    :same_until_limit | :unknown => :not_compared
   }
 }
 

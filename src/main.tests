@@ -79,7 +79,7 @@ test "--program-only prints the program and nothing else" with scenarios {
 test "--max-steps stops a script that never ends" with scenarios {
   with_tool(() => {
     result = run_command("- --max-steps 3", input: `fn main() { while true { print(1); } }`)
-    expect result.exit_code == 0
+    expect result.exit_code == 4
     expect result.stdout.contains("run ==\n| 1\n| 1\nstopped: it reached the limit on steps\n")
   })
 }

@@ -28,9 +28,10 @@ pub fn transcript(run: Run) -> Text {
 }
 
 pub table conclusion(verdict: Verdict) -> Str {
-  :same      => "Both versions printed the same output and ended the same way.\n"
-  :different => "The versions DIFFER. This is a bug in unthrow, so don't use the converted program.\n"
-  :unknown   => "The versions agreed until a run was abandoned. The rest couldn't be compared.\n"
+  :same             => "Both versions printed the same output and ended the same way.\n"
+  :same_until_limit => "The versions agreed until both stopped at a limit. The rest wasn't compared.\n"
+  :different        => "The versions DIFFER. This is a bug in unthrow, so don't use the converted program.\n"
+  :unknown          => "The versions agreed until a run was abandoned. The rest couldn't be compared.\n"
 }
 
 fn ending_text(ending: Ending) -> Text {

@@ -11,14 +11,15 @@ const max_text_length = 100_000_000
 // An error, with a value for each of its kind's fields.
 pub data Error { kind: Text, fields: List<Value> }
 
-// A fault stops the script. It isn't an exception, so no handler sees it.
-pub table Fault    | message: Str {
-  division_by_zero | "division by zero"
-  overflow         | "a number doesn't fit in 64 bits"
-  bad_slice        | "a slice is out of range"
-  text_too_long    | "a text is too long"
-  too_many_calls   | "too many calls are in progress"
-  out_of_steps     | "it reached the limit on steps"
+// A fault stops the script. It isn't an exception, so no handler sees it. A limit is unthrow's own,
+// so the script might have gone on without it.
+pub table Fault    | is_limit: Bool | message: Str {
+  division_by_zero | false          | "division by zero"
+  overflow         | false          | "a number doesn't fit in 64 bits"
+  bad_slice        | false          | "a slice is out of range"
+  text_too_long    | true           | "a text is too long"
+  too_many_calls   | true           | "too many calls are in progress"
+  out_of_steps     | true           | "it reached the limit on steps"
 }
 
 pub fn Value.as_int(self) -> Int {

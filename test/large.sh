@@ -89,7 +89,7 @@ done
 
 # A text that keeps doubling stops the run before it takes all of the machine's memory.
 too_long='stopped: a text is too long'
-echo "fn main() { let t = \"x\"; $(repeat 28 't = t + t;') }" | check 0 "$too_long"
+echo "fn main() { let t = \"x\"; $(repeat 28 't = t + t;') }" | check 4 "$too_long"
 
 # These are just inside the limit on nesting, and then far past it.
 echo "$prelude fn main() { print(1 $(repeat 990 '+ bad(0)')); }" | check 0 '| 1'
@@ -98,7 +98,7 @@ echo "fn main() { print(1 $(repeat 1000000 '+ 1')); }" \
   | check 1 '-:1:13: this nests more than 1000 levels deep'
 
 # An endless recursion ends cleanly, however much of the interpreter's stack each call takes.
-echo 'fn main() { main(); }' | check 0 'stopped: too many calls are in progress'
+echo 'fn main() { main(); }' | check 4 'stopped: too many calls are in progress'
 abandoned='abandoned: the interpreter ran out of stack'
 echo "$prelude fn main() { $(repeat 300 'try { bad(1); } catch {') main(); $(repeat 300 '}') }" \
   | check 4 "$abandoned"
