@@ -120,6 +120,28 @@ test "runs that both stop at a limit exit with 4, and say so" with scenarios {
   })
 }
 
+test "a run stops after a million steps by default" with scenarios {
+  source = `fn main() { let i = 0; while i < 1000005 { i = i + 1; if i >= 999998 { print(i); } } }`
+  transcript = "| 999998\n| 999999\nstopped: it reached the limit on steps"
+  stdout = plain_report(source, "main: none", transcript, agreed_until_limit)
+  with_tool(() => {
+    expect run_command("-", input: source) == CommandResult { exit_code: 4, stdout }
+  })
+}
+
+test "--max-steps can raise the limit" with scenarios {
+  source = `fn main() { let i = 0; while i < 1200000 { i = i + 1; } print(i); print(1 / (i - i)); }`
+  stdout = plain_report(
+    source,
+    "main: none",
+    "| 1200000\nstopped: division by zero",
+    "Both versions printed the same output and ended the same way.",
+  )
+  with_tool(() => {
+    expect run_command("- --max-steps 2000000", input: source) == CommandResult { stdout }
+  })
+}
+
 test "runs that get to the script's own end exit with 0, even on their last step" with scenarios {
   (body, ending): (Text, Text) = each(
     ("", "finished"),
