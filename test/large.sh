@@ -91,6 +91,21 @@ done
 too_long='stopped: a text is too long'
 echo "fn main() { let t = \"x\"; $(repeat 28 't = t + t;') }" | check 4 "$too_long"
 
+# However a script goes on for ever, it's stopped with no option given. The first one prints nothing,
+# so that a lack of any limit shows before memory runs out.
+for endless in \
+    'while true {}' \
+    'while true { continue; }' \
+    'while true { while i < 3 { i = i + 1; } i = 0; }' \
+    'while true { try { bad(1); } catch A { continue; } break; }' \
+    'while bad(0) == 0 {}' \
+    'fork(100);' \
+    'let t = ""; while true { t = t + "line"; }' \
+    'while true { print("line ", i); i = i + 1; }'; do
+  echo "$prelude fn fork(n: Int) { if n > 0 { fork(n - 1); fork(n - 1); } }
+    fn main() { let i = 0; $endless }" | check 4 'stopped: it reached the limit on steps' 15
+done
+
 # These are just inside the limit on nesting, and then far past it.
 echo "$prelude fn main() { print(1 $(repeat 990 '+ bad(0)')); }" | check 0 '| 1'
 echo "$prelude fn main() { $(repeat 990 'if bad(0) > 0 {} else ') { print(2); } }" | check 0 '| 2'
