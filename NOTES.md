@@ -10,8 +10,6 @@ SPEC.md is a brief, so these were decided here.
   and no handler sees it. Otherwise nearly every function with arithmetic would change its type.
 - **How long can a text be?** A run stops at 100 million characters, so that a runaway script can't
   take all of the machine's memory. The converted program doesn't depend on that number.
-- **Should output be shown as it's printed?** It's held until the run ends, so a script that prints
-  for ever shows nothing and fills memory, unless `--max-steps` is given. That could have a default.
 - **Which line endings do the scripts have?** They're taken to be LF or CR LF. A rewritten function
   always gets LF, so a CR LF file ends up with both. A CR alone doesn't end a comment, so in a file
   with only those, all that follows the first comment is ignored.

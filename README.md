@@ -10,7 +10,9 @@ compares them.
     out/unthrow examples/invoice.script --program-only     # print just the new program
     echo 'fn main() { while true {} }' | out/unthrow - --max-steps 1000
 
-A run's output is held in memory until the run ends, so give `--max-steps` if a script may never end.
+Each run stops after 1,000,000 steps, unless `--max-steps` sets a higher or a lower limit. A step is
+a call of one of the script's functions, or the start of a turn of a loop. A run's output is held
+until the run ends, so long texts that are printed many times can still take much memory.
 
 | Exit code | Meaning |
 |-|-|

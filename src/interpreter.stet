@@ -29,14 +29,11 @@ pub spec fn Run.follows(self, wanted: meaning.Evaluated) -> Bool {
     })
 }
 
-// A run would take years to make this many steps.
-pub const no_limit: Size = 1 << 56
-
 // A step is a call of one of the script's functions, or the start of a turn of a loop.
-pub fn run(script: Script, max_steps: Size? = none) -> Run {
-  claim result.follows(meaning.run(script.program, script.dialect, max_steps else no_limit))
+pub fn run(script: Script, max_steps: Size) -> Run {
+  claim result.follows(meaning.run(script.program, script.dialect, max_steps))
 
-  var machine = Machine { script, steps_left: max_steps else no_limit }
+  var machine = Machine { script, steps_left: max_steps }
   ending = machine.run_main()
   Run { output: machine.output, ending }
 }

@@ -10,9 +10,9 @@ import ./script { Script }
 
 // Rewrites a script's exceptions as return values, and runs both versions.
 data Options {
-  script: cli.FileOrDash,  // the script, or - for standard input
-  program_only: Bool,      // print just the converted program, and run nothing
-  max_steps: Size?,        // stop a run after N calls and turns of loops
+  script: cli.FileOrDash,       // the script, or - for standard input
+  program_only: Bool,           // print just the converted program, and run nothing
+  max_steps: Size = 1_000_000,  // stop a run after N calls and turns of loops
 }
 
 Options is cli.Cli { script as "SCRIPT", max_steps as "--max-steps N" }
@@ -54,7 +54,7 @@ fn run(options: Options) -> Status {
   }
 }
 
-// Each section is printed as soon as it's known, since a script may run for ever.
+// Each section is printed as soon as it's known, since a run may take a long time.
 fn convert(source: Str, options: Options) -> Status {
   // A full run only succeeds if the script was compared with its own conversion.
   claim if succeeds and result is :success and not options.program_only {
@@ -85,7 +85,7 @@ fn convert(source: Str, options: Options) -> Status {
   run_both(original, converted, options.max_steps)
 }
 
-fn run_both(original: Script, converted: Script, max_steps: Size?) -> Status {
+fn run_both(original: Script, converted: Script, max_steps: Size) -> Status {
   // It only succeeds if a run of each version had the same output and the same ending.
   claim if succeeds and result is :success {
     any interpreter.run(first, _) returned first_run {

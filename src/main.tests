@@ -121,11 +121,17 @@ test "runs that both stop at a limit exit with 4, and say so" with scenarios {
 }
 
 test "a run stops after a million steps by default" with scenarios {
-  source = `fn main() { let i = 0; while i < 1000005 { i = i + 1; if i >= 999998 { print(i); } } }`
+  source = `fn main() { let i = 0; while true { i = i + 1; if i >= 999998 { print(i); } } }`
   transcript = "| 999998\n| 999999\nstopped: it reached the limit on steps"
   stdout = plain_report(source, "main: none", transcript, agreed_until_limit)
   with_tool(() => {
     expect run_command("-", input: source) == CommandResult { exit_code: 4, stdout }
+  })
+}
+
+test "--help gives the default limit on steps" with scenarios {
+  with_tool(() => {
+    expect run_command("--help").stdout.contains("(1000000 by default)")
   })
 }
 
@@ -176,7 +182,7 @@ test "a script that's wrong or missing is reported" with scenarios {
 fn compare_with(conversion: Str) -> u8 {
   original = script.load(halves) catch _ { panic("it's valid") }
   converted = script.load(conversion, :engine) catch _ { panic("it's valid") }
-  status = run_both(original, converted, none) catch _ { Status.io_failed }
+  status = run_both(original, converted, 1000) catch _ { Status.io_failed }
   status.code
 }
 
