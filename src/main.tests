@@ -76,6 +76,28 @@ test "--program-only prints the program and nothing else" with scenarios {
   })
 }
 
+test "a rewritten function's lines end as the script's first line does" with scenarios {
+  (source, stdout): (Text, Text) = each(
+    (
+      "error Empty;\r\n\r\n// Never blank.\r\nfn title(t: Text) -> Text \{\r\n  // check first\r\n"
+        + "  if t == \"\" \{ throw Empty; }\r\n  return t + \"\\n\"; // one line\r\n}\r\n\r\n"
+        + "fn main() \{\r\n  print(\"ready\");\r\n}\r\n",
+      "error Empty;\r\n\r\n// Never blank.\r\nfn title(t: Text) -> Result<Text> \{\r\n"
+        + "  // check first\r\n  if t == \"\" \{\r\n    return Err(Empty);\r\n  }\r\n"
+        + "  // one line\r\n  return Ok(t + \"\\n\");\r\n}\r\n\r\n"
+        + "fn main() \{\r\n  print(\"ready\");\r\n}\r\n",
+    ),
+    (
+      "error A;\r\nfn f() \{\n  throw A;\n}\nfn main() \{\n  print(1);\r\n}\n",
+      "error A;\r\nfn f() -> Result<Unit> \{\r\n  return Err(A);\r\n}\nfn main() \{\n  print(1);\r\n}\n",
+    ),
+  )
+  with_tool(() => {
+    write_file("a.script", source)
+    expect run_command("a.script --program-only") == CommandResult { stdout }
+  })
+}
+
 test "--max-steps stops a script that never ends" with scenarios {
   with_tool(() => {
     result = run_command("- --max-steps 3", input: `fn main() { while true { print(1); } }`)
