@@ -10,9 +10,8 @@ SPEC.md is a brief, so these were decided here.
   and no handler sees it. Otherwise nearly every function with arithmetic would change its type.
 - **How long can a text be?** A run stops at 100 million characters, so that a runaway script can't
   take all of the machine's memory. The converted program doesn't depend on that number.
-- **Which line endings do the scripts have?** They're taken to be LF or CR LF. A rewritten function
-  always gets LF, so a CR LF file ends up with both. A CR alone doesn't end a comment, so in a file
-  with only those, all that follows the first comment is ignored.
+- **Which line endings do the scripts have?** They're taken to be LF or CR LF. A CR alone doesn't
+  end a comment, so in a file with only those, all that follows the first comment is ignored.
 
 ## Rules that must always hold
 1. Each error reaches the same handler as before, with the same values.
@@ -24,6 +23,8 @@ SPEC.md is a brief, so these were decided here.
 6. The new program is valid for an engine that has no `throw`, `try` or `rethrow`.
 7. Without `--program-only`, exit code 0 means that both versions ran to the script's own end and
    agreed. It never means that a limit cut them short.
+8. Line endings change nothing else. The CR LF copy of a script of several lines converts to the
+   CR LF copy of its conversion, with the same error lists and the same runs.
 
 ## Other rules
 - A `while true` is the only condition that the inference reads, so `if false { throw A; }` counts
@@ -37,6 +38,8 @@ SPEC.md is a brief, so these were decided here.
 - A function is rewritten if it has a `throw` or a `try`, or calls a function that can fail. It then
   gets a standard layout, and a comment at the end of a statement moves above it. One at the end of
   a block that `else` or `catch` follows moves to the top of that block.
+- The report drops the white space at the end of the converted program, and ends that section with
+  its own LF, even for a CR LF script. `--program-only` gives the exact bytes.
 - A byte-order mark at the start of a script is dropped, and isn't in the new program.
 - An error that escapes `main` ends the run. The converted `main` returns it.
 - A variable can't hide another. A script's names can't start with `_`, which is kept for the

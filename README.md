@@ -69,6 +69,9 @@ until the run ends, so long texts that are printed many times can still take muc
 - **Declarations:** `error Name;`, `error Name(field: Type, …);` and `fn name(a: Type, …) -> Type { … }`,
   where the `-> Type` is optional. A script starts at `fn main()`. An error's name starts with a
   capital, and other names with a small letter. Comments start with `//`.
+- **Line endings:** LF and CR LF are supported. If a script's first line ends in CR LF, so do the
+  lines of each rewritten function, and otherwise they end in LF. Bytes outside those functions stay
+  as they are, even if the endings are mixed. The report's own lines end in LF.
 - **Types:** `Int` (64 bits), `Bool` and `Text`, whose escapes are `\n`, `\t`, `\"` and `\\`.
 - **Statements:** `let a = …;`, `a = …;`, a call, `if`, `else if`, `else`, `while`, `break;`,
   `continue;` and `return`.
@@ -96,6 +99,8 @@ NOTES.md has the finer rules.
 - A function is rewritten just if it has a `throw`, `try` or `rethrow`, or calls a function that can
   fail. The new text is the old, with each of those printed in its place, and no other byte changed.
   `--program-only` writes that text.
+- The printer is told to use CR LF just if the script's first line ends that way. That it then ends
+  every line so, and that line endings change nothing else, is only tested.
 - A function's return type becomes `Result<T>` if an error was inferred for it, and stays as it was
   if none was. Its name and parameters stay too.
 - When a function runs, any error that it throws is among those inferred for it.

@@ -7,7 +7,7 @@ import ./meaning
 import ./mistake { Mistake }
 import ./plain
 import ./possible
-import ./printer
+import ./printer { LineEnding }
 import ./script { Script }
 import ./simulation
 import ./survey
@@ -40,6 +40,7 @@ fn splice(original: Script) -> (Text, List<(Size, Size)>) {
     stands_in(replacement(function, original) else function, function, original)
   }
 
+  line_ending = first_line_ending(original.text)
   var text = "", copied = 0, starts = List<(Size, Size)>()
   for index in 0..original.program.functions.size {
     invariant text == text_through(original, index) and copied == end_of(original, index)
@@ -48,7 +49,7 @@ fn splice(original: Script) -> (Text, List<(Size, Size)>) {
     text.add(original.text[copied..function.at])
     if replacement(function, original) is some(new) {
       starts.push((text.size, function.at))
-      text.add(printer.function_text(new))
+      text.add(printer.function_text(new, line_ending))
     } else {
       text.add(original.text[function.at..function.end])
     }
@@ -58,6 +59,18 @@ fn splice(original: Script) -> (Text, List<(Size, Size)>) {
 
   text.add(original.text[copied..])
   (text, starts)
+}
+
+fn first_line_ending(source: Str) -> LineEnding {
+  // It's CR LF just if there's an LF, and the first one has a CR right before it.
+  claim (result is :crlf) == any at in 1..source.size {
+    source[at - 1] == '\r'
+      and source[at] == '\n'
+      and every earlier in 0..at { source[earlier] != '\n' }
+  }
+
+  end = source.bytes.find('\n') else return :lf
+  if end > 0 and source[end - 1] == '\r' { :crlf } else { :lf }
 }
 
 // Returns the new version of one of the script's functions, or none if it's left alone.
@@ -177,7 +190,7 @@ spec fn text_through(original: Script, count: Int) -> [u8] {
     text_through(original, count - 1) + between(original, end_of(original, count - 1), function.at)
   new = replacement(function, original)
     else return before + between(original, function.at, function.end)
-  before + printer.function_text(new)
+  before + printer.function_text(new, first_line_ending(original.text))
 }
 
 spec fn end_of(original: Script, count: Int) -> Int {

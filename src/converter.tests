@@ -6,7 +6,7 @@ test "everything but the functions that involve errors stays as it was" {
   before = "// Keep.\r\nerror  A;\nfn   safe( n:Int )->Int\{ return ((n)) ; // é\n print(1); }  "
   after = " // Keep too.\nfn main( )\{quiet( );}"
   expect convert(script.load(before + `fn quiet(){try{safe(1);}catch{}}` + after)).text
-    == before + "fn quiet() \{\n  \{\n    safe(1);\n  }\n}" + after
+    == before + "fn quiet() \{\r\n  \{\r\n    safe(1);\r\n  }\r\n}" + after
 }
 
 test "a call that can fail is removed if it can't be reached" {

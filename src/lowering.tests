@@ -9,7 +9,7 @@ const helpers =
 fn lowered(source: Str) -> Text {
   original = script.load(helpers + source)
   function = lower(original.program.functions["f"], original.program.kinds, original.escapes)
-  printer.function_text(function).words().list().join(" ")
+  printer.function_text(function, :lf).words().list().join(" ")
 }
 
 test "throws and returns become results" {

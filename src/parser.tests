@@ -31,7 +31,9 @@ test "a bad expression is refused where it goes wrong" {
 }
 
 fn reprinted_functions(source: Str, dialect: Dialect = :original) -> Text {
-  parse(source, dialect).functions.map((_, function) => printer.function_text(function)).join("\n")
+  parse(source, dialect).functions
+    .map((_, function) => printer.function_text(function, :lf))
+    .join("\n")
 }
 
 test "every kind of statement prints as it was written" {

@@ -2,8 +2,13 @@
 import ./lexer
 import ./syntax { Expression, Function, Handler, Statement, Type }
 
-pub fn function_text(function: Function) -> Text {
-  var printer = Printer { text: "{signature(function)} " }
+pub table LineEnding | text: Str {
+  lf                 | "\n"
+  crlf               | "\r\n"
+}
+
+pub fn function_text(function: Function, line_ending: LineEnding) -> Text {
+  var printer = Printer { text: "{signature(function)} ", line_ending }
   printer.block(function.body)
   printer.text
 }
@@ -25,10 +30,10 @@ pub fn type_text(type: Type) -> Text {
   }
 }
 
-type Printer { text: Text, indent: Size = 0 }
+type Printer { text: Text, line_ending: LineEnding, indent: Size = 0 }
 
 fn Printer.new_line(edit self) {
-  @text.add("\n")
+  @text.add(@line_ending.text)
   @text.add("  ".repeat(@indent))
 }
 
