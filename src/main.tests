@@ -98,6 +98,14 @@ test "a rewritten function's lines end as the script's first line does" with sce
   })
 }
 
+test "a comment with a lone CR is refused at that CR" with scenarios {
+  stderr = "a.script:1:24: this carriage return doesn't end the comment, so use LF or CR LF\n"
+  with_tool(() => {
+    write_file("a.script", "fn main() \{}\r// helpers\rerror A;\rfn f() \{ throw A; }\r")
+    expect run_command("a.script") == CommandResult { exit_code: 1, stderr }
+  })
+}
+
 test "--max-steps stops a script that never ends" with scenarios {
   with_tool(() => {
     result = run_command("- --max-steps 3", input: `fn main() { while true { print(1); } }`)
