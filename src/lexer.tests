@@ -28,3 +28,38 @@ test "any text reads back from its literal" (text: Text) {
   awkward = "{text}\\n\n\t\"\\"
   expect tokenize(quote(awkward)).tokens[0] == Token { kind: :text, text: awkward, at: 0 }
 }
+
+table Ending  | text: Str | has_lone_cr: Bool {
+  lf          | "\n"      | false
+  crlf        | "\r\n"    | false
+  cr          | "\r"      | true
+  cr_crlf     | "\r\r\n"  | true
+  cr_space_lf | "\r \n"   | true
+}
+
+data Line { has_comment: Bool, ending: Ending }
+
+fn refused_at(source: Str) -> Size? {
+  _ = tokenize(source) catch problem { return problem.at }
+  none
+}
+
+test "each line's code is read, unless a lone CR in a comment is refused" (lines: List<Line>) {
+  var source = "", words = List<Text>(), lone_crs = List<Size>()
+  for index, line in lines {
+    source.add("word{index} ")
+    words.push("word{index}")
+    if line.has_comment {
+      source.add("// note")
+      if line.ending.has_lone_cr { lone_crs.push(source.size) }
+    }
+
+    source.add(line.ending.text)
+  }
+
+  if lone_crs.first() is some(first) {
+    expect refused_at(source) == first
+  } else {
+    expect tokenize(source).tokens.map(token => token.text) == words + [""]
+  }
+}
