@@ -10,8 +10,6 @@ SPEC.md is a brief, so these were decided here.
   and no handler sees it. Otherwise nearly every function with arithmetic would change its type.
 - **How long can a text be?** A run stops at 100 million characters, so that a runaway script can't
   take all of the machine's memory. The converted program doesn't depend on that number.
-- **Which line endings do the scripts have?** They're taken to be LF or CR LF. A CR alone doesn't
-  end a comment, so in a file with only those, all that follows the first comment is ignored.
 
 ## Rules that must always hold
 1. Each error reaches the same handler as before, with the same values.

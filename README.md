@@ -71,7 +71,8 @@ until the run ends, so long texts that are printed many times can still take muc
   capital, and other names with a small letter. Comments start with `//`.
 - **Line endings:** LF and CR LF are supported. If a script's first line ends in CR LF, so do the
   lines of each rewritten function, and otherwise they end in LF. Bytes outside those functions stay
-  as they are, even if the endings are mixed. The report's own lines end in LF.
+  as they are, even if the endings are mixed. The report's own lines end in LF. A CR alone isn't a
+  line ending: it's a mistake in a comment, a character in a text, and white space anywhere else.
 - **Types:** `Int` (64 bits), `Bool` and `Text`, whose escapes are `\n`, `\t`, `\"` and `\\`.
 - **Statements:** `let a = …;`, `a = …;`, a call, `if`, `else if`, `else`, `while`, `break;`,
   `continue;` and `return`.

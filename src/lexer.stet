@@ -15,6 +15,7 @@ pub data Comment { text: Text, at: Size, is_trailing: Bool }
 pub data Tokens { tokens: List<Token>, comments: List<Comment> }
 
 const spaces = ascii_set(" \t\r\n")
+const cr_or_lf = ascii_set("\r\n")
 const digits = ascii_set("0123456789")
 const word_bytes = ascii_set_where(c => c is 'a'..='z' | 'A'..='Z' | '0'..='9' | '_')
 const special_in_text = ascii_set("\"\\\n")
@@ -34,11 +35,24 @@ pub fn tokenize(source: Str) -> Tokens {
 
     if input.rest.starts_with("//") {
       is_trailing = not tokens.is_empty() and not gap.has('\n')
-      comments.push(Comment { text: input.eat_until('\n').trim_end(), at, is_trailing })
+      comments.push(Comment { text: read_comment(edit input), at, is_trailing })
     } else {
       tokens.push(read_token(edit input))
     }
   }
+}
+
+// An editor may show a lone CR as a line break, so what follows one mustn't pass as comment.
+fn read_comment(edit input: scan.Scanner) -> Text {
+  text = input.eat_until_one_of(cr_or_lf)
+  if input.rest.starts_with("\r") and not input.rest.starts_with("\r\n") {
+    fail Mistake {
+      at: input.offset(),
+      message: "this carriage return doesn't end the comment, so use LF or CR LF",
+    }
+  }
+
+  text.trim_end()
 }
 
 fn read_token(edit input: scan.Scanner) -> Token {

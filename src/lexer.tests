@@ -19,6 +19,7 @@ test "comments know whether they follow a token on their line" {
 
 test "bad tokens are refused where they start" {
   expect tokenize("x 12ab") fails Mistake { at: 2, .. }
+  expect tokenize("x // é\r") fails Mistake { at: 7, .. }
   expect tokenize("x é") fails Mistake { at: 2, .. }
   expect tokenize("x \"a\nb\"") fails Mistake { at: 2, .. }
   expect tokenize(`x "a\q"`) fails Mistake { at: 4, .. }
