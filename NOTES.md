@@ -1,15 +1,7 @@
 # Notes
 
 ## Open questions about the spec
-SPEC.md is a brief, so these were decided here.
-- **What do the scripts look like?** It gives no syntax, so the language in README.md is this
-  project's own. It has no `finally`, since the brief names only kinds, handlers and rethrowing.
-- **What can the new engine do?** It's taken to have tagged results, and labeled blocks that `break`
-  can leave, as in JavaScript, Rust and WebAssembly. Without those, handlers would need flags.
-- **Is dividing by zero an exception?** Here it isn't. It stops either version at the same point,
-  and no handler sees it. Otherwise nearly every function with arithmetic would change its type.
-- **How long can a text be?** A run stops at 100 million characters, so that a runaway script can't
-  take all of the machine's memory. The converted program doesn't depend on that number.
+There are none.
 
 ## Rules that must always hold
 1. Each error reaches the same handler as before, with the same values.
@@ -25,6 +17,8 @@ SPEC.md is a brief, so these were decided here.
    CR LF copy of its conversion, with the same error lists and the same runs.
 
 ## Other rules
+- The scripts' syntax is the one in README.md, which has no `finally`.
+- The engine has tagged results, and labeled blocks that `break` can leave.
 - A `while true` is the only condition that the inference reads, so `if false { throw A; }` counts
   as able to throw. A call is always taken to be able to return.
 - A statement that nothing leads to, and a handler that no error reaches, add no errors. They're
@@ -46,8 +40,10 @@ SPEC.md is a brief, so these were decided here.
   reported at the start of its statement. Only one mistake is reported, and a mistake in syntax
   comes before any in names or types, even an earlier one.
 - `/` rounds toward zero. `length` and `slice` count characters from 0, and `slice` leaves out `to`.
-- Overflow, a slice that's out of range, joining texts into one of more than 100 million characters
-  and more than 5,000 calls in progress stop a run, as dividing by zero does.
+- Dividing by zero, overflow and a slice that's out of range aren't exceptions. They stop either
+  version at the same point, and no handler sees them.
+- A run stops at a limit if it joins texts into one of more than 100 million characters, or has more
+  than 5,000 calls in progress. The converted program doesn't depend on those numbers.
 - Statements, and expressions, can nest 1,000 deep, before and after conversion. Each `else if`, and
   each operator in a chain, is a level. The interpreter abandons a run that's 50,000 blocks and
   expressions deep, over all of its calls. These limits keep the compiler within its stack.
