@@ -12,8 +12,9 @@ import ./script { Script }
 data Options {
   script: cli.FileOrDash,       // the script, or - for standard input
   program_only: Bool,           // print just the converted program, and run nothing
+  skip_program: Bool,           // leave the converted program out of the report
   max_steps: Size = 1_000_000,  // stop a run after N calls and turns of loops
-}
+} where not (program_only and skip_program), "--skip-program can't be used with --program-only"
 
 Options is cli.Cli { script as "SCRIPT", max_steps as "--max-steps N" }
 
@@ -80,7 +81,10 @@ fn convert(source: Str, options: Options) -> Status {
     return :success
   }
 
-  io.write_stdout(report.section("Converted program", report.program(converted)))
+  if not options.skip_program {
+    io.write_stdout(report.section("Converted program", report.program(converted)))
+  }
+
   io.write_stdout(report.section("Possible errors", report.possible_errors(original)))
   run_both(original, converted, options.max_steps)
 }

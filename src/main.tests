@@ -76,6 +76,27 @@ test "--program-only prints the program and nothing else" with scenarios {
   })
 }
 
+test "--skip-program leaves out that section, and changes nothing else" with scenarios {
+  input: Text = each(halves, `fn main() { while true {} }`, `fn main() { throw Lost; }`)
+  with_tool(() => {
+    full = run_command("- --max-steps 9", input: input)
+    program = run_command("- --program-only", input: input).stdout
+    stdout = full.stdout.trim_prefix("== Converted program ==\n{program.trim_end()}\n\n")
+    expect not stdout.contains("Converted program")
+    expect run_command("- --max-steps 9 --skip-program", input: input)
+      == CommandResult { ..full, stdout }
+  })
+}
+
+test "--skip-program is in the help, and is refused with --program-only" with scenarios {
+  with_tool(() => {
+    expect run_command("--help").stdout.contains("--skip-program")
+    result = run_command("- --skip-program --program-only", input: `fn main() {}`)
+    expect result.exit_code == 2 and result.stdout == ""
+    expect result.stderr.contains("--skip-program can't be used with --program-only")
+  })
+}
+
 test "a rewritten function's lines end as the script's first line does" with scenarios {
   (source, stdout): (Text, Text) = each(
     (
