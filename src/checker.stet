@@ -19,8 +19,9 @@ pub fn check(program: Program) {
   }
 }
 
-// Where a statement stands, which decides how it may be left.
-data Place { in_loop: Bool = false, in_handler: Bool = false }
+// Where a statement stands, which decides how it may be left. In a cleanup, only a loop that's
+// inside it counts.
+data Place { in_loop: Bool = false, in_handler: Bool = false, in_cleanup: Bool = false }
 
 // `variables` and `labels` have those in scope, oldest first. A mistake is reported at `at`.
 type Checker {
@@ -76,6 +77,9 @@ fn Checker.statement(edit self, statement: Statement, place: Place) {
       @demand(condition, :bool)
       @block(body, Place { ..place, in_loop: true })
     }
+    :break_loop | :continue_loop if place.in_cleanup and not place.in_loop =>
+      fail @mistake("this isn't in a loop inside its `finally` block, which it can't leave")
+    :return_value(_) if place.in_cleanup => fail @mistake("`return` can't leave a `finally` block")
     :break_loop | :continue_loop => if not place.in_loop { fail @mistake("this isn't in a loop") }
     :return_value(none) => if @returns is not :unit {
       fail @mistake("this function has to return {type_text(@returns)}")
@@ -89,6 +93,10 @@ fn Checker.statement(edit self, statement: Statement, place: Place) {
     :attempt(body, handlers) => {
       @block(body, place)
       @handlers(handlers, Place { ..place, in_handler: true })
+    }
+    :protect(body, cleanup) => {
+      @block(body, place)
+      @block(cleanup, Place { ..place, in_loop: false, in_cleanup: true })
     }
     :declare_error(variable) => @declare(variable, :error)
     :block(label, body) => {

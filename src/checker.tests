@@ -45,6 +45,30 @@ test verdict_in_main {
   `try {} catch {} catch Bad {}`           => "an earlier handler catches all that this one would"
 }
 
+test "a cleanup sees the variables and the handler that are around its whole `try`" {
+  (body, wanted): (Text, Text) = each(
+    (`let a = 1; try { let b = 1; } finally { a = 2; let b = ""; } let b = true;`, "accepted"),
+    (`try { let a = 1; } finally { print(a); }`, "there's no variable named `a`"),
+    (`try {} catch Bad(n, t) {} finally { print(n); }`, "there's no variable named `n`"),
+    (`try {} catch { try {} finally { rethrow; } }`, "accepted"),
+    (`try {} finally { try {} catch { rethrow; } }`, "accepted"),
+    (`try {} catch {} finally { rethrow; }`, "`rethrow` isn't in a handler"),
+  )
+  expect verdict_in_main(body) == wanted
+}
+
+test "no jump can leave a cleanup, but one can leave a loop inside it" {
+  place: Text = each("#", `if true { # }`, `try { # } finally {}`, `try {} catch { # }`)
+  jump = place.replace("#", each("break;", "continue;"))
+  refusal = "this isn't in a loop inside its `finally` block, which it can't leave"
+  expect verdict_in_main("while true \{ try \{} finally \{ {jump} } }") == refusal
+  expect verdict_in_main("try \{} finally \{ while true \{ try \{} finally \{ {jump} } } }")
+    == refusal
+  expect verdict_in_main("try \{} finally \{ while true \{ {jump} } }") == "accepted"
+  expect verdict_in_main("try \{} finally \{ while true \{ {place.replace("#", "return;")} } }")
+    == "`return` can't leave a `finally` block"
+}
+
 fn engine_verdict(body: Str) -> Text {
   verdict("error A(n: Int); fn f() -> Result<Int> \{ let r = f(); {body} } fn main() \{}", :engine)
 }

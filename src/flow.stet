@@ -20,6 +20,12 @@ pub data Exits { jumps: Set<Jump> = Set(), errors: Set<Text> = Set() }
 
 pub fn Exits.can_finish(self) -> Bool { @jumps.has(:next) }
 
+pub fn Exits.is_empty(self) -> Bool {
+  claim result == every exit: Exit { not @has(exit) }
+
+  @jumps.is_empty() and @errors.is_empty()
+}
+
 pub spec fn Exits.has(self, exit: Exit) -> Bool {
   match exit {
     :jump(way) => @jumps.has(way)
@@ -94,6 +100,7 @@ pub fn of_statement(statement: Statement, escapes: Escapes, caught: Set<Text>) -
     }
     :rethrow => Exits { errors: caught }
     :attempt(body, handlers) => of_attempt(body, handlers, escapes, caught)
+    :protect(body, cleanup) => of_protect(body, cleanup, escapes, caught)
     :block(label, body) => {
       var exits = of_block(body, escapes, caught)
       if label is some(name) and exits.jumps.swap_remove(:left(name)) { exits.jumps.add(:next) }
@@ -134,6 +141,25 @@ fn of_attempt(
   }
 
   exits
+}
+
+fn of_protect(
+  body: [Statement],
+  cleanup: [Statement],
+  escapes: Escapes,
+  caught: Set<Text>,
+) -> Exits {
+  claim every exit: Exit {
+    result.has(exit) == possible.protect_exit(body, cleanup, exit, escapes, caught.keys())
+  }
+
+  var waiting = of_block(body, escapes, caught)
+  if waiting.is_empty() { return waiting }
+
+  var own = of_block(cleanup, escapes, caught)
+  if not own.jumps.swap_remove(:next) { return own }
+  waiting.add_all(own)
+  waiting
 }
 
 // `caught` has the kinds that reach each handler.

@@ -8,20 +8,31 @@ fn exits(body: Str) -> Text {
 }
 
 test exits {
-  ""                                     => "next"
-  `print(1 + -a());`                     => "A next"
-  `if c { return ab(); } throw C;`       => "A B C returned"
-  `throw C(a());`                        => "A C"
-  `return; throw C;`                     => "returned"
-  `while a() { continue; }`              => "A next"
-  `while true { if c { return; } }`      => "returned"
+  ""                                         => "next"
+  `print(1 + -a());`                         => "A next"
+  `if c { return ab(); } throw C;`           => "A B C returned"
+  `throw C(a());`                            => "A C"
+  `return; throw C;`                         => "returned"
+  `while a() { continue; }`                  => "A next"
+  `while true { if c { return; } }`          => "returned"
   `while true { try { a(); } catch { break; } }` => "next"
-  `while true { while true { break; } }` => ""
-  `try { ab(); } catch A {}`             => "B next"
+  `while true { while true { break; } }`     => ""
+  `try { ab(); } catch A {}`                 => "B next"
   `try { ab(); } catch A { throw B; } catch B {}` => "B next"
   `try { ab(); } catch A {} catch { rethrow; }` => "B next"
   `try { ab(); } catch A { rethrow; } catch {}` => "A next"
   `try { return a(); } catch B { throw C; } catch A { return; } catch { throw D; }` => "returned"
   `try { ab(); } catch { try { rethrow; } catch A { throw C; } }` => "B C next"
   `try { ab(); } catch { try { throw C; } catch { rethrow; } }` => "C next"
+  `try { a(); } finally { if c { throw C; } }` => "A C next"
+  `try { return a(); } finally {}`           => "A returned"
+  `try { return a(); } finally { throw C; }` => "C"
+  `try { a(); } finally { while true {} }`   => ""
+  `try { while true {} } finally { throw C; }` => ""
+  `try { throw A; } catch { while true {} } finally { throw C; }` => ""
+  `try { ab(); } catch {} finally { a(); }`  => "A next"
+  `try { throw C; } finally { try { a(); } catch {} }` => "C"
+  `try { a(); } catch { try { throw C; } finally { rethrow; } }` => "A next"
+  `while true { try { break; } finally {} }` => "next"
+  `while true { try { break; } finally { throw C; } } throw D;` => "C"
 }

@@ -275,6 +275,7 @@ fn Machine.statement(
     }
     :rethrow => fail (context.handling else panic("the checker found a handler around this"))
     :attempt(body, handlers) => @attempt(body, handlers, edit variables, context)
+    :protect(body, cleanup) => @protect(body, cleanup, edit variables, context)
     :declare_error(variable) => {
       variables[variable] = :unit  // An earlier turn of a loop may have left an error here.
       :next
@@ -368,6 +369,53 @@ fn Machine.attempt(
     bind(handlers[index].bindings, error.fields, edit variables)
     @block(handlers[index].body, edit variables, Context { ..context, handling: error })
   }
+}
+
+// A fault isn't caught here, so it stops the run with no cleanup.
+fn Machine.protect(
+  edit self,
+  body: [Statement],
+  cleanup: [Statement],
+  edit variables: Variables,
+  context: Context,
+) -> Outcome {
+  claim identical(@script, old @script)
+  spec wanted = meaning.protect(
+    body,
+    cleanup,
+    (old self).state(old variables),
+    context.meant(old @script),
+    context.error(),
+  )
+  claim if succeeds { @did(wanted, variables, result.meant()) }
+  claim if fails Error(error) { @did(wanted, variables, :failed(:threw(error))) }
+  claim if fails Fault(fault) { @did(wanted, variables, :failed(:stopped(fault))) }
+
+  claim if succeeds {
+    possible.protect_exit(body, cleanup, result.exit(), @script.escapes, context.caught())
+  }
+
+  claim if fails Error { kind, .. } {
+    possible.protect_exit(body, cleanup, :error(kind), @script.escapes, context.caught())
+  }
+
+  waiting = @block(body, edit variables, context) catch Error(error) {
+    @clean_up(cleanup, edit variables, context)
+    fail error
+  }
+
+  @clean_up(cleanup, edit variables, context)
+  waiting
+}
+
+inline fn Machine.clean_up(
+  edit self,
+  cleanup: [Statement],
+  edit variables: Variables,
+  context: Context,
+) {
+  outcome = @block(cleanup, edit variables, context)
+  if outcome is not :next { panic("the checker found no jump out of this cleanup") }
 }
 
 fn bind(names: [Text], fields: [Value], edit variables: Variables) {

@@ -37,6 +37,13 @@ test ran {
   `down(5000);`                                         => "too_many_calls"
   `let i = 0; while i < 6000 { i = i + 1; try { bad(i); } catch {} }` => "finished"
   `while true {}`                                       => "out_of_steps"
+  `try { bad(1); } catch A { say(2); } finally { say(3); } say(4);` => "2 3 4 finished"
+  `try { try { return; } finally { say(1); } } finally { say(2); } say(3);` => "1 2 finished"
+  `let n = 1; try { throw A(n); } finally { n = 2; try { bad(n); } catch {} }` => "A(1)"
+  `try { return; } catch A { say(1); } finally { bad(2); }` => "A(2)"
+  `try { say(1 / 0); } finally { say(2); }`             => "division_by_zero"
+  `try { down(5000); } finally { say(2); }`             => "too_many_calls"
+  `try { while true {} } finally { print(2); }`         => "out_of_steps"
 }
 
 test "long texts compare by their characters, however they were made" {
@@ -69,5 +76,7 @@ test ran_on_engine {
 test "the interpreter gives up before its own stack runs out" {
   expect ran("{`try {`.repeat(20)} main(); {`} catch B {}`.repeat(20)}") == "out_of_stack"
   expect ran("try \{ bad(0); } catch \{".repeat(20) + "main();" + "}".repeat(20)) == "out_of_stack"
+  expect ran("{`try {`.repeat(20)} main(); {`} finally { say(1); }`.repeat(20)}") == "out_of_stack"
+  expect ran("{`try { bad(0); } finally {`.repeat(20)} main(); {"}".repeat(20)}") == "out_of_stack"
   expect ran("{`while true {`.repeat(15)} main(); {"}".repeat(15)}") == "out_of_stack"
 }

@@ -200,6 +200,7 @@ fn Lowering.action(edit self, action: Action, scope: Scope, edit code: Code) {
       code.raise(:variable(handling.variable()), scope)
     }
     :attempt(body, handlers) => @attempt(body, handlers, scope, edit code)
+    :protect(_, _) => panic("cleanups aren't converted yet")
     :declare_error(_) | :block(_, _) | :leave(_) => panic("only original scripts are lowered")
   }
 }

@@ -181,6 +181,7 @@ pub spec fn perform(action: Action, state: State, context: Context, handling: Er
     }
     :rethrow => state.ends(:failed(if handling is some(error) { :threw(error) } else { :invalid }))
     :attempt(body, handlers) => attempt(body, handlers, state, context, handling)
+    :protect(body, cleanup) => protect(body, cleanup, state, context, handling)
     :declare_error(variable) => state.set(variable, :unit).ends(:next)
     :block(label, body) => {
       done = block(body, state, context, handling)
@@ -196,7 +197,7 @@ pub spec fn perform(action: Action, state: State, context: Context, handling: Er
 
 pub spec fn has_action(context: Context, action: Action) -> Bool {
   match action {
-    :throw(_, _) | :rethrow | :attempt(_, _) => context.dialect is :original
+    :throw(_, _) | :rethrow | :attempt(_, _) | :protect(_, _) => context.dialect is :original
     :declare_error(_) | :block(_, _) | :leave(_) => context.dialect is :engine
     :define(variable, _) | :assign(variable, _) => context.allows(variable)
     :evaluate(expression) => expression is :call(_, _)
@@ -250,6 +251,26 @@ pub spec fn attempt(
   :failed(:threw(error)) = done.outcome else return done
   index = handler_for(handlers, error.kind) else return done
   handle(handlers[index], error, done.state, context)
+}
+
+// The cleanup runs once, however the body is left, unless the run is over. If it reaches its end,
+// the body's outcome goes on as it was, and otherwise the cleanup's takes its place.
+pub spec fn protect(
+  body: [Statement],
+  cleanup: [Statement],
+  state: State,
+  context: Context,
+  handling: Error?,
+) -> Done {
+  opaque
+
+  decreases (context.calls_left, block_size(body) + block_size(cleanup), 0)
+  claim result.state.world.steps_left <= state.world.steps_left
+
+  done = block(body, state, context, handling)
+  if done.outcome is :failed(:stopped(_) | :invalid) { return done }
+  cleaned = block(cleanup, done.state, context, handling)
+  if cleaned.outcome is :next { cleaned.state.ends(done.outcome) } else { cleaned }
 }
 
 // An error goes to the first handler that catches it.
@@ -556,6 +577,7 @@ pub spec fn action_size(action: Action) -> Int {
     :repeat(condition, body) => 2 + size(condition) + block_size(body)
     :throw(_, arguments) => 1 + list_size(arguments)
     :attempt(body, handlers) => 1 + block_size(body) + handlers_size(handlers)
+    :protect(body, cleanup) => 1 + block_size(body) + block_size(cleanup)
     :block(_, body) => 1 + block_size(body)
     else => 1
   }

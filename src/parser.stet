@@ -185,11 +185,11 @@ fn Parser.block(edit self) -> List<Statement> {
   }
 }
 
-// Reads a block that `follower` may come after. A comment between them goes in the next block,
-// unless it's at the end of this one's line.
-fn Parser.block_before(edit self, follower: Str) -> List<Statement> {
+// Reads a block that more of its statement may follow. A comment between them goes in the next
+// block, unless it's at the end of this one's line.
+fn Parser.block_before(edit self, is_followed: fn(Parser) -> Bool) -> List<Statement> {
   body = @block()
-  if not @is_at(follower) { return body }
+  if not is_followed(self) { return body }
   var statements = @take_comments(before: @end_of_line())
   statements.append(body)
   statements
@@ -221,9 +221,7 @@ fn Parser.statement(edit self) -> Statement {
     return Statement { at, action: :repeat(@expression(), @block()) }
   }
 
-  if @eat_in(:original, "try") {
-    return Statement { at, action: :attempt(@block_before("catch"), @handlers()) }
-  }
+  if @eat_in(:original, "try") { return Statement { at, action: @rest_of_try(at) } }
 
   if @dialect is :engine {
     label = @label()
@@ -246,9 +244,30 @@ fn Parser.label(edit self) -> Text? {
 
 fn Parser.branch(edit self) -> Action {
   condition = @expression()
-  then = @block_before("else")
+  then = @block_before(parser => parser.is_at("else"))
   if not @eat("else") { return :branch(condition, then, []) }
   :branch(condition, then, if @is_at("if") { [@statement()] } else { @block() })
+}
+
+fn Parser.rest_of_try(edit self, at: Size) -> Action {
+  var body = @block_of_try()
+  if not @is_at_cleanup() {
+    action = Action.attempt(body, @handlers())
+    if not @is_at_cleanup() { return action }
+    body = [Statement { at, action }]
+  }
+
+  @demand("finally")
+  :protect(body, @block())
+}
+
+fn Parser.block_of_try(edit self) -> List<Statement> {
+  @block_before(parser => parser.is_at("catch") or parser.is_at_cleanup())
+}
+
+// `finally` isn't reserved, so without the brace it starts the next statement.
+fn Parser.is_at_cleanup(self) -> Bool {
+  @is_at("finally") and @tokens.get(@position + 1) is some(Token { kind: :symbol, text: "\{", .. })
 }
 
 fn Parser.handlers(edit self) -> List<Handler> {
@@ -258,7 +277,7 @@ fn Parser.handlers(edit self) -> List<Handler> {
     @demand("catch")
     kind: Text? = if @is_at("\{") { none } else { @kind_name() }
     bindings = if @is_at("(") { @list(parser => parser.name()) } else { [] }
-    handlers.push(Handler { at, kind, bindings, body: @block_before("catch") })
+    handlers.push(Handler { at, kind, bindings, body: @block_of_try() })
   }
 
   handlers

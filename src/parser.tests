@@ -56,6 +56,11 @@ test "every kind of statement prints as it was written" {
       } catch Empty \{} catch \{
         rethrow;
       }
+      try \{} finally \{
+        try \{} catch \{} finally \{
+          finally();
+        }
+      }
       return true;
     }
     fn g() \{
@@ -90,7 +95,7 @@ test "the engine's statements and expressions print as they were written" {
 }
 
 test "the engine has no exceptions" {
-  source = "fn f() \{ {each("throw A;", "rethrow;", `try {} catch {}`)} }"
+  source = "fn f() \{ {each("throw A;", "rethrow;", `try {} catch {}`, `try {} finally {}`)} }"
   expect parse(source, :original) succeeds
   expect parse(source, :engine) fails Mistake { at: 9, .. }
 }
@@ -119,25 +124,36 @@ test "a function keeps the comments that are inside it" {
     == "fn f() \{\n  // a\n  // b\n  // c\n  g(1, 2);\n  // d\n  g();\n  // e\n  g();\n  // f\n}"
 }
 
+test "`finally` is a name unless a block follows, and then comments go as they do before `catch`" {
+  start = "fn f() \{ try \{} catch \{} // a\n // b\n finally"
+  expect reprinted_functions(start + ` = finally(finally); }`).words().list().join(" ")
+    == `fn f() { // a try {} catch {} // b finally = finally(finally); }`
+  expect reprinted_functions(start + ` {} finally(); }`).words().list().join(" ")
+    == `fn f() { try {} catch { // a } finally { // b } finally(); }`
+}
+
 fn refusal(source: Str) -> Text {
   _ = parse(source) catch problem { return problem.describe(source) }
   "accepted"
 }
 
 test refusal {
-  "error A(n: Int, n: Int);"  => "1:1: two of `A`'s fields have the same name"
-  "error Ok;"                 => "1:7: expected an error's name, which starts with a capital, but found `Ok`"
-  ""                          => "accepted"
-  "error A(n: Int); error B;" => "accepted"
-  "error A;\nerror A;"        => "2:1: `A` is declared twice"
-  `fn f() {} fn f() {}`       => "1:11: `f` is declared twice"
-  "error a;"                  => "1:7: expected an error's name, which starts with a capital, but found `a`"
-  "let a = 1;"                => "1:1: expected `fn` or `error`, but found `let`"
-  `fn f(a: Float) {}`         => "1:9: expected `Int`, `Bool` or `Text`, but found `Float`"
-  `fn f() { try {} }`         => "1:17: expected `catch`, but found `}`"
-  `fn f() { a + 1; }`         => "1:12: expected `=` or `(`, but found `+`"
-  `fn f() { g() }`            => "1:14: expected `;`, but found `}`"
-  `fn f() {`                  => "1:9: expected a statement, but found the end of the script"
+  "error A(n: Int, n: Int);"                => "1:1: two of `A`'s fields have the same name"
+  "error Ok;"                               => "1:7: expected an error's name, which starts with a capital, but found `Ok`"
+  ""                                        => "accepted"
+  "error A(n: Int); error B;"               => "accepted"
+  "error A;\nerror A;"                      => "2:1: `A` is declared twice"
+  `fn f() {} fn f() {}`                     => "1:11: `f` is declared twice"
+  "error a;"                                => "1:7: expected an error's name, which starts with a capital, but found `a`"
+  "let a = 1;"                              => "1:1: expected `fn` or `error`, but found `let`"
+  `fn f(a: Float) {}`                       => "1:9: expected `Int`, `Bool` or `Text`, but found `Float`"
+  `fn f() { try {} }`                       => "1:17: expected `catch`, but found `}`"
+  `fn f() { try {} finally(); }`            => "1:17: expected `catch`, but found `finally`"
+  `fn f() { try {} finally {} catch {} }`   => "1:28: expected a statement, but found `catch`"
+  `fn f() { try {} finally {} finally {} }` => "1:36: expected `=` or `(`, but found `\{`"
+  `fn f() { a + 1; }`                       => "1:12: expected `=` or `(`, but found `+`"
+  `fn f() { g() }`                          => "1:14: expected `;`, but found `}`"
+  `fn f() {`                                => "1:9: expected a statement, but found the end of the script"
 }
 
 test "deep blocks are refused" {

@@ -10,7 +10,7 @@ pub spec fn block(statements: [Statement], escapes: Escapes) -> Bool {
 
 pub spec fn statement(code: Statement, escapes: Escapes) -> Bool {
   match code.action {
-    :throw(_, _) | :rethrow | :attempt(_, _) => false
+    :throw(_, _) | :rethrow | :attempt(_, _) | :protect(_, _) => false
     :comment(_) | :break_loop | :continue_loop | :return_value(none) => true
     :declare_error(_) | :leave(_) => true
     :block(_, body) => block(body, escapes)

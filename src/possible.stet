@@ -76,6 +76,7 @@ pub spec fn statement_exit(
       exit is :error(kind) and (kind == thrown or any_throws(arguments, kind, escapes))
     :rethrow => exit is :error(kind) and caught.has(kind)
     :attempt(body, handlers) => attempt_exit(body, handlers, exit, escapes, caught)
+    :protect(body, cleanup) => protect_exit(body, cleanup, exit, escapes, caught)
     :block(none, body) => block_exit(body, exit, escapes, caught)
     :block(some(label), body) => (exit != :jump(:left(label))
         and block_exit(body, exit, escapes, caught))
@@ -128,6 +129,21 @@ pub spec fn handler_exit(
       }
       and block_exit(handlers[index].body, exit, escapes, kinds)
   }
+}
+
+// The body's exits only happen if the cleanup can reach its end. The cleanup's other exits only
+// happen if the body has some way out.
+pub spec fn protect_exit(
+  body: [Statement],
+  cleanup: [Statement],
+  exit: Exit,
+  escapes: Escapes,
+  caught: [Text],
+) -> Bool {
+  (block_exit(body, exit, escapes, caught) and block_exit(cleanup, :jump(:next), escapes, caught))
+    or (exit != :jump(:next)
+      and block_exit(cleanup, exit, escapes, caught)
+      and any waiting: Exit { block_exit(body, waiting, escapes, caught) })
 }
 
 pub spec fn catches(handler: Handler, kind: Text) -> Bool {

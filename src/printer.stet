@@ -81,6 +81,15 @@ fn Printer.statement(edit self, statement: Statement) {
       @headed_block("try", body)
       for handler in handlers { @headed_block(handler_heading(handler), handler.body) }
     }
+    :protect(body, cleanup) => {
+      if body is [only] and only.action is :attempt(_, _) {
+        @statement(only)
+      } else {
+        @headed_block("try", body)
+      }
+
+      @headed_block(" finally", cleanup)
+    }
     :declare_error(variable) => @text.add("let {variable}: Error;")
     :block(none, body) => @block(body)
     :block(some(label), body) => @headed_block("{label}:", body)

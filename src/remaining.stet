@@ -46,6 +46,7 @@ spec fn thrown_by(statement: Statement) -> [Text] {
     :repeat(_, body) | :block(_, body) => thrown_in(body)
     :attempt(body, handlers) =>
       thrown_in(body) + handlers.flat_map(handler => thrown_in(handler.body))
+    :protect(body, cleanup) => thrown_in(body) + thrown_in(cleanup)
     else => []
   }
 }

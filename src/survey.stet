@@ -72,6 +72,11 @@ fn Survey.statement(edit self, statement: Statement) {
       @block(body)
       for handler in handlers { @block(handler.body) }
     }
+    :protect(body, cleanup) => {
+      @uses_exceptions = true
+      @block(body)
+      @block(cleanup)
+    }
   }
 }
 

@@ -66,10 +66,12 @@ pub type Action =
   | break_loop
   | continue_loop
   | return_value(Expression?)
-  // Only the original dialect has these three.
+  // Only the original dialect has these four.
   | throw(kind: Text, arguments: List<Expression>)
   | rethrow
   | attempt(body: List<Statement>, handlers: List<Handler>)
+  // A `try` with a `finally`. If it has handlers too, `body` is the one `attempt` that has those.
+  | protect(body: List<Statement>, cleanup: List<Statement>)
   // Only the engine has the rest.
   | declare_error(variable: Text)
   | block(label: Text?, body: List<Statement>)
