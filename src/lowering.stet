@@ -1,11 +1,12 @@
 // Rewrites a function so that it has no exceptions. A call that can fail gets a statement of its
 // own, and then a test. An error leaves by `return Err(…)`, or inside a `try`, by being stored and
-// breaking out to the handlers.
-import ./flow { Escapes, Routes }
+// breaking out to the handlers. An exit that a cleanup comes before is stored in the same way.
+import ./flow { Escapes, Exits, Routes }
 import ./meaning
 import ./plain
 import ./possible
-import ./simulation { Catcher, Counts, Dispatch, Mark, Names, Site }
+import ./rope { Rope }
+import ./simulation { Catcher, Counts, Detour, Dispatch, Mark, Names, Site, Way }
 import ./survey
 import ./syntax { Action, BinaryOperator, Expression, Function, Handler, Kinds, Statement, Type }
 
@@ -25,10 +26,11 @@ pub fn lower(function: Function, kinds: Kinds, escapes: Escapes) -> Function {
   claim simulation.replaces_body(function.body, result.body, site)
 
   returns_result = flow.can_fail(function.name, escapes)
-  var lowering = Lowering { kinds, escapes, returns_result }
-  var body = lowering.block(function.body, Scope {})
+  var lowering = Lowering { kinds, escapes, returns: function.returns, returns_result }
+  caught = Set<Text>()
+  var body = lowering.block(function.body, Scope { caught })
   spec lowered = body.statements
-  if returns_result and flow.of_block(function.body, escapes, Set()).can_finish() {
+  if returns_result and flow.of_block(function.body, escapes, caught).can_finish() {
     body.add(:return_value(:ok(none)))
   }
 
@@ -37,10 +39,12 @@ pub fn lower(function: Function, kinds: Kinds, escapes: Escapes) -> Function {
   Function { ..function, returns, body: body.statements }
 }
 
-// The counts keep the names that are made up in one function apart.
+// `returns` is the original's type. The counts keep the names that are made up in one function
+// apart.
 type Lowering {
   kinds: read Kinds,
   escapes: read Escapes,
+  returns: Type,
   returns_result: Bool,
   temporaries: Size = 0,
   tries: Size = 0,
@@ -82,9 +86,37 @@ spec fn Try.names(self) -> Names {
   Names { catcher: Catcher { variable: @variable(), label: @body_label() }, end: @end_label() }
 }
 
+// Names the variables for a cleanup that these exits pass through. The last exit that's possible
+// needs no flag, since nothing else is left by then.
+fn Try.detour(self, exits: Exits, returns: Type) -> Detour {
+  can_fail = not exits.errors.is_empty()
+  after_continue = can_fail or exits.can_finish()
+  after_break = after_continue or exits.jumps.has(:continued)
+  after_return = after_break or exits.jumps.has(:broke)
+  Detour {
+    catcher: Catcher { variable: @variable(), label: @body_label() },
+    value: name_if(exits.jumps.has(:returned) and returns is not :unit, "_answer{@number}"),
+    returned: name_if(exits.jumps.has(:returned) and after_return, "_returned{@number}"),
+    broke: name_if(exits.jumps.has(:broke) and after_break, "_broke{@number}"),
+    continued: name_if(exits.jumps.has(:continued) and after_continue, "_continued{@number}"),
+    finished: name_if(can_fail and exits.can_finish(), "_finished{@number}"),
+  }
+}
+
+fn name_if(is_needed: Bool, take name: Text) -> Text? {
+  if is_needed { name } else { none }
+}
+
 // An error from here goes to `catcher`, or if that's none, to the caller. `handling` is the `try`
-// whose handler this is in, and `caught` has the kinds that reach that handler.
-data Scope { catcher: Try? = none, handling: Try? = none, caught: Set<Text> = Set() }
+// whose handler this is in, and `caught` has the kinds that reach that handler. `on_return` is
+// the nearest cleanup around here, and `on_jump` is the nearest inside the nearest loop.
+data Scope {
+  catcher: Try? = none,
+  handling: Try? = none,
+  caught: read Set<Text>,
+  on_return: Detour? = none,
+  on_jump: Detour? = none,
+}
 
 // New code. It gets its positions when its text is parsed.
 type Code { statements: List<Statement> = [] }
@@ -102,6 +134,35 @@ fn Code.raise(edit self, take error: Expression, scope: Scope) {
   catcher = scope.catcher else return @add(:return_value(:err(error)))
   @add(:assign(catcher.variable(), error))
   @add(:leave(catcher.body_label()))
+}
+
+fn Code.define(edit self, variable: Text?, take value: Expression) {
+  if variable is some(name) { @add(:define(name, value)) }
+}
+
+fn Code.set_flag(edit self, flag: Text?) {
+  if flag is some(name) { @add(:assign(name, :bool(true))) }
+}
+
+// Adds a `break` or a `continue`, which goes by way of any cleanup inside its loop.
+fn Code.jump(edit self, action: Action, scope: Scope) {
+  detour = scope.on_jump else return @add(action)
+  @set_flag(if action is :break_loop { detour.broke } else { detour.continued })
+  @add(:leave(detour.catcher.label))
+}
+
+// Adds a `return`, which goes by way of any cleanup. Its value can't fail.
+fn Lowering.add_return(self, take value: Expression?, scope: Scope, edit code: Code) {
+  detour = scope.on_return
+    else return code.add(:return_value(if @returns_result { :ok(value) } else { value }))
+  match (detour.value, value) {
+    (some(variable), some(answer)) => code.add(:assign(variable, answer))
+    (none, none) => {}
+    else => panic("the checker found that this `return` fits its function")
+  }
+
+  code.set_flag(detour.returned)
+  code.add(:leave(detour.catcher.label))
 }
 
 fn Lowering.block(edit self, statements: [Statement], scope: Scope) -> Code {
@@ -147,10 +208,11 @@ fn Lowering.action(edit self, action: Action, scope: Scope, edit code: Code) {
   claim simulation.lowers_action(action, site, from, code.statements)
 
   match action {
-    :comment(_) | :break_loop | :continue_loop => {
+    :comment(_) => {
       proof simulation.kept_action(action, site, from)
       code.add(action)
     }
+    :break_loop | :continue_loop => code.jump(action, scope)
     :define(variable, value) | :assign(variable, value) => {
       remainder = @expression(value, scope, edit code)
       proof simulation.simple(action, value, remainder, site, from, @mark(code))
@@ -186,7 +248,7 @@ fn Lowering.action(edit self, action: Action, scope: Scope, edit code: Code) {
     :repeat(condition, body) => @repeat(condition, body, scope, edit code)
     :return_value(none) => {
       proof simulation.bare_return(site, from)
-      code.add(:return_value(if @returns_result { :ok(none) } else { none }))
+      @add_return(none, scope, edit code)
     }
     :return_value(some(value)) => @return_value(value, scope, edit code)
     :throw(kind, arguments) => {
@@ -200,7 +262,7 @@ fn Lowering.action(edit self, action: Action, scope: Scope, edit code: Code) {
       code.raise(:variable(handling.variable()), scope)
     }
     :attempt(body, handlers) => @attempt(body, handlers, scope, edit code)
-    :protect(_, _) => panic("cleanups aren't converted yet")
+    :protect(body, cleanup) => @protect(body, cleanup, scope, edit code)
     :declare_error(_) | :block(_, _) | :leave(_) => panic("only original scripts are lowered")
   }
 }
@@ -210,10 +272,11 @@ fn Lowering.return_value(edit self, value: Expression, scope: Scope, edit code: 
   spec from = (old self).mark(old code)
   claim simulation.lowers_action(:return_value(value), site, from, code.statements)
 
-  // With no handler in the way, the callee's result is this function's, whichever it holds.
+  // With no `try` in the way, the callee's result is this function's, whichever it holds.
   if value is :call(function, arguments)
       and @returns_result
       and scope.catcher is none
+      and scope.on_return is none
       and flow.can_fail(function, @escapes) {
     remainders = @operands(arguments, scope, edit code)
     proof simulation.tail_call(function, arguments, remainders, site, from, @mark(code))
@@ -222,7 +285,7 @@ fn Lowering.return_value(edit self, value: Expression, scope: Scope, edit code: 
 
   remainder = @expression(value, scope, edit code)
   proof simulation.simple(:return_value(value), value, remainder, site, from, @mark(code))
-  code.add(:return_value(if @returns_result { :ok(remainder) } else { remainder }))
+  @add_return(remainder, scope, edit code)
 }
 
 // A condition that can fail moves to the top of the body, where `continue` comes back to it.
@@ -237,18 +300,19 @@ fn Lowering.repeat(
   spec from = (old self).mark(old code)
   claim simulation.lowers_action(:repeat(condition, body), site, from, code.statements)
 
+  inside = Scope { ..scope, on_jump: none }
   if not @can_fail(condition) {
-    new_body = @block(body, scope).statements
+    new_body = @block(body, inside).statements
     proof simulation.plain_loop(condition, body, new_body, site, from)
     return code.add(:repeat(condition, new_body))
   }
 
   var turn = Code {}, stop = Code {}
   stop.add(:break_loop)
-  remainder = @expression(condition, scope, edit turn)
+  remainder = @expression(condition, inside, edit turn)
   spec (tested, middle) = (remainder, @mark(turn))
   turn.add_if(:unary(:invert, remainder), stop)
-  @statements(body, scope, edit turn)
+  @statements(body, inside, edit turn)
   proof simulation.tested_loop(condition, body, tested, middle, turn.statements, site, from)
   code.add(:repeat(:bool(true), turn.statements))
 }
@@ -334,8 +398,7 @@ fn Lowering.handlers(
     if caught.is_empty() { continue }
 
     // A handler's own errors go to the enclosing `try`, and not to the handlers beside it.
-    var handling =
-      @handler(handler, owner, Scope { catcher: scope.catcher, handling: owner, caught })
+    var handling = @handler(handler, owner, Scope { ..scope, handling: owner, caught })
     spec lowered = handling.statements
     prove simulation.is_next_handler(dispatch, index, caught.keys(), lowered, counts)
     is_last =
@@ -402,6 +465,79 @@ fn Lowering.handler(edit self, handler: Handler, owner: Try, scope: Scope) -> Co
   @statements(handler.body, scope, edit code)
   proof simulation.bound_handler(handler, owner.variable(), site, middle, code.statements)
   code
+}
+
+// Every exit meets at the one copy of the cleanup. The new code has this shape, without the parts
+// that aren't needed:
+//   let _error1: Error;
+//   let _answer1 = 0;
+//   let _returned1 = false;
+//   let _finished1 = false;
+//   try1: { BODY  _finished1 = true; }
+//   { CLEANUP }
+//   if _returned1 { return _answer1; }  AND SO FOR `break` AND `continue`
+//   if not _finished1 { PASS THE ERROR ON }
+fn Lowering.protect(
+  edit self,
+  body: [Statement],
+  cleanup: [Statement],
+  scope: Scope,
+  edit code: Code,
+) {
+  spec site = (old self).site(scope)
+  spec from = (old self).mark(old code)
+  claim simulation.lowers_action(:protect(body, cleanup), site, from, code.statements)
+
+  exits = flow.of_block(body, @escapes, scope.caught)
+  @tries += 1
+  this = Try { number: @tries }
+  detour = this.detour(exits, @returns)
+  code.declare(detour, not exits.errors.is_empty(), placeholder(@returns))
+
+  var guarded = @block(body, Scope { ..scope, catcher: this, on_return: detour, on_jump: detour })
+  guarded.set_flag(detour.finished)
+  code.add(:block(detour.catcher.label, guarded.statements))
+  if exits.is_empty() { return }
+
+  code.add(:block(none, @block(cleanup, scope).statements))
+  if not flow.of_block(cleanup, @escapes, scope.caught).can_finish() { return }
+
+  if exits.jumps.has(:returned) { @resume(:returned, detour, scope, edit code) }
+  if exits.jumps.has(:broke) { @resume(:broke, detour, scope, edit code) }
+  if exits.jumps.has(:continued) { @resume(:continued, detour, scope, edit code) }
+  if not exits.errors.is_empty() { @resume(:failed, detour, scope, edit code) }
+}
+
+fn Code.declare(edit self, detour: Detour, can_fail: Bool, take first_value: Expression) {
+  if can_fail { @add(:declare_error(detour.catcher.variable)) }
+  @define(detour.value, first_value)
+  @define(detour.returned, :bool(false))
+  @define(detour.broke, :bool(false))
+  @define(detour.continued, :bool(false))
+  @define(detour.finished, :bool(false))
+}
+
+// The engine can only declare a variable of these types by giving it a value.
+fn placeholder(type: Type) -> Expression {
+  match type {
+    :bool => :bool(false)
+    :text => :text(Rope(""))
+    else => :int(0)
+  }
+}
+
+// Goes on with one of the exits that waited for a cleanup, if that's the one that was taken.
+fn Lowering.resume(self, way: Way, detour: Detour, scope: Scope, edit code: Code) {
+  var exit = Code {}
+  match way {
+    :returned => @add_return(detour.value.map(name => Expression.variable(name)), scope, edit exit)
+    :broke => exit.jump(:break_loop, scope)
+    :continued => exit.jump(:continue_loop, scope)
+    :failed => exit.raise(:variable(detour.catcher.variable), scope)
+  }
+
+  flag = detour.flag(way) else return code.statements.append(exit.statements)
+  code.add_if(if way is :failed { :unary(:invert, :variable(flag)) } else { :variable(flag) }, exit)
 }
 
 fn Lowering.can_fail(self, expression: Expression) -> Bool {

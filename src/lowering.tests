@@ -55,3 +55,34 @@ test "a function that handles everything keeps its type, and loses its unused ha
       + `// Only B can get here. return 0; } }`
   expect lowered(`fn f() { try { say(1); } catch { throw B; } }`) == `fn f() { { say(1); } }`
 }
+
+test "every exit meets at one copy of the cleanup, and then goes on" {
+  expect lowered(
+    `fn f(n: Int) -> Text { while true { try { if n == 0 { return "a"; } if n == 1 { break; } `
+      + `if n == 2 { continue; } a(n); } finally { say(9); } } return "b"; }`
+  )
+    == `fn f(n: Int) -> Result<Text> { while true { let _error1: Error; let _answer1 = ""; `
+      + `let _returned1 = false; let _broke1 = false; let _continued1 = false; `
+      + `let _finished1 = false; try1: { `
+      + `if n == 0 { _answer1 = "a"; _returned1 = true; break try1; } `
+      + `if n == 1 { _broke1 = true; break try1; } if n == 2 { _continued1 = true; break try1; } `
+      + `let _result1 = a(n); if _result1 is Err { _error1 = _result1.error; break try1; } `
+      + `_finished1 = true; } { say(9); } if _returned1 { return Ok(_answer1); } `
+      + `if _broke1 { break; } if _continued1 { continue; } `
+      + `if not _finished1 { return Err(_error1); } } return Ok("b"); }`
+}
+
+test "a cleanup with one way through it needs no flag" {
+  expect lowered(`fn f() { try { say(1); } finally { say(2); } }`)
+    == `fn f() { try1: { say(1); } { say(2); } }`
+  expect lowered(`fn f(c: Bool) -> Bool { try { return c; } finally { c = true; } }`)
+    == `fn f(c: Bool) -> Bool { let _answer1 = false; try1: { _answer1 = c; break try1; } `
+      + `{ c = true; } return _answer1; }`
+}
+
+test "a cleanup that no exit reaches is left out, and so is an exit that never gets past one" {
+  expect lowered("fn f() \{ try \{ while true \{} } finally \{ // Never.\n throw B; } }")
+    == `fn f() { try1: { while true {} } }`
+  expect lowered(`fn f() { try { throw B; } finally { while true {} } }`)
+    == `fn f() { let _error1: Error; try1: { _error1 = B; break try1; } { while true {} } }`
+}

@@ -67,6 +67,31 @@ spec fn answers_alike(wanted: Evaluated, got: Evaluated, can_fail: Bool) -> Bool
 // label.
 pub data Catcher { variable: Text, label: Text }
 
+// How new code takes an exit through a cleanup: it notes the exit in these variables, and leaves
+// the catcher's label. `value` holds what's returned. The rest are flags, and an error sets none of
+// them. A variable is none if it isn't needed.
+pub data Detour {
+  catcher: Catcher,
+  value: Text?,
+  returned: Text?,
+  broke: Text?,
+  continued: Text?,
+  finished: Text?,
+}
+
+// The exits that go on after a cleanup, in the order that they're tested for.
+pub type Way = returned | broke | continued | failed
+
+// Returns the flag that tells this exit from the later ones.
+pub fn Detour.flag(self, way: Way) -> Text? {
+  match way {
+    :returned => @returned
+    :broke => @broke
+    :continued => @continued
+    :failed => @finished
+  }
+}
+
 // What surrounds a piece of code. `handling` is the variable that holds the error which the nearest
 // enclosing handler caught, and `caught` has the kinds that this can be.
 pub spec data Site {
