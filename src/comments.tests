@@ -24,23 +24,26 @@ fn Writer.comment(edit self, mark: Int) -> Text {
 fn Writer.own_line(edit self, mark: Int) -> Text { "\n{@comment(mark)}" }
 
 // The block starts by printing `first`.
-fn Writer.block(edit self, first: Int, depth: Int) -> Text {
+fn Writer.block(edit self, first: Int, depth: Int, can_return: Bool = true) -> Text {
   var text = "\{{@comment(first)}{@own_line(first)} print({first});"
-  if depth > 0 { text.add(@compound(depth - 1)) }
+  if depth > 0 { text.add(@compound(depth - 1, can_return)) }
 
   last = @new_mark()
-  endings: List<Text> = ["print();", "risky();", "throw A;", "throw B;", "return;"]
+  var endings: List<Text> = ["print();", "risky();", "throw A;", "throw B;", `while true {}`]
+  if can_return { endings.push("return;") }
   ending = endings[@rng.below(endings.size)]
   text + "{@own_line(last)} print({last}); {ending}{@comment(last)}{@own_line(last)}}"
 }
 
-fn Writer.compound(edit self, depth: Int) -> Text {
+fn Writer.compound(edit self, depth: Int, can_return: Bool) -> Text {
   shapes: List<Text> = [
     "if false",
     "if false|else if false|else",
     "while false",
     "try|catch A",
     "try|catch B|catch A|catch",
+    "try|finally",
+    "try|catch A|finally",
   ]
   headings = shapes[@rng.below(shapes.size)].split('|').map(heading => copy heading)
 
@@ -51,7 +54,7 @@ fn Writer.compound(edit self, depth: Int) -> Text {
   for index, heading in headings {
     first = @new_mark()
     text.add("{@own_line(if index == 0 { whole } else { first })} {heading} ")
-    text.add(@block(first, @rng.below(depth + 1)))
+    text.add(@block(first, @rng.below(depth + 1), can_return and heading != "finally"))
     text.add(@comment(if index == headings.size - 1 { whole } else { first }))
   }
 

@@ -14,6 +14,7 @@ data Place {
   variables: List<Text>,
   in_loop: Bool = false,
   in_handler: Bool = false,
+  in_cleanup: Bool = false,
 }
 
 // `returns` has each function's type.
@@ -74,7 +75,7 @@ fn Writer.statements(edit self, outer: Place, depth: Int) -> Text {
 
 fn Writer.compound(edit self, place: Place, depth: Int) -> Text {
   condition = @expression(:bool, place, 2)
-  match @rng.below(7) {
+  match @rng.below(9) {
     0 => "if {condition} \{ {@statements(place, depth)}}"
     1 => "if {condition} \{ {@statements(place, depth)}} else if {@expression(:bool, place, 2)} "
       + "\{ {@statements(place, depth)}} else \{ {@statements(place, depth)}}"
@@ -84,8 +85,19 @@ fn Writer.compound(edit self, place: Place, depth: Int) -> Text {
       test = if @rng.chance(0.3) { "true" } else { condition }
       "let {turns} = 0; while {test} \{ {turns} = {turns} + 1; if {turns} > 3 \{ break; } {body}}"
     }
+    3 | 4 => @with_cleanup(place, depth)
     else => "try \{ {@statements(place, depth)}} {@handlers(place, depth)}"
   }
+}
+
+// Prints "open N" just before the `try`, and "close N" as its cleanup starts.
+fn Writer.with_cleanup(edit self, place: Place, depth: Int) -> Text {
+  number = @fresh()
+  body = @statements(place, depth)
+  handlers: Text = if @rng.chance(0.5) { @handlers(place, depth) } else { "" }
+  cleanup = @statements(Place { ..place, in_loop: false, in_cleanup: true }, @rng.below(depth + 1))
+  "print(\"open {number}\"); try \{ {body}} {handlers}"
+    + "finally \{ print(\"close {number}\"); {cleanup}}"
 }
 
 fn Writer.handlers(edit self, outer: Place, depth: Int) -> Text {
@@ -127,7 +139,7 @@ fn Writer.simple(edit self, place: Place) -> Text {
     3 => "throw A({number});"
     4 => "throw B({@expression(:text, place, 1)}, {number});"
     5 => "throw C;"
-    6 => @return_statement(place)
+    6 if not place.in_cleanup => @return_statement(place)
     7 | 8 if place.in_loop => "{@pick("break continue")};"
     8 | 9 | 10 if place.in_handler => "rethrow;"
     else => return "{@call(@rng.below(@returns.size), place, 2)};"

@@ -20,7 +20,9 @@ RETURNS = ["Int", "Text", "Bool", None]  # Function f0 returns an Int, and so on
 VARIABLES = {"Int": "x", "Text": "t", "Bool": "b"}
 LITERALS = {"Int": ["1", "-2"], "Text": ['"a"', '"é\\t\\"\\\\"'], "Bool": ["true", "false"]}
 
-Place = collections.namedtuple("Place", "returns in_loop in_handler")
+# `caught` is Python's name for what the nearest handler caught. In a cleanup, a bare `raise` would
+# throw the waiting error instead.
+Place = collections.namedtuple("Place", "returns in_loop caught in_cleanup")
 
 
 class Writer:
@@ -80,9 +82,9 @@ class Writer:
             type = self.random.choice(list(VARIABLES))
             return alike(f"{VARIABLES[type]} = {self.expression(type, 2)}")
         if choice == 1:
-            exits = [self.throw(), self.throw(), self.leave(place.returns)]
+            exits = [self.throw(), self.throw()] + [self.leave(place.returns)] * (not place.in_cleanup)
             exits += [alike("break"), alike("continue")] * place.in_loop
-            exits += [("rethrow;", "raise")] * 3 * place.in_handler
+            exits += [("rethrow;", f"raise {place.caught}")] * 3 * bool(place.caught)
             return nest(f"if {test}", f"if {test}", self.random.choice(exits))
         if choice == 2:
             calls = [self.call(None, 1), self.call(self.random.choice(RETURNS), 1)]
@@ -96,23 +98,27 @@ class Writer:
         body = self.block(depth - 1, place)
         if self.random.random() < 0.5:
             body = join(body, self.throw())
-        handling = place._replace(in_handler=True)
+        caught = f"e{self.fresh()}"
+        handling = place._replace(caught=caught)
         parts = [nest("try", "try", body)]
-        for kind in self.random.sample(list(KINDS), self.random.randint(1, 3)):
-            parts.append(self.handler(kind, self.block(depth - 1, handling)))
+        for kind in self.random.sample(list(KINDS), self.random.randint(0, 3)):
+            parts.append(self.handler(kind, self.block(depth - 1, handling), caught))
         if self.random.random() < 0.4:
-            parts.append(nest("catch", "except Thrown", self.block(depth - 1, handling)))
+            parts.append(nest("catch", f"except Thrown as {caught}", self.block(depth - 1, handling)))
+        if len(parts) == 1 or self.random.random() < 0.3:
+            cleanup = self.block(depth - 1, place._replace(in_loop=False, in_cleanup=True))
+            parts.append(nest("finally", "finally", join(alike(f'print("cleanup {caught}")'), cleanup)))
         return join(*parts)
 
-    def handler(self, kind, body):
+    def handler(self, kind, body, caught="e"):
         number = self.fresh()
         title = f'"handler {number} of {kind}: "'
         if not KINDS[kind] or self.random.random() < 0.3:
             heading, note = f"catch {kind}", alike(f"print({title})")
         else:
             names = ", ".join(f"n{number}_{index}" for index in range(len(KINDS[kind])))
-            heading, note = f"catch {kind}({names})", (f"print({title}, {names});", f"print({title}, *e.args)")
-        return nest(heading, f"except {kind} as e", join(note, body))
+            heading, note = f"catch {kind}({names})", (f"print({title}, {names});", f"print({title}, *{caught}.args)")
+        return nest(heading, f"except {kind} as {caught}", join(note, body))
 
     def program(self):
         parts = []
@@ -124,7 +130,7 @@ class Writer:
                       "def say(n): print(n); return n * n % 3"))
         for index, returns in enumerate(RETURNS):
             base = nest("if fuel == 0", "if fuel == 0", alike(f"return {VARIABLES.get(returns, '')}"))
-            body = join(base, self.block(2, Place(returns, False, False)))
+            body = join(base, self.block(2, Place(returns, False, None, False)))
             if returns:
                 body = join(body, self.leave(returns))
             arrow = f" -> {returns}" if returns else ""
@@ -201,6 +207,8 @@ for seed in range(500):
     for kind in KINDS:
         seen[f"caught {kind}"] += expected.count(f" of {kind}: ")
         seen[f"escaped {kind}"] += f"failed with {kind}" in expected
+    seen["cleanups"] += expected.count("| cleanup ")
     seen["finished"] += expected.endswith("finished")
 
 assert all(seen[f"caught {kind}"] > 500 for kind in KINDS) and min(seen.values()) > 20, seen
+assert seen["cleanups"] > 1000, seen

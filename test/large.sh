@@ -42,6 +42,16 @@ done
 echo "$prelude fn main() { $(repeat 50000 'try { bad(1); } catch A { print(7); }') }" \
   | check 0 '| 7'
 
+echo "$prelude fn main() { $(repeat 50000 'try { bad(1); } catch A {} finally { print(7); }') }" \
+  | check 0 '| 7'
+
+# Every kind of exit passes through 900 cleanups. Then 900 cleanups are nested in each other.
+exits='if bad(0) > 0 { break; } if bad(0) > 0 { continue; } if bad(0) == 0 { return; }'
+echo "$prelude fn main() { while true {
+  $(repeat 900 'try {') $exits $(repeat 900 '} finally { print(6); }') } }" | check 0 '| 6' 15
+echo "$prelude fn main() { $(repeat 900 'try { bad(1); } finally {') print(5); $(repeat 900 '}') }" \
+  | check 0 '| 5' 15
+
 # A dispatcher has 900 commands, each of which has its own error and can call the dispatcher.
 echo "$(numbered 900 'error E#; fn f#(c: Int) { if c > 0 { throw E#; } dispatch(c + 1); }')
   fn dispatch(c: Int) { $(numbered 900 'if c == # { f#(c); } else') {} }
@@ -56,6 +66,7 @@ for chain in \
     "if true $(repeat 900 'and f(0) == 0 ') {}" \
     "$(repeat 900 'f(') 0 $(repeat 900 ')');" \
     "print($(repeat 900 'f(0), '));" \
+    "$(repeat 900 'try { f(0); } finally { f(0); }')" \
     "try { f(0); } $(numbered 900 'catch E# { f(0); }')"; do
   echo "$many fn main() { $chain print(8); }" | check 0 '| 8' 15
 done
@@ -99,6 +110,7 @@ for endless in \
     'while true { while i < 3 { i = i + 1; } i = 0; }' \
     'while true { try { bad(1); } catch A { continue; } break; }' \
     'while bad(0) == 0 {}' \
+    'try { bad(1); } finally { while true { try { continue; } finally {} } }' \
     'fork(100);' \
     'let t = ""; while true { t = t + "line"; }' \
     'while true { print("line ", i); i = i + 1; }'; do
@@ -109,6 +121,9 @@ done
 # These are just inside the limit on nesting, and then far past it.
 echo "$prelude fn main() { print(1 $(repeat 990 '+ bad(0)')); }" | check 0 '| 1'
 echo "$prelude fn main() { $(repeat 990 'if bad(0) > 0 {} else ') { print(2); } }" | check 0 '| 2'
+echo "$prelude
+fn main() { $(repeat 990 'try {') bad(1); $(repeat 990 '} catch { rethrow; } finally {}') }" \
+  | check 1 "-:2:1: once it's converted, this nests more than 1000 levels deep"
 echo "fn main() { print(1 $(repeat 1000000 '+ 1')); }" \
   | check 1 '-:1:13: this nests more than 1000 levels deep'
 
@@ -116,6 +131,9 @@ echo "fn main() { print(1 $(repeat 1000000 '+ 1')); }" \
 echo 'fn main() { main(); }' | check 4 'stopped: too many calls are in progress'
 abandoned='abandoned: the interpreter ran out of stack'
 echo "$prelude fn main() { $(repeat 300 'try { bad(1); } catch {') main(); $(repeat 300 '}') }" \
+  | check 4 "$abandoned"
+echo "fn main() { $(repeat 300 'try {') main(); $(repeat 300 '} finally {}') }" | check 4 "$abandoned"
+echo "$prelude fn main() { $(repeat 300 'try { bad(1); } finally {') main(); $(repeat 300 '}') }" \
   | check 4 "$abandoned"
 echo "$prelude fn main() { $(repeat 300 'while true {') main(); $(repeat 300 '}') }" \
   | check 4 "$abandoned"
