@@ -23,6 +23,8 @@ pub fn Exits.can_finish(self) -> Bool { @jumps.has(:next) }
 pub fn Exits.is_empty(self) -> Bool {
   claim result == every exit: Exit { not @has(exit) }
 
+  prove every way in @jumps { @has(:jump(way)) }
+  prove every kind in @errors { @has(:error(kind)) }
   @jumps.is_empty() and @errors.is_empty()
 }
 

@@ -101,6 +101,10 @@ proof fn statement_lacks(statement: Statement, kind: Text, escapes: Escapes, cau
     } by {
       expression_lacks(arguments[index], kind, escapes)
     }
+    :protect(body, cleanup) => {
+      block_lacks(body, kind, escapes, caught)
+      block_lacks(cleanup, kind, escapes, caught)
+    }
     :attempt(body, handlers) => {
       block_lacks(body, kind, escapes, caught)
       prove every index in 0..handlers.size {
