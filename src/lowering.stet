@@ -68,6 +68,8 @@ spec fn Lowering.site(self, scope: Scope) -> Site {
     catcher: catcher_of(scope.catcher),
     handling: catcher_of(scope.handling),
     caught: scope.caught.keys(),
+    on_return: scope.on_return,
+    on_jump: scope.on_jump,
   }
 }
 
@@ -89,6 +91,10 @@ spec fn Try.names(self) -> Names {
 // Names the variables for a cleanup that these exits pass through. The last exit that's possible
 // needs no flag, since nothing else is left by then.
 fn Try.detour(self, exits: Exits, returns: Type) -> Detour {
+  claim result.catcher == @names().catcher and result.has_own_names()
+  claim result.belongs_to(@number)
+  claim result.tells_apart(exits)
+
   can_fail = not exits.errors.is_empty()
   after_continue = can_fail or exits.can_finish()
   after_break = after_continue or exits.jumps.has(:continued)
@@ -136,16 +142,22 @@ fn Code.raise(edit self, take error: Expression, scope: Scope) {
   @add(:leave(catcher.body_label()))
 }
 
-fn Code.define(edit self, variable: Text?, take value: Expression) {
+fn Code.define(edit self, variable: Text?, value: Expression) {
+  claim @statements == simulation.with_variable(old @statements, variable, value)
+
   if variable is some(name) { @add(:define(name, value)) }
 }
 
 fn Code.set_flag(edit self, flag: Text?) {
+  claim @statements == simulation.with_flag(old @statements, flag)
+
   if flag is some(name) { @add(:assign(name, :bool(true))) }
 }
 
 // Adds a `break` or a `continue`, which goes by way of any cleanup inside its loop.
 fn Code.jump(edit self, action: Action, scope: Scope) {
+  claim @statements == simulation.with_jump(old @statements, action, scope.on_jump)
+
   detour = scope.on_jump else return @add(action)
   @set_flag(if action is :break_loop { detour.broke } else { detour.continued })
   @add(:leave(detour.catcher.label))
@@ -153,6 +165,9 @@ fn Code.jump(edit self, action: Action, scope: Scope) {
 
 // Adds a `return`, which goes by way of any cleanup. Its value can't fail.
 fn Lowering.add_return(self, take value: Expression?, scope: Scope, edit code: Code) {
+  claim code.statements == simulation.with_return(old code.statements, old value, @site(scope))
+  claim simulation.can_carry(scope.on_return, old value)
+
   detour = scope.on_return
     else return code.add(:return_value(if @returns_result { :ok(value) } else { value }))
   match (detour.value, value) {
@@ -212,7 +227,10 @@ fn Lowering.action(edit self, action: Action, scope: Scope, edit code: Code) {
       proof simulation.kept_action(action, site, from)
       code.add(action)
     }
-    :break_loop | :continue_loop => code.jump(action, scope)
+    :break_loop | :continue_loop => {
+      proof simulation.jump(action, site, from)
+      code.jump(action, scope)
+    }
     :define(variable, value) | :assign(variable, value) => {
       remainder = @expression(value, scope, edit code)
       proof simulation.simple(action, value, remainder, site, from, @mark(code))
@@ -245,10 +263,13 @@ fn Lowering.action(edit self, action: Action, scope: Scope, edit code: Code) {
       )
       code.add(:branch(tested, new_then, new_otherwise))
     }
-    :repeat(condition, body) => @repeat(condition, body, scope, edit code)
+    :repeat(condition, body) => {
+      @repeat(condition, body, Scope { ..scope, on_jump: none }, edit code)
+      proof simulation.whole_loop(condition, body, site, from, code.statements)
+    }
     :return_value(none) => {
-      proof simulation.bare_return(site, from)
       @add_return(none, scope, edit code)
+      proof simulation.bare_return(site, from)
     }
     :return_value(some(value)) => @return_value(value, scope, edit code)
     :throw(kind, arguments) => {
@@ -284,8 +305,9 @@ fn Lowering.return_value(edit self, value: Expression, scope: Scope, edit code: 
   }
 
   remainder = @expression(value, scope, edit code)
-  proof simulation.simple(:return_value(value), value, remainder, site, from, @mark(code))
+  spec (rest, middle) = (remainder, @mark(code))
   @add_return(remainder, scope, edit code)
+  proof simulation.returned_value(value, rest, site, from, middle)
 }
 
 // A condition that can fail moves to the top of the body, where `continue` comes back to it.
@@ -296,23 +318,23 @@ fn Lowering.repeat(
   scope: Scope,
   edit code: Code,
 ) {
+  proved require scope.on_jump is none
   spec site = (old self).site(scope)
   spec from = (old self).mark(old code)
   claim simulation.lowers_action(:repeat(condition, body), site, from, code.statements)
 
-  inside = Scope { ..scope, on_jump: none }
   if not @can_fail(condition) {
-    new_body = @block(body, inside).statements
+    new_body = @block(body, scope).statements
     proof simulation.plain_loop(condition, body, new_body, site, from)
     return code.add(:repeat(condition, new_body))
   }
 
   var turn = Code {}, stop = Code {}
   stop.add(:break_loop)
-  remainder = @expression(condition, inside, edit turn)
+  remainder = @expression(condition, scope, edit turn)
   spec (tested, middle) = (remainder, @mark(turn))
   turn.add_if(:unary(:invert, remainder), stop)
-  @statements(body, inside, edit turn)
+  @statements(body, scope, edit turn)
   proof simulation.tested_loop(condition, body, tested, middle, turn.statements, site, from)
   code.add(:repeat(:bool(true), turn.statements))
 }
@@ -489,26 +511,66 @@ fn Lowering.protect(
   claim simulation.lowers_action(:protect(body, cleanup), site, from, code.statements)
 
   exits = flow.of_block(body, @escapes, scope.caught)
+  detour = @guarded(body, exits, scope, edit code)
+  spec middle = @mark(code)
+  if exits.is_empty() {
+    proof simulation.unused_cleanup(body, cleanup, detour, site, from, middle.code)
+    return
+  }
+
+  new_cleanup = @block(cleanup, scope).statements
+  spec lowered = new_cleanup
+  code.add(:block(none, new_cleanup))
+  if flow.of_block(cleanup, @escapes, scope.caught).can_finish() {
+    @resume(detour, exits, scope, edit code)
+  }
+
+  proof simulation.whole_cleanup(
+    body,
+    cleanup,
+    lowered,
+    detour,
+    exits,
+    site,
+    from,
+    middle,
+    @counts(),
+    code.statements,
+  )
+}
+
+// Adds the code that comes before a cleanup, and returns the variables that say how it was left.
+fn Lowering.guarded(
+  edit self,
+  body: [Statement],
+  exits: Exits,
+  scope: Scope,
+  edit code: Code,
+) -> Detour {
+  spec site = (old self).site(scope)
+  spec from = (old self).mark(old code)
+  claim simulation.gathers(body, result, site, from, code.statements)
+  claim result.tells_apart(exits) and result.is_within(@counts())
+
   @tries += 1
   this = Try { number: @tries }
   detour = this.detour(exits, @returns)
-  code.declare(detour, not exits.errors.is_empty(), placeholder(@returns))
+  code.declare(detour, not exits.errors.is_empty(), @returns)
+  spec middle = @mark(code)
 
   var guarded = @block(body, Scope { ..scope, catcher: this, on_return: detour, on_jump: detour })
+  spec lowered = guarded.statements
   guarded.set_flag(detour.finished)
+  proof simulation.guarded_body(body, lowered, guarded.statements, detour, site, from, middle)
   code.add(:block(detour.catcher.label, guarded.statements))
-  if exits.is_empty() { return }
-
-  code.add(:block(none, @block(cleanup, scope).statements))
-  if not flow.of_block(cleanup, @escapes, scope.caught).can_finish() { return }
-
-  if exits.jumps.has(:returned) { @resume(:returned, detour, scope, edit code) }
-  if exits.jumps.has(:broke) { @resume(:broke, detour, scope, edit code) }
-  if exits.jumps.has(:continued) { @resume(:continued, detour, scope, edit code) }
-  if not exits.errors.is_empty() { @resume(:failed, detour, scope, edit code) }
+  detour
 }
 
-fn Code.declare(edit self, detour: Detour, can_fail: Bool, take first_value: Expression) {
+fn Code.declare(edit self, detour: Detour, can_fail: Bool, returns: Type) {
+  claim simulation.declares(detour, old @statements, @statements)
+
+  first_value = placeholder(returns)
+  proof simulation.declarations(detour, can_fail, first_value, @statements)
   if can_fail { @add(:declare_error(detour.catcher.variable)) }
   @define(detour.value, first_value)
   @define(detour.returned, :bool(false))
@@ -526,18 +588,39 @@ fn placeholder(type: Type) -> Expression {
   }
 }
 
-// Goes on with one of the exits that waited for a cleanup, if that's the one that was taken.
-fn Lowering.resume(self, way: Way, detour: Detour, scope: Scope, edit code: Code) {
+// Goes on with whichever exit waited for the cleanup.
+fn Lowering.resume(self, detour: Detour, exits: Exits, scope: Scope, edit code: Code) {
+  proved require detour.tells_apart(exits)
+  spec site = @site(scope)
+  spec from = @mark(old code)
+  claim simulation.resumes(detour, exits, Way.all.size, site, from, code.statements)
+
+  proof simulation.no_ways(detour, exits, site, from)
+  for index, way in Way.all {
+    invariant simulation.resumes(detour, exits, index, site, from, code.statements)
+
+    spec before = code.statements
+    if way.is_among(exits) { @resume_one(way, detour, scope, edit code) }
+    proof simulation.next_way(way, detour, exits, site, from, before, code.statements)
+  }
+}
+
+fn Lowering.resume_one(self, way: Way, detour: Detour, scope: Scope, edit code: Code) {
+  spec site = @site(scope)
+  spec from = @mark(old code)
+  claim simulation.resumes_one(way, detour, site, from, code.statements)
+
   var exit = Code {}
   match way {
-    :returned => @add_return(detour.value.map(name => Expression.variable(name)), scope, edit exit)
+    :returned => @add_return(detour.answer(), scope, edit exit)
     :broke => exit.jump(:break_loop, scope)
     :continued => exit.jump(:continue_loop, scope)
     :failed => exit.raise(:variable(detour.catcher.variable), scope)
   }
 
-  flag = detour.flag(way) else return code.statements.append(exit.statements)
-  code.add_if(if way is :failed { :unary(:invert, :variable(flag)) } else { :variable(flag) }, exit)
+  proof simulation.tested_way(way, detour, exit.statements, site, from)
+  test = detour.test(way) else return code.statements.append(exit.statements)
+  code.add_if(test, exit)
 }
 
 fn Lowering.can_fail(self, expression: Expression) -> Bool {

@@ -216,6 +216,7 @@ pub spec fn repeat(
 
   decreases (context.calls_left, 1 + size(condition) + block_size(body), state.world.steps_left)
   claim result.state.world.steps_left <= state.world.steps_left
+  claim result.outcome is not :broke | :continued
 
   if state.world.steps_left <= 0 { return state.ends(:failed(:stopped(:out_of_steps))) }
   found = evaluate(condition, state.in_world(state.world.stepped()), context)

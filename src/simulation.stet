@@ -3,6 +3,8 @@
 //
 // Each definition is about every start from which the two versions could run, and supposes that the
 // functions they call agree. simulation/programs.stet shows that they do.
+part simulation/cleanups
+part simulation/exits
 part simulation/expressions
 part simulation/functions
 part simulation/programs
@@ -10,9 +12,9 @@ part simulation/statements
 part simulation/tries
 part simulation/unchanged
 
-import ./flow { Escapes }
+import ./flow { Escapes, Exits }
 import ./inference
-import ./meaning { Context, Done, Evaluated, Listed, State, Variables, World, is_made_up }
+import ./meaning { Context, Done, Evaluated, Listed, Outcome, State, Variables, World, is_made_up }
 import ./plain
 import ./possible
 import ./predicted
@@ -82,18 +84,30 @@ pub data Detour {
 // The exits that go on after a cleanup, in the order that they're tested for.
 pub type Way = returned | broke | continued | failed
 
-// Returns the flag that tells this exit from the later ones.
-pub fn Detour.flag(self, way: Way) -> Text? {
-  match way {
-    :returned => @returned
-    :broke => @broke
-    :continued => @continued
-    :failed => @finished
+pub fn Way.is_among(self, exits: Exits) -> Bool {
+  match self {
+    :returned => exits.jumps.has(:returned)
+    :broke => exits.jumps.has(:broke)
+    :continued => exits.jumps.has(:continued)
+    :failed => not exits.errors.is_empty()
   }
 }
 
+// Returns the condition that tells this exit from the later ones, and from the body's end.
+pub fn Detour.test(self, way: Way) -> Expression? {
+  match way {
+    :returned => :variable(try @returned)
+    :broke => :variable(try @broke)
+    :continued => :variable(try @continued)
+    :failed => :unary(:invert, :variable(try @finished))
+  }
+}
+
+pub fn Detour.answer(self) -> Expression? { :variable(try @value) }
+
 // What surrounds a piece of code. `handling` is the variable that holds the error which the nearest
-// enclosing handler caught, and `caught` has the kinds that this can be.
+// enclosing handler caught, and `caught` has the kinds that this can be. A `return` takes the
+// detour `on_return`, and a `break` or a `continue` takes `on_jump`.
 pub spec data Site {
   kinds: Kinds,
   escapes: Escapes,
@@ -101,6 +115,16 @@ pub spec data Site {
   catcher: Catcher?,
   handling: Catcher?,
   caught: [Text],
+  on_return: Detour?,
+  on_jump: Detour?,
+}
+
+spec fn Site.detour(self, outcome: Outcome) -> Detour? {
+  match outcome {
+    :returned(_) => @on_return
+    :broke | :continued => @on_jump
+    else => none
+  }
 }
 
 // How many names have been made up so far.
@@ -127,6 +151,38 @@ pub spec fn temporary_number(name: Text) -> Int {
 pub spec fn try_number(name: Text) -> Int {
   opaque
   number_after("_error", name)
+    + number_after("_answer", name)
+    + number_after("_returned", name)
+    + number_after("_broke", name)
+    + number_after("_continued", name)
+    + number_after("_finished", name)
+}
+
+pub spec fn label_number(label: Text) -> Int {
+  opaque
+  number_after("try", label)
+}
+
+// The detour is that of an earlier `try`.
+pub spec fn is_open(detour: Detour?, counts: Counts) -> Bool {
+  if detour is some(one) {
+    one.has_own_names() and 0 < label_number(one.catcher.label) <= counts.tries
+  }
+}
+
+// Its variables are made up, and their first letters keep them apart.
+pub spec fn Detour.has_own_names(self) -> Bool {
+  opaque
+  starts_with(@catcher.variable, 'e')
+    and starts_with(@value, 'a')
+    and starts_with(@returned, 'r')
+    and starts_with(@broke, 'b')
+    and starts_with(@continued, 'c')
+    and starts_with(@finished, 'f')
+}
+
+pub spec fn starts_with(variable: Text?, letter: u8) -> Bool {
+  if variable is some(name) { is_made_up(name) and name.size > 1 and name[1] == letter }
 }
 
 spec fn number_after(prefix: [u8], name: [u8]) -> Int {
@@ -151,6 +207,8 @@ spec fn Start.fits(self, site: Site, counts: Counts) -> Bool {
     and identical(@setting.original.kinds, site.kinds)
     and are_alike(@original, @converted)
     and (if site.catcher is some(catcher) { is_made_up(catcher.variable) })
+    and is_open(site.on_return, counts)
+    and is_open(site.on_jump, counts)
     and if @handling is some(error) {
       site.caught.has(error.kind)
         and site.handling is some(handling)
@@ -203,6 +261,10 @@ spec fn ends_alike(
   site: Site,
   counts: Counts,
 ) -> Bool {
+  if site.detour(wanted.outcome) is some(detour) {
+    return takes_detour(wanted, got, variables, detour, counts)
+  }
+
   wanted.outcome is :failed(:invalid)
     or (got.state.world == wanted.state.world and match (wanted.outcome, site.catcher) {
       (:next | :broke | :continued, _) => got.outcome == wanted.outcome
@@ -219,6 +281,39 @@ spec fn ends_alike(
       (:failed(_), _) => got.outcome == wanted.outcome
       (:left(_), _) => false
     })
+}
+
+// The same, for a `return`, a `break` or a `continue` that has a cleanup in its way.
+spec fn takes_detour(
+  wanted: Done,
+  got: Done,
+  variables: Variables,
+  detour: Detour,
+  counts: Counts,
+) -> Bool {
+  flag = match wanted.outcome {
+    :broke => detour.broke
+    :continued => detour.continued
+    else => detour.returned
+  }
+
+  got.outcome == :left(meaning.Label { name: detour.catcher.label })
+    and are_alike(wanted.state, got.state)
+    and has_flag(got.state.variables, flag, true)
+    and (if wanted.outcome is :returned(value) { detour.carries(value, got.state.variables) })
+    and every name: Text {
+      if is_made_up(name) and counts.has(name) and flag != name and detour.value != name {
+        got.state.variables.get(name) == variables.get(name)
+      }
+    }
+}
+
+spec fn has_flag(variables: Variables, flag: Text?, truth: Bool) -> Bool {
+  if flag is some(name) { variables.get(name) == Value.bool(truth) }
+}
+
+spec fn Detour.carries(self, value: Value, variables: Variables) -> Bool {
+  if @value is some(name) { variables.get(name) == value } else { value is :unit }
 }
 
 // Runs the code that `after` adds to `before`.

@@ -3,7 +3,16 @@ part of simulation
 
 // The site at the top of a function.
 pub spec fn top(kinds: Kinds, escapes: Escapes, returns_result: Bool) -> Site {
-  Site { kinds, escapes, returns_result, catcher: none, handling: none, caught: [] }
+  Site {
+    kinds,
+    escapes,
+    returns_result,
+    catcher: none,
+    handling: none,
+    caught: [],
+    on_return: none,
+    on_jump: none,
+  }
 }
 
 // Whatever the arguments are, a call of the new body does what a call of the old one does.
@@ -25,6 +34,7 @@ spec fn replaces_body_at(body: [Statement], code: [Statement], site: Site, start
 // A function that returns a result has to return one at its end too.
 pub proof fn whole_body(body: [Statement], lowered: [Statement], code: [Statement], site: Site) {
   require site.catcher is none,
+    site.on_return is none,
     lowers_block(body, lowered, site, Counts { temporaries: 0, tries: 0 })
 
   spec ending = Action.return_value(:ok(none))

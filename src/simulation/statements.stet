@@ -85,20 +85,18 @@ pub proof fn dead_end(
 }
 
 pub proof fn kept_action(action: Action, site: Site, from: Mark) {
-  require action is :comment(_) | :break_loop | :continue_loop
+  require action is :comment(_)
 
   spec code = from.code + line(action)
   claim lowers_action(action, site, from, code)
 }
 
 // The statement that does with the remainder what `action` does with its expression.
-spec fn finishing(action: Action, value: Expression, remainder: Expression, site: Site) -> Action? {
+spec fn finishing(action: Action, value: Expression, remainder: Expression) -> Action? {
   match action {
     :define(variable, given) if given == value => :define(variable, remainder)
     :assign(variable, given) if given == value => :assign(variable, remainder)
     :evaluate(given) if given == value and remainder is :call(_, _) => :evaluate(remainder)
-    :return_value(some(given)) if given == value =>
-      :return_value(if site.returns_result { :ok(remainder) } else { remainder })
     else => none
   }
 }
@@ -112,9 +110,9 @@ pub proof fn simple(
   middle: Mark,
 ) {
   require computes(value, remainder, site, from, middle),
-    finishing(action, value, remainder, site) is not none
+    finishing(action, value, remainder) is not none
 
-  spec last = finishing(action, value, remainder, site) else never
+  spec last = finishing(action, value, remainder) else never
   spec code = middle.code + line(last)
   claim lowers_action(action, site, from, code)
 
@@ -136,12 +134,6 @@ pub proof fn dropped_value(
   claim lowers_action(:evaluate(call), site, from, to.code)
 }
 
-pub proof fn bare_return(site: Site, from: Mark) {
-  spec last = Action.return_value(if site.returns_result { :ok(none) } else { none })
-  spec code = from.code + line(last)
-  claim lowers_action(:return_value(none), site, from, code)
-}
-
 // The callee's result is returned with no test.
 pub proof fn tail_call(
   name: Text,
@@ -153,7 +145,7 @@ pub proof fn tail_call(
 ) {
   require computes_all(arguments, remainders, site, from, middle),
     possible.can_fail(site.escapes, name)
-  require site.returns_result, site.catcher is none
+  require site.returns_result, site.catcher is none, site.on_return is none
 
   spec action = Action.return_value(:call(name, arguments))
   spec last = Action.return_value(:call(name, remainders))
@@ -317,6 +309,29 @@ spec fn performs_alike(
   }
 }
 
+// No `break` or `continue` gets out of a loop, so a cleanup around the loop isn't in their way.
+pub proof fn whole_loop(
+  condition: Expression,
+  body: [Statement],
+  site: Site,
+  from: Mark,
+  code: [Statement],
+) {
+  require body.size <= Size.max_items()
+
+  spec action = Action.repeat(condition, body)
+  spec inside = Site { ..site, on_jump: none }
+
+  require lowers_action(action, inside, from, code)
+
+  claim lowers_action(action, site, from, code)
+
+  prove every start: Start { lowers_action_at(action, site, from, code, start) } by {
+    prove lowers_action_at(action, inside, from, code, start)
+    unfold meaning.perform(action, start.original, start.setting.before(), start.handling)
+  }
+}
+
 // The loop's condition can't fail, so it stays where it is.
 pub proof fn plain_loop(
   condition: Expression,
@@ -325,6 +340,7 @@ pub proof fn plain_loop(
   site: Site,
   from: Mark,
 ) {
+  require site.on_jump is none
   require plain.expression(condition, site.escapes), lowers_block(body, code, site, from.counts)
 
   spec action = Action.repeat(condition, body)
@@ -344,6 +360,7 @@ proof fn plain_turns(
   counts: Counts,
   start: Start,
 ) {
+  require site.on_jump is none
   require plain.expression(condition, site.escapes),
     lowers_block(body, code, site, counts),
     start.fits(site, counts)
@@ -413,6 +430,7 @@ pub proof fn tested_loop(
   site: Site,
   from: Mark,
 ) {
+  require site.on_jump is none
   require tests_first(condition, body, tested, middle, code, site, from.counts)
 
   spec action = Action.repeat(condition, body)
@@ -448,6 +466,7 @@ proof fn tested_turn(
   counts: Counts,
   start: Start,
 ) {
+  require site.on_jump is none
   require tests_first(condition, body, tested, middle, code, site, counts), start.fits(site, counts)
   claim ends_alike(
     turn_of(condition, body, start),
@@ -481,6 +500,7 @@ proof fn tested_turns(
   counts: Counts,
   start: Start,
 ) {
+  require site.on_jump is none
   require tests_first(condition, body, tested, middle, code, site, counts), start.fits(site, counts)
   decreases start.original.world.steps_left
 

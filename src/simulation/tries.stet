@@ -193,9 +193,9 @@ spec fn leaving(done: Done, label: Text) -> Done {
   if done.outcome is :left(target) and target.name == label { done.state.ends(:next) } else { done }
 }
 
-// An error that leaves the `try` isn't taken for its end.
+// An error or a detour that leaves the `try` isn't taken for its end.
 pub spec fn Dispatch.has_own_end(self) -> Bool {
-  if @site.catcher is some(outer) { outer.label != @names.end }
+  label_number(@names.end) == 0 and if @site.catcher is some(outer) { outer.label != @names.end }
 }
 
 pub proof fn no_handlers(dispatch: Dispatch) { claim dispatches(dispatch, 0, dispatch.head.code) }
@@ -372,6 +372,8 @@ pub spec fn guards(
   is_new(names.catcher.variable, counts, head.counts)
     and counts.is_within(head.counts)
     and names.catcher.label != names.end
+    and label_number(names.catcher.label) > counts.tries
+    and label_number(names.end) == 0
     and lowers_block(body, lowered, Site { ..site, catcher: names.catcher }, head.counts)
     and then_leaves(
       lowered,
