@@ -203,6 +203,7 @@ fn Lowering.statements(edit self, statements: [Statement], scope: Scope, edit co
   last = statements.find_last_where(statement => statement.action is not :comment(_)) else 0
   proof simulation.no_statements(site, from)
   for index, statement in statements {
+    // The code so far does what the statements so far do.
     invariant simulation.lowers(statements[..index], site, from, code.statements)
 
     spec middle = @mark(code)
@@ -385,6 +386,12 @@ fn Lowering.attempt(
   }
 
   prove simulation.guards(dispatch, body, lowered, closed, from.counts)
+
+  // An error is left over just if no handler takes it. Saying so keeps the proof quick.
+  prove every kind: Text {
+    routes.uncaught.has(kind)
+      == (dispatch.errors.has(kind) and meaning.handler_for(handlers, kind) is none)
+  }
 
   @handlers(handlers, routes, this, scope, edit whole, proof_only(dispatch))
   spec handled = whole.statements
@@ -595,7 +602,6 @@ fn Lowering.resume(self, detour: Detour, exits: Exits, scope: Scope, edit code: 
   spec from = @mark(old code)
   claim simulation.resumes(detour, exits, Way.all.size, site, from, code.statements)
 
-  proof simulation.no_ways(detour, exits, site, from)
   for index, way in Way.all {
     invariant simulation.resumes(detour, exits, index, site, from, code.statements)
 
@@ -767,7 +773,6 @@ fn Lowering.operands(
   }
 
   var remainders = List<Expression>()
-  proof simulation.kept_operands([], site, from)
   for index, operand in operands {
     // The operands so far are dealt with, and none that a later call moves ahead of has any effect.
     invariant simulation.computes_all(operands[..index], remainders, site, from, @mark(code))

@@ -246,10 +246,6 @@ proof fn statement_grows(
     :branch(condition, _, _) | :repeat(condition, _) => throws_grows(condition, escapes, larger)
     :throw(_, arguments) => any_throws_grows(arguments, escapes, larger)
     :attempt(body, handlers) => attempt_grows(body, handlers, escapes, caught, larger, more)
-    :protect(body, cleanup) => {
-      block_grows(body, escapes, caught, larger, more)
-      block_grows(cleanup, escapes, caught, larger, more)
-    }
     else => {}
   }
 }

@@ -88,7 +88,6 @@ pub proof fn statement(code: Statement, state: State, given: Given) {
     :repeat(condition, body) => repeat(condition, body, state, given)
     :throw(_, arguments) => expressions(arguments, state, given.context, given.escapes)
     :attempt(body, handlers) => attempt(body, handlers, state, given)
-    :protect(body, cleanup) => protect(body, cleanup, state, given)
     :block(_, body) => block(body, state, given)
     else => {}
   }
@@ -141,19 +140,6 @@ proof fn attempt(body: [Statement], handlers: [Handler], state: State, given: Gi
       }
     }
   }
-}
-
-proof fn protect(body: [Statement], cleanup: [Statement], state: State, given: Given) {
-  require given.is_true()
-  decreases (given.context.calls_left, block_size(body) + block_size(cleanup), 0)
-  claim if exit_of(meaning.protect(body, cleanup, state, given.context, given.handling).outcome)
-      is some(exit) {
-    possible.protect_exit(body, cleanup, exit, given.escapes, given.caught)
-  }
-
-  unfold meaning.protect(body, cleanup, state, given.context, given.handling)
-  block(body, state, given)
-  block(cleanup, meaning.block(body, state, given.context, given.handling).state, given)
 }
 
 pub proof fn handler(code: Handler, error: Error, state: State, given: Given) {

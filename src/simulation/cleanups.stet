@@ -115,7 +115,6 @@ pub proof fn declarations(
 
   prove every start: Start { declares_at(detour, before, code, start) } by {
     run_one_more(before, before, error, start.converted, start.setting)
-    unfold meaning.perform(error, start.converted, start.setting.after(), none)
     run_variable(before, first, detour.value, literal, start)
     run_variable(before, second, detour.returned, :bool(false), start)
     run_variable(before, third, detour.broke, :bool(false), start)
@@ -211,11 +210,7 @@ proof fn exit_is_recorded(
     got
   }
 
-  claim waits(wanted, leaving(closed, detour.catcher.label), variables, detour, counts) by {
-    cases wanted.outcome
-  }
-
-  unfold detour.has_own_names()
+  claim waits(wanted, leaving(closed, detour.catcher.label), variables, detour, counts)
 }
 
 pub proof fn guarded_body(
@@ -277,10 +272,7 @@ pub proof fn unused_cleanup(
   claim lowers_action(action, site, from, code)
 
   prove every start: Start { lowers_action_at(action, site, from, code, start) } by {
-    prove gathers_at(body, detour, site, from, code, start)
     predicted.block(body, start.original, start.given(site))
-    unfold meaning.perform(action, start.original, start.setting.before(), start.handling)
-    unfold meaning.protect(body, cleanup, start.original, start.setting.before(), start.handling)
   }
 }
 
@@ -433,9 +425,6 @@ pub proof fn tested_way(way: Way, detour: Detour, exit: [Statement], site: Site,
       if detour.test(way) is some(test) {
         run_test(way, detour, waiting.outcome, converted, setting)
         run_one_more(from.code, from.code, :branch(test, exit, []), converted, setting)
-        run_if(test, exit, converted, setting)
-      } else {
-        unfold run(from.code, code, converted, setting)
       }
     }
   }
@@ -479,10 +468,6 @@ spec fn resumes_at(
   }
 }
 
-pub proof fn no_ways(detour: Detour, exits: Exits, site: Site, from: Mark) {
-  claim resumes(detour, exits, 0, site, from, from.code)
-}
-
 pub proof fn next_way(
   way: Way,
   detour: Detour,
@@ -504,13 +489,10 @@ pub proof fn next_way(
 
   claim resumes(detour, exits, Int(way) + 1, site, from, code)
 
-  unfold detour.tells_apart(exits)
   prove every waiting: Resumption {
     resumes_at(detour, exits, Int(way) + 1, site, from, code, waiting)
   } by {
-    prove resumes_at(detour, exits, Int(way), site, from, before, waiting)
     if way.is_among(exits) {
-      prove resumes_one_at(way, detour, site, middle, code, waiting)
       run_in_turn(from.code, before, code, waiting.start.converted, waiting.start.setting)
     }
   }
@@ -560,7 +542,6 @@ pub proof fn whole_cleanup(
     run_one_more(from.code, middle.code, last, start.converted, start.setting)
     run_in_turn(from.code, cleaned.code, code, start.converted, start.setting)
     unfold meaning.perform(action, start.original, before, start.handling)
-    unfold meaning.protect(body, cleanup, start.original, before, start.handling)
     if start.fits(site, from.counts) and done.outcome is not :failed(:stopped(_) | :invalid) {
       inner = start.at(done.state, ready)
       wanted = meaning.block(cleanup, done.state, before, start.handling)
@@ -601,6 +582,4 @@ proof fn stays_recorded(
     detour.records(outcome, before),
     keeps(before, after, counts, none)
   claim detour.records(outcome, after)
-
-  unfold detour.is_within(counts)
 }

@@ -79,7 +79,6 @@ proof fn run_detour(
   )
 
   run_flag(code, code, flag, state, setting)
-  run_one_more(code, with_flag(code, flag), :leave(detour.catcher.label), state, setting)
 }
 
 proof fn run_jump(code: [Statement], action: Action, site: Site, counts: Counts, start: Start) {
@@ -94,10 +93,7 @@ proof fn run_jump(code: [Statement], action: Action, site: Site, counts: Counts,
 
   if site.on_jump is some(detour) {
     flag = if action is :break_loop { detour.broke } else { detour.continued }
-    unfold detour.has_own_names()
     run_detour(code, flag, detour, start.converted, start.setting)
-  } else {
-    run_one_more(code, code, action, start.converted, start.setting)
   }
 }
 
@@ -109,7 +105,6 @@ pub proof fn jump(action: Action, site: Site, from: Mark) {
 
   prove every start: Start { lowers_action_at(action, site, from, code, start) } by {
     run_jump(from.code, action, site, from.counts, start)
-    unfold meaning.perform(action, start.original, start.setting.before(), start.handling)
   }
 }
 
@@ -140,7 +135,6 @@ proof fn run_return(
     )
   }
 
-  unfold with_return(code, value, site)
   if site.on_return is some(detour) {
     stored = with_answer(code, value, detour)
     ready = run(code, stored, start.converted, start.setting).state
@@ -165,7 +159,6 @@ pub proof fn bare_return(site: Site, from: Mark) {
 
   prove every start: Start { lowers_action_at(action, site, from, code, start) } by {
     run_return(from.code, none, site, from.counts, start)
-    unfold meaning.perform(action, start.original, start.setting.before(), start.handling)
   }
 }
 
@@ -187,7 +180,6 @@ pub proof fn returned_value(
     ready = run(from.code, middle.code, start.converted, start.setting)
     use_computes(value, remainder, site, from, middle, start)
     run_in_turn(from.code, middle.code, code, start.converted, start.setting)
-    unfold meaning.perform(action, start.original, start.setting.before(), start.handling)
     if ready.outcome is :next and wanted.answer is not :failed(:invalid) {
       original = start.original.in_world(ready.state.world)
       goes_on(start, original, ready.state, site, from.counts, middle.counts)

@@ -222,7 +222,6 @@ pub proof fn short_circuit(
     )
     unfold meaning.evaluate(whole, start.original, start.setting.before())
     unfold meaning.evaluate(:variable(answer), halfway, after)
-    unfold meaning.evaluate(:unary(:invert, :variable(answer)), halfway, after)
   }
 }
 

@@ -154,7 +154,6 @@ pub proof fn tail_call(
 
   prove every start: Start { lowers_action_at(action, site, from, code, start) } by {
     found = meaning.evaluate_all(arguments, start.original, start.setting.before())
-    use_computes_all(arguments, remainders, site, from, middle, start)
     calls_alike(name, found.values, found.world, start.setting)
     run_one_more(from.code, middle.code, last, start.converted, start.setting)
   }
@@ -177,7 +176,6 @@ pub proof fn throw(
 
   prove every start: Start { lowers_action_at(action, site, from, code, start) } by {
     ready = run(from.code, middle.code, start.converted, start.setting).state
-    use_computes_all(arguments, remainders, site, from, middle, start)
     run_in_turn(from.code, middle.code, code, start.converted, start.setting)
     run_raising(middle.code, error, site.catcher, ready, start.setting)
   }
@@ -325,11 +323,6 @@ pub proof fn whole_loop(
   require lowers_action(action, inside, from, code)
 
   claim lowers_action(action, site, from, code)
-
-  prove every start: Start { lowers_action_at(action, site, from, code, start) } by {
-    prove lowers_action_at(action, inside, from, code, start)
-    unfold meaning.perform(action, start.original, start.setting.before(), start.handling)
-  }
 }
 
 // The loop's condition can't fail, so it stays where it is.
