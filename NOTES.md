@@ -53,5 +53,6 @@ There are none.
 - A run stops at a limit if it joins texts into one of more than 100 million characters, or has more
   than 5,000 calls in progress. The converted program doesn't depend on those numbers.
 - Statements, and expressions, can nest 1,000 deep, before and after conversion. Each `else if`, and
-  each operator in a chain, is a level. The interpreter abandons a run that's 50,000 blocks and
+  each operator in a chain, is a level. Once it's converted, a `try` takes one level for a cleanup,
+  and up to two for its handlers. The interpreter abandons a run that's 50,000 blocks and
   expressions deep, over all of its calls. These limits keep the compiler within its stack.

@@ -1,14 +1,18 @@
 # unthrow
 
 Converts a script that uses exceptions for an engine that has none. It infers the errors that can
-escape each function, and rewrites `throw`, `try` and `rethrow` as tagged results and explicit
-tests. It prints the new program and each function's errors, and then runs both versions and
+escape each function, and rewrites `throw`, `try`, `rethrow` and `finally` as tagged results and
+explicit tests. It prints the new program and each function's errors, and then runs both versions and
 compares them.
 
     stet release -o out/unthrow                            # build it
     out/unthrow examples/invoice.script                    # convert, list, run and compare
     out/unthrow examples/invoice.script --program-only     # print just the new program
+    out/unthrow examples/invoice.script --skip-program     # print all but the new program
     echo 'fn main() { while true {} }' | out/unthrow - --max-steps 1000
+
+`--skip-program` leaves the "Converted program" section out of the report, and changes nothing else.
+Giving it with `--program-only` is a wrong option.
 
 Each run stops after 1,000,000 steps, unless `--max-steps` sets a higher or a lower limit. A step is
 a call of one of the script's functions, or the start of a turn of a loop. A run's output is held
@@ -65,6 +69,69 @@ until the run ends, so long texts that are printed many times can still take muc
       }
     }
 
+## Cleanups
+A `try` may end with one `finally { … }`, after its handlers, and then needs no handler.
+
+    fn cell(text: Text) {
+      print("<td>");
+      try {
+        if text == "" { return; }
+        if text == "salary" { throw Locked; }
+        print(text);
+      } finally {
+        print("</td>");
+      }
+    }
+
+- **When it runs.** It runs after the body and any handler, however they're left: by their end,
+  `return`, `break`, `continue` or an error, even one that will escape `main`. Then that exit goes
+  on. Nested cleanups run from the inside out. A cleanup costs no step of its own. Dividing by zero,
+  overflow, a bad slice and the limits stop a run at once, with no cleanup.
+- **Variables.** It sees those from before the `try`, and not those of the body or the handlers. A
+  returned value, and an error's values, are worked out first, so its assignments don't change them.
+- **Its errors.** One that escapes it replaces the waiting exit, and goes to the enclosing `try`,
+  never to the handlers beside it. One that's caught within it leaves the waiting exit as it was.
+  `rethrow` throws what the nearest handler around the whole `try` caught, and needs such a handler.
+- **Jumps.** A `return` in a cleanup is a mistake, and so is a `break` or a `continue` that would
+  leave it. A loop inside it may use its own.
+- **Possible errors.** A cleanup adds its errors only if the body or a handler has some way out. If
+  it can't reach its own end, the errors that wait on it aren't listed.
+
+The converted function has the cleanup once, in a plain block, or not at all if no exit reaches it.
+Each exit notes what it is and breaks out to that block, and the tests after it go on with that exit:
+
+    fn cell(text: Text) -> Result<Unit> {
+      print("<td>");
+      let _error1: Error;
+      let _returned1 = false;
+      let _finished1 = false;
+      try1: {
+        if text == "" {
+          _returned1 = true;
+          break try1;
+        }
+        if text == "salary" {
+          _error1 = Locked;
+          break try1;
+        }
+        print(text);
+        _finished1 = true;
+      }
+      {
+        print("</td>");
+      }
+      if _returned1 {
+        return Ok();
+      }
+      if not _finished1 {
+        return Err(_error1);
+      }
+      return Ok();
+    }
+
+There are also `_broke1`, `_continued1` and, for a returned value, `_answer1`. Only the variables that
+are needed are declared.
+
 ## The language
 - **Declarations:** `error Name;`, `error Name(field: Type, …);` and `fn name(a: Type, …) -> Type { … }`,
   where the `-> Type` is optional. A script starts at `fn main()`. An error's name starts with a
@@ -78,7 +145,8 @@ until the run ends, so long texts that are printed many times can still take muc
   `continue;` and `return`.
 - **Exceptions:** `throw Name(values);` and `try { … }` followed by handlers. A handler is
   `catch Name(a, b) { … }`, `catch Name { … }` or, for any error, `catch { … }`. In one, `rethrow;`
-  throws the error that it caught.
+  throws the error that it caught. `finally { … }` may come last, and `finally` is still usable as a
+  name.
 - **Operators,** loosest first: `or`; `and`; `not`; `== != < <= > >=`; `+ -`; `* / %`; `-`. `+` also
   joins texts. Operands go from left to right, and `and` and `or` stop once the answer is known.
 - **Built in:** `print(a, b, …)`, `length(text)`, `slice(text, from, to)` and `to_text(number)`.
@@ -92,11 +160,12 @@ The engine's language has no exceptions, and has these instead:
 NOTES.md has the finer rules.
 
 ## What's proved, checked and tested
-**Proved,** for any script that loads:
+**Proved,** for any script that loads, with or without `finally`:
 - **The conversion keeps a script's behavior.** The converted program prints the same things in the
   same order, and ends the same way, with the same error and values if one escapes. So as far as
-  a run can show, each error reaches the same handler, and nothing runs between a failed call and
-  that handler. It holds under any limit on steps, so it covers scripts that never end.
+  a run can show, each error reaches the same handler, nothing but the cleanups on its way runs
+  between a failed call and that handler, and a cleanup starts once each time that its `try` is left.
+  It holds under any limit on steps, so it covers scripts that never end.
 - A function is rewritten just if it has a `throw`, `try` or `rethrow`, or calls a function that can
   fail. The new text is the old, with each of those printed in its place, and no other byte changed.
   `--program-only` writes that text.
@@ -130,7 +199,8 @@ NOTES.md has the finer rules.
 language, which has no exceptions, and that's the program that's run. Unless you pass
 `--program-only`, the runs are compared, which covers just the path that `main` takes.
 
-**Only tested:** parsing, type checking, printing, where comments go, speed and the report's text.
+**Only tested:** parsing, type checking, printing, where comments go, that a cleanup's text appears
+once or not at all, speed and the report's text, with or without `--skip-program`.
 Hundreds of random scripts are converted, read back and run both ways. Another 500 are compared with
 Python's own exceptions, and their printed programs are also run by test/engine.py, which shares no
 code with unthrow. Those 500 have no division, overflow or other fault.
