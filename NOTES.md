@@ -20,6 +20,10 @@ There are none.
 10. A cleanup's statements and comments are in the new program once, or not at all if no exit passes
     through it.
 11. Cleanups change nothing in the converted text or the report of a script that has none.
+12. Every variable that stores the result of a call that can fail is named after the function that
+    was called: it starts with `_` and that function's whole name, and ends with its number.
+13. No two variables that the conversion adds to a function have the same name, whatever the script's
+    functions are called. What they're called changes no name but those of stored results.
 
 ## Other rules
 - The scripts' syntax is the one in README.md. `finally` only starts a cleanup where it follows a
@@ -37,6 +41,9 @@ There are none.
 - A function is rewritten if it has a `throw` or a `try`, or calls a function that can fail. It then
   gets a standard layout, and a comment at the end of a statement moves above it. One at the end of
   a block that `else`, `catch` or a cleanup follows moves to the top of that block.
+- A stored result's number starts again in each function, and shares one count with the `_value`
+  variables. If its name would also be that of another variable anywhere in the same function, it
+  gets a `_` before its number, or more if that's taken too. No other result gets one.
 - The report drops the white space at the end of the converted program, and ends that section with
   its own LF, even for a CR LF script. `--program-only` gives the exact bytes.
 - A byte-order mark at the start of a script is dropped, and isn't in the new program.
