@@ -3,6 +3,7 @@
 // breaking out to the handlers. An exit that a cleanup comes before is stored in the same way.
 import ./flow { Escapes, Exits, Routes }
 import ./meaning
+import ./naming { Namer }
 import ./plain
 import ./possible
 import ./rope { Rope }
@@ -29,6 +30,14 @@ pub fn lower(function: Function, kinds: Kinds, escapes: Escapes) -> Function {
   var lowering = Lowering { kinds, escapes, returns: function.returns, returns_result }
   caught = Set<Text>()
   var body = lowering.block(function.body, Scope { caught })
+
+  // A stored result gives way even to a later variable, so after a clash this starts again.
+  if not lowering.namer.clashes.is_empty() {
+    namer = Namer(lowering.namer.clashes)
+    lowering = Lowering { kinds, escapes, returns: function.returns, returns_result, namer }
+    body = lowering.block(function.body, Scope { caught })
+  }
+
   spec lowered = body.statements
   if returns_result and flow.of_block(function.body, escapes, caught).can_finish() {
     body.add(:return_value(:ok(none)))
@@ -39,8 +48,7 @@ pub fn lower(function: Function, kinds: Kinds, escapes: Escapes) -> Function {
   Function { ..function, returns, body: body.statements }
 }
 
-// `returns` is the original's type. The counts keep the names that are made up in one function
-// apart.
+// `returns` is the original's type. The counts give the made-up names their numbers.
 type Lowering {
   kinds: read Kinds,
   escapes: read Escapes,
@@ -48,10 +56,15 @@ type Lowering {
   returns_result: Bool,
   temporaries: Size = 0,
   tries: Size = 0,
+  namer: Namer = Namer(Set()),
 }
   claim every method {
-    identical(self, Lowering { ..old self, temporaries: @temporaries, tries: @tries })
-      and (old self).counts().is_within(@counts())
+    identical(self, Lowering {
+      ..old self,
+      temporaries: @temporaries,
+      tries: @tries,
+      namer: @namer,
+    }) and (old self).counts().is_within(@counts())
   }
 
 spec fn Lowering.counts(self) -> Counts { Counts { temporaries: @temporaries, tries: @tries } }
@@ -78,19 +91,23 @@ spec fn catcher_of(owner: Try?) -> Catcher? {
 }
 
 // One of a function's `try` statements, which has its own variable and labels.
-data Try { number: Size }
+data Try { number: Size, variable: Text }
 
-fn Try.variable(self) -> Text { "_error{@number}" }
+fn Lowering.next_try(edit self) -> Try {
+  @tries += 1
+  Try { number: @tries, variable: @namer.variable("error", @tries) }
+}
+
 fn Try.body_label(self) -> Text { "try{@number}" }
 fn Try.end_label(self) -> Text { "done{@number}" }
 
 spec fn Try.names(self) -> Names {
-  Names { catcher: Catcher { variable: @variable(), label: @body_label() }, end: @end_label() }
+  Names { catcher: Catcher { variable: @variable, label: @body_label() }, end: @end_label() }
 }
 
 // Names the variables for a cleanup that these exits pass through. The last exit that's possible
 // needs no flag, since nothing else is left by then.
-fn Try.detour(self, exits: Exits, returns: Type) -> Detour {
+fn Try.detour(self, exits: Exits, returns: Type, edit namer: Namer) -> Detour {
   claim result.catcher == @names().catcher and result.has_own_names()
   claim result.belongs_to(@number)
   claim result.tells_apart(exits)
@@ -100,17 +117,21 @@ fn Try.detour(self, exits: Exits, returns: Type) -> Detour {
   after_break = after_continue or exits.jumps.has(:continued)
   after_return = after_break or exits.jumps.has(:broke)
   Detour {
-    catcher: Catcher { variable: @variable(), label: @body_label() },
-    value: name_if(exits.jumps.has(:returned) and returns is not :unit, "_answer{@number}"),
-    returned: name_if(exits.jumps.has(:returned) and after_return, "_returned{@number}"),
-    broke: name_if(exits.jumps.has(:broke) and after_break, "_broke{@number}"),
-    continued: name_if(exits.jumps.has(:continued) and after_continue, "_continued{@number}"),
-    finished: name_if(can_fail and exits.can_finish(), "_finished{@number}"),
+    catcher: Catcher { variable: @variable, label: @body_label() },
+    value: namer.variable_if(
+      exits.jumps.has(:returned) and returns is not :unit,
+      "answer",
+      @number,
+    ),
+    returned: namer.variable_if(exits.jumps.has(:returned) and after_return, "returned", @number),
+    broke: namer.variable_if(exits.jumps.has(:broke) and after_break, "broke", @number),
+    continued: namer.variable_if(
+      exits.jumps.has(:continued) and after_continue,
+      "continued",
+      @number,
+    ),
+    finished: namer.variable_if(can_fail and exits.can_finish(), "finished", @number),
   }
-}
-
-fn name_if(is_needed: Bool, take name: Text) -> Text? {
-  if is_needed { name } else { none }
 }
 
 // An error from here goes to `catcher`, or if that's none, to the caller. `handling` is the `try`
@@ -138,7 +159,7 @@ fn Code.raise(edit self, take error: Expression, scope: Scope) {
   claim @statements == old @statements + simulation.raising(error, catcher_of(scope.catcher))
 
   catcher = scope.catcher else return @add(:return_value(:err(error)))
-  @add(:assign(catcher.variable(), error))
+  @add(:assign(catcher.variable, error))
   @add(:leave(catcher.body_label()))
 }
 
@@ -280,8 +301,8 @@ fn Lowering.action(edit self, action: Action, scope: Scope, edit code: Code) {
     }
     :rethrow => {
       handling = scope.handling else panic("the checker found a handler around this")
-      proof simulation.rethrow(handling.variable(), site, from)
-      code.raise(:variable(handling.variable()), scope)
+      proof simulation.rethrow(handling.variable, site, from)
+      code.raise(:variable(handling.variable), scope)
     }
     :attempt(body, handlers) => @attempt(body, handlers, scope, edit code)
     :protect(body, cleanup) => @protect(body, cleanup, scope, edit code)
@@ -366,8 +387,7 @@ fn Lowering.attempt(
     return code.add(:block(none, new_body))
   }
 
-  @tries += 1
-  this = Try { number: @tries }
+  this = @next_try()
   spec counts = @counts()
   var guarded = @block(body, Scope { ..scope, catcher: this })
   spec lowered = guarded.statements
@@ -375,7 +395,7 @@ fn Lowering.attempt(
   spec closed = guarded.statements
 
   var whole = Code {}
-  whole.add(:declare_error(this.variable()))
+  whole.add(:declare_error(this.variable))
   whole.add(:block(this.body_label(), guarded.statements))
   spec dispatch = Dispatch {
     handlers,
@@ -395,7 +415,7 @@ fn Lowering.attempt(
 
   @handlers(handlers, routes, this, scope, edit whole, proof_only(dispatch))
   spec handled = whole.statements
-  if not routes.uncaught.is_empty() { whole.raise(:variable(this.variable()), scope) }
+  if not routes.uncaught.is_empty() { whole.raise(:variable(this.variable), scope) }
   proof simulation.whole_try(dispatch, body, lowered, closed, handled, whole.statements, from)
   code.add(:block(this.end_label(), whole.statements))
 }
@@ -447,7 +467,7 @@ fn Lowering.handlers(
         counts,
         before,
       )
-      code.add_if(:inspect(owner.variable(), :is_kind(kind)), handling)
+      code.add_if(:inspect(owner.variable, :is_kind(kind)), handling)
     } else {
       prove every kind: Text {
         if dispatch.errors.has(kind) and meaning.handler_for(handlers, kind) is some(later) {
@@ -486,13 +506,13 @@ fn Lowering.handler(edit self, handler: Handler, owner: Try, scope: Scope) -> Co
   var code = Code {}
   if handler.kind is some(kind) {
     for index, name in handler.bindings {
-      code.add(:define(name, :inspect(owner.variable(), :field(kind, @kinds[kind][index].name))))
+      code.add(:define(name, :inspect(owner.variable, :field(kind, @kinds[kind][index].name))))
     }
   }
 
   spec middle = @mark(code)
   @statements(handler.body, scope, edit code)
-  proof simulation.bound_handler(handler, owner.variable(), site, middle, code.statements)
+  proof simulation.bound_handler(handler, owner.variable, site, middle, code.statements)
   code
 }
 
@@ -559,9 +579,8 @@ fn Lowering.guarded(
   claim simulation.gathers(body, result, site, from, code.statements)
   claim result.tells_apart(exits) and result.is_within(@counts())
 
-  @tries += 1
-  this = Try { number: @tries }
-  detour = this.detour(exits, @returns)
+  this = @next_try()
+  detour = this.detour(exits, @returns, edit @namer)
   code.declare(detour, not exits.errors.is_empty(), @returns)
   spec middle = @mark(code)
 
@@ -825,7 +844,11 @@ fn Lowering.store(edit self, role: Role, take value: Expression, edit code: Code
   claim code.statements == old code.statements + simulation.line(:define(result, value))
 
   @temporaries += 1
-  name: Text = if role is :value { "_value{@temporaries}" } else { "_result{@temporaries}" }
+  name = match role {
+    :value => @namer.variable("value", @temporaries)
+    :result => @namer.result_of("result", @temporaries)
+  }
+
   code.add(:define(name, value))
   name
 }
