@@ -701,7 +701,7 @@ fn Lowering.call(
     return :call(function, operands)
   }
 
-  outcome = @store(:result, :call(function, operands), edit code)
+  outcome = @store(:result_of(function), :call(function, operands), edit code)
   proof simulation.tested_call(
     function,
     arguments,
@@ -836,7 +836,7 @@ fn Lowering.settled(edit self, operand: Expression, scope: Scope, edit code: Cod
   :variable(name)
 }
 
-type Role = value | result
+type Role = value | result_of(function: Text)
 
 // Puts a value in a new variable, and returns that variable's name.
 fn Lowering.store(edit self, role: Role, take value: Expression, edit code: Code) -> Text {
@@ -846,7 +846,7 @@ fn Lowering.store(edit self, role: Role, take value: Expression, edit code: Code
   @temporaries += 1
   name = match role {
     :value => @namer.variable("value", @temporaries)
-    :result => @namer.result_of("result", @temporaries)
+    :result_of(function) => @namer.result_of(function, @temporaries)
   }
 
   code.add(:define(name, value))

@@ -23,28 +23,28 @@ test "throws and returns become results" {
 test "what's left of a call that can fail is evaluated before it, and what's right of it after" {
   expect lowered(`fn f(n: Int) { print(n, say(1), 1 / n + a(2), say(3)); }`)
     == `fn f(n: Int) -> Result<Unit> { let _value1 = say(1); let _value2 = 1 / n; `
-      + `let _result3 = a(2); if _result3 is Err { return Err(_result3.error); } `
-      + `print(n, _value1, _value2 + _result3.value, say(3)); return Ok(); }`
+      + `let _a3 = a(2); if _a3 is Err { return Err(_a3.error); } `
+      + `print(n, _value1, _value2 + _a3.value, say(3)); return Ok(); }`
 }
 
 test "the right side of an `or` is still skipped" {
   expect lowered(`fn f(c: Bool) -> Bool { return c or ab(); }`)
-    == `fn f(c: Bool) -> Result<Bool> { let _value1 = c; if not _value1 { let _result2 = ab(); `
-      + `if _result2 is Err { return Err(_result2.error); } _value1 = _result2.value; } `
+    == `fn f(c: Bool) -> Result<Bool> { let _value1 = c; if not _value1 { let _ab2 = ab(); `
+      + `if _ab2 is Err { return Err(_ab2.error); } _value1 = _ab2.value; } `
       + `return Ok(_value1); }`
 }
 
 test "a loop's condition is tested on every turn" {
   expect lowered(`fn f() { while ab() { continue; } }`)
-    == `fn f() -> Result<Unit> { while true { let _result1 = ab(); `
-      + `if _result1 is Err { return Err(_result1.error); } if not _result1.value { break; } `
+    == `fn f() -> Result<Unit> { while true { let _ab1 = ab(); `
+      + `if _ab1 is Err { return Err(_ab1.error); } if not _ab1.value { break; } `
       + `continue; } return Ok(); }`
 }
 
 test "an error that no handler catches is passed on" {
   expect lowered(`fn f() { try { ab(); } catch A(m) { print(m); } }`)
-    == `fn f() -> Result<Unit> { done1: { let _error1: Error; try1: { let _result1 = ab(); `
-      + `if _result1 is Err { _error1 = _result1.error; break try1; } break done1; } `
+    == `fn f() -> Result<Unit> { done1: { let _error1: Error; try1: { let _ab1 = ab(); `
+      + `if _ab1 is Err { _error1 = _ab1.error; break try1; } break done1; } `
       + `if _error1 is A { let m = _error1.A.n; print(m); break done1; } return Err(_error1); } `
       + `return Ok(); }`
 }
@@ -66,7 +66,7 @@ test "every exit meets at one copy of the cleanup, and then goes on" {
       + `let _finished1 = false; try1: { `
       + `if n == 0 { _answer1 = "a"; _returned1 = true; break try1; } `
       + `if n == 1 { _broke1 = true; break try1; } if n == 2 { _continued1 = true; break try1; } `
-      + `let _result1 = a(n); if _result1 is Err { _error1 = _result1.error; break try1; } `
+      + `let _a1 = a(n); if _a1 is Err { _error1 = _a1.error; break try1; } `
       + `_finished1 = true; } { say(9); } if _returned1 { return Ok(_answer1); } `
       + `if _broke1 { break; } if _continued1 { continue; } `
       + `if not _finished1 { return Err(_error1); } } return Ok("b"); }`
