@@ -45,6 +45,12 @@ echo "$prelude fn main() { $(repeat 50000 'try { bad(1); } catch A { print(7); }
 echo "$prelude fn main() { $(repeat 50000 'try { bad(1); } catch A {} finally { print(7); }') }" \
   | check 0 '| 7'
 
+# The results of f, f1, f11 and so on keep spelling each other's names, as do `answer` and a cleanup.
+clashing=$(for name in f f1 f11 f111 answer; do echo "fn $name() -> Int { return bad(0); }"; done)
+echo "$prelude $clashing fn g() -> Int {
+  $(repeat 20000 'try { if f111() + f11() + f1() + f() + answer() > 0 { return 1; } } finally {}')
+  return 9; } fn main() { print(g()); }" | check 0 '| 9'
+
 # Every kind of exit passes through 900 cleanups. Then 900 cleanups are nested in each other.
 exits='if bad(0) > 0 { break; } if bad(0) > 0 { continue; } if bad(0) == 0 { return; }'
 echo "$prelude fn main() { while true {
