@@ -16,7 +16,7 @@ pub fn Namer.variable(edit self, word: Str, number: Size) -> Text {
   loop {
     name = "{stem}{number}"
     if @taken.add(name) { return name }
-    _ = @clashes.add(name)
+    _ = @clashes.add("_{word}{number}")
     stem.add("_")
   }
 }

@@ -1,10 +1,10 @@
-test "a name that's taken gets underscores before its number, and is noted" {
+test "a name that's taken gets underscores before its number, and just its usual spelling is noted" {
   var namer = Namer(Set())
   expect namer.result_of("f1", 1) == "_f11"
   expect namer.result_of("f_1", 1) == "_f_11"
   expect namer.clashes.is_empty()
   expect namer.result_of("f", 11) == "_f__11"
-  expect namer.clashes.keys() == ["_f11", "_f_11"]
+  expect namer.clashes.keys() == ["_f11"]
 }
 
 test "only a stored result keeps away from a name that's to be avoided" {
