@@ -67,7 +67,7 @@ type Lowering {
     }) and (old self).counts().is_within(@counts())
   }
 
-spec fn Lowering.counts(self) -> Counts { Counts { temporaries: @temporaries, tries: @tries } }
+spec fn Lowering.counts(self) -> Counts { Counts { variables: @namer.names(), tries: @tries } }
 
 spec fn Lowering.mark(self, code: Code) -> Mark {
   Mark { code: code.statements, counts: @counts() }
@@ -94,6 +94,10 @@ spec fn catcher_of(owner: Try?) -> Catcher? {
 data Try { number: Size, variable: Text }
 
 fn Lowering.next_try(edit self) -> Try {
+  claim result.number == @tries and @tries == old @tries + 1
+  claim simulation.is_new(result.variable, (old self).counts(), @counts())
+  claim simulation.starts_with(result.variable, 'e')
+
   @tries += 1
   Try { number: @tries, variable: @namer.variable("error", @tries) }
 }
@@ -108,8 +112,15 @@ spec fn Try.names(self) -> Names {
 // Names the variables for a cleanup that these exits pass through. The last exit that's possible
 // needs no flag, since nothing else is left by then.
 fn Try.detour(self, exits: Exits, returns: Type, edit namer: Namer) -> Detour {
+  proved require simulation.starts_with(@variable, 'e')
   claim result.catcher == @names().catcher and result.has_own_names()
-  claim result.belongs_to(@number)
+  claim namer.names().has_all((old namer).names())
+  claim every name: Text {
+    if result.owns(name) and name != @variable {
+      namer.names().has(name) and not (old namer).names().has(name)
+    }
+  }
+
   claim result.tells_apart(exits)
 
   can_fail = not exits.errors.is_empty()
@@ -694,6 +705,11 @@ fn Lowering.call(
   claim simulation.computes(:call(function, arguments), result, site, from, @mark(code))
   claim result is :call(_, _) | :inspect(_, _)
 
+  // If the call can fail, its value is read from a variable that's named after its function.
+  claim if flow.can_fail(function, @escapes) {
+    result is :inspect(variable, :value) and naming.is_named(variable, function, @temporaries)
+  }
+
   operands = @operands(arguments, scope, edit code)
   spec (remainders, middle) = (operands, @mark(code))
   if not flow.can_fail(function, @escapes) {
@@ -842,6 +858,7 @@ type Role = value | result_of(function: Text)
 fn Lowering.store(edit self, role: Role, take value: Expression, edit code: Code) -> Text {
   claim simulation.is_new(result, (old self).counts(), @counts())
   claim code.statements == old code.statements + simulation.line(:define(result, value))
+  claim if role is :result_of(function) { naming.is_named(result, function, @temporaries) }
 
   @temporaries += 1
   name = match role {

@@ -127,35 +127,20 @@ spec fn Site.detour(self, outcome: Outcome) -> Detour? {
   }
 }
 
-// How many names have been made up so far.
-pub spec data Counts { temporaries: Int, tries: Int }
+// The variables that have been made up so far, and how many `try`s have been given labels.
+pub spec data Counts { variables: SpecSet<Text>, tries: Int }
+
+spec fn Counts.at_start() -> Counts { Counts { variables: SpecSet<Text>(), tries: 0 } }
 
 pub spec fn Counts.is_within(self, later: Counts) -> Bool {
-  @temporaries <= later.temporaries and @tries <= later.tries
+  later.variables.has_all(@variables) and @tries <= later.tries
 }
 
-pub spec fn Counts.has(self, name: Text) -> Bool {
-  temporary_number(name) <= @temporaries and try_number(name) <= @tries
-}
+pub spec fn Counts.has(self, name: Text) -> Bool { @variables.has(name) }
 
 // The name wasn't in use at `before`, and no later name will clash with it.
 pub spec fn is_new(name: Text, before: Counts, after: Counts) -> Bool {
   is_made_up(name) and not before.has(name) and after.has(name)
-}
-
-pub spec fn temporary_number(name: Text) -> Int {
-  opaque
-  max(number_after("_value", name), number_after("_result", name))
-}
-
-pub spec fn try_number(name: Text) -> Int {
-  opaque
-  number_after("_error", name)
-    + number_after("_answer", name)
-    + number_after("_returned", name)
-    + number_after("_broke", name)
-    + number_after("_continued", name)
-    + number_after("_finished", name)
 }
 
 pub spec fn label_number(label: Text) -> Int {

@@ -2,24 +2,15 @@
 // describes.
 part of simulation
 
-// Its label and its variables have the number of this `try`.
-pub spec fn Detour.belongs_to(self, number: Int) -> Bool {
-  label_number(@catcher.label) == number
-    and has_number(@catcher.variable, number)
-    and has_number(@value, number)
-    and has_number(@returned, number)
-    and has_number(@broke, number)
-    and has_number(@continued, number)
-    and has_number(@finished, number)
-}
-
-pub spec fn has_number(variable: Text?, number: Int) -> Bool {
-  if variable is some(name) {
-    is_made_up(name) and try_number(name) == number and temporary_number(name) == 0
+// Its label has the number of the latest `try`, and its variables were made up between these
+// points.
+pub spec fn Detour.is_new(self, before: Counts, after: Counts) -> Bool {
+  label_number(@catcher.label) == after.tries and every name: Text {
+    if @owns(name) { is_new(name, before, after) }
   }
 }
 
-spec fn Detour.owns(self, name: Text) -> Bool {
+pub spec fn Detour.owns(self, name: Text) -> Bool {
   @catcher.variable == name
     or @value == name
     or @returned == name
@@ -200,8 +191,8 @@ proof fn exit_is_recorded(
   counts: Counts,
   later: Counts,
 ) {
-  require detour.has_own_names(), detour.belongs_to(later.tries), detour.is_clear(variables)
-  require counts.is_within(later), counts.tries < later.tries, later.temporaries >= 0
+  require detour.has_own_names(), detour.is_new(counts, later), detour.is_clear(variables)
+  require counts.is_within(later), counts.tries < later.tries
   require ends_alike(wanted, got, variables, site.inside(detour), later)
 
   spec closed = if got.outcome is :next {
@@ -222,10 +213,8 @@ pub proof fn guarded_body(
   from: Mark,
   middle: Mark,
 ) {
-  require detour.has_own_names(), detour.belongs_to(middle.counts.tries)
-  require from.counts.is_within(middle.counts),
-    0 <= from.counts.tries < middle.counts.tries,
-    middle.counts.temporaries >= 0
+  require detour.has_own_names(), detour.is_new(from.counts, middle.counts)
+  require from.counts.is_within(middle.counts), 0 <= from.counts.tries < middle.counts.tries
   require declares(detour, from.code, middle.code)
   require lowers_block(body, lowered, site.inside(detour), middle.counts)
   require closed == with_flag(lowered, detour.finished), closed.size <= Size.max_items()
