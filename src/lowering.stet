@@ -233,6 +233,8 @@ fn Lowering.statements(edit self, statements: [Statement], scope: Scope, edit co
   claim simulation.lowers(statements, site, from, code.statements)
 
   last = statements.find_last_where(statement => statement.action is not :comment(_)) else 0
+
+  // At first there are no statements, and no code for them.
   proof simulation.no_statements(site, from)
   for index, statement in statements {
     // The code so far does what the statements so far do.
@@ -448,8 +450,10 @@ fn Lowering.handlers(
   proved require are_routes_of(routes, dispatch)
   claim simulation.dispatches(dispatch, handlers.size, code.statements)
 
+  // At first there are no handlers, and every error is still waiting.
   proof simulation.no_handlers(dispatch)
   for index, handler in handlers {
+    // The code so far deals with the errors that the handlers so far catch.
     invariant simulation.dispatches(dispatch, index, code.statements)
 
     caught = routes.caught[index]

@@ -272,13 +272,6 @@ proof fn inner_block(
   )
 
   goes_on(start, original, converted, site, counts, later)
-  use_lowers(
-    statements,
-    site,
-    Mark { code: [], counts: later },
-    code,
-    start.at(original, converted),
-  )
 }
 
 // The new code is the single statement `last`, and each start shows that it does the same.

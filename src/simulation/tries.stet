@@ -251,7 +251,6 @@ proof fn run_handler(
 
   if meaning.handler_for(dispatch.handlers, error.kind) == index {
     site = dispatch.handler_site(caught)
-    prove start.fits(site, counts)
     prove lowers_handler_at(dispatch.handlers[index], handling, site, counts, start)
     predicted.handler(dispatch.handlers[index], error, start.original, start.given(site))
   }
