@@ -43,7 +43,8 @@ There are none.
   a block that `else`, `catch` or a cleanup follows moves to the top of that block.
 - A stored result's number starts again in each function, and shares one count with the `_value`
   variables. If its name would also be that of another variable anywhere in the same function, it
-  gets a `_` before its number, or more if that's taken too. No other result gets one.
+  gets a `_` before its number, or more if that's taken too. No other result gets one. A cleanup's
+  `_error` variable counts for this even where it isn't declared.
 - The report drops the white space at the end of the converted program, and ends that section with
   its own LF, even for a CR LF script. `--program-only` gives the exact bytes.
 - A byte-order mark at the start of a script is dropped, and isn't in the new program.

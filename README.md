@@ -55,12 +55,12 @@ until the run ends, so long texts that are printed many times can still take muc
         let _error1: Error;
         try1: {
           let _value1 = length("ab");
-          let _result2 = half(3);
-          if _result2 is Err {
-            _error1 = _result2.error;
+          let _half2 = half(3);
+          if _half2 is Err {
+            _error1 = _half2.error;
             break try1;
           }
-          print(_value1 + _result2.value);
+          print(_value1 + _half2.value);
           break done1;
         }
         // Only Odd can get here.
@@ -68,6 +68,11 @@ until the run ends, so long texts that are printed many times can still take muc
         print(n, " is odd");
       }
     }
+
+The result of a call that can fail is stored in a variable that's named after the function, as in
+`_half2`. If two variables in one function would have the same name, each that's a result gets a `_`
+before its number. So where a cleanup has `_answer1`, the result of `answer()` is `_answer_1`, and
+`f1` with the number 1 and `f` with 11 give `_f1_1` and `_f_11`.
 
 ## Cleanups
 A `try` may end with one `finally { … }`, after its handlers, and then needs no handler.
@@ -165,7 +170,12 @@ NOTES.md has the finer rules.
   same order, and ends the same way, with the same error and values if one escapes. So as far as
   a run can show, each error reaches the same handler, nothing but the cleanups on its way runs
   between a failed call and that handler, and a cleanup starts once each time that its `try` is left.
-  It holds under any limit on steps, so it covers scripts that never end.
+  It holds under any limit on steps, so it covers scripts that never end, and it holds whatever the
+  script's functions are called.
+- Each time that a call's result is stored, its variable gets a name that's new in that function, and
+  is made of `_`, the called function's whole name, any number of underscores and the current count.
+  That the underscores only appear after a clash, how the count runs, and that the other variables
+  keep their names, is only tested.
 - A function is rewritten just if it has a `throw`, `try` or `rethrow`, or calls a function that can
   fail. The new text is the old, with each of those printed in its place, and no other byte changed.
   `--program-only` writes that text.
@@ -201,9 +211,10 @@ language, which has no exceptions, and that's the program that's run. Unless you
 
 **Only tested:** parsing, type checking, printing, where comments go, that a cleanup's text appears
 once or not at all, speed and the report's text, with or without `--skip-program`.
-Hundreds of random scripts are converted, read back and run both ways. Another 500 are compared with
-Python's own exceptions, and their printed programs are also run by test/engine.py, which shares no
-code with unthrow. Those 500 have no division, overflow or other fault.
+Hundreds of random scripts are converted, read back and run both ways, and 100 of them again with
+function names that cause clashes. Another 500 are compared with Python's own exceptions, and their
+printed programs are also run by test/engine.py, which shares no code with unthrow. Those 500 have
+no division, overflow or other fault.
 
 To read the main proof, start with the claims on `convert` in src/converter.stet. Each method in
 src/lowering.stet claims that its new code does what the old did, in the words of
