@@ -165,44 +165,50 @@ The engine's language has no exceptions, and has these instead:
 NOTES.md has the finer rules.
 
 ## What's proved, checked and tested
-**Proved,** for any script that loads, with or without `finally`:
+**Proved,** for any script that's accepted:
 - **The conversion keeps a script's behavior.** The converted program prints the same things in the
   same order, and ends the same way, with the same error and values if one escapes. So as far as
   a run can show, each error reaches the same handler, nothing but the cleanups on its way runs
   between a failed call and that handler, and a cleanup starts once each time that its `try` is left.
   It holds under any limit on steps, so it covers scripts that never end, and it holds whatever the
   script's functions are called.
-- Each time that a call's result is stored, its variable gets a name that's new in that function, and
-  is made of `_`, the called function's whole name, any number of underscores and the current count.
-  That the underscores only appear after a clash, how the count runs, and that the other variables
-  keep their names, is only tested.
-- A function is rewritten just if it has a `throw`, `try` or `rethrow`, or calls a function that can
-  fail. The new text is the old, with each of those printed in its place, and no other byte changed.
-  `--program-only` writes that text.
-- The printer is told to use CR LF just if the script's first line ends that way. That it then ends
-  every line so, and that line endings change nothing else, is only tested.
-- A function's return type becomes `Result<T>` if an error was inferred for it, and stays as it was
-  if none was. Its name and parameters stay too.
-- When a function runs, any error that it throws is among those inferred for it.
-- Nothing more is inferred than the paths through the code allow, taking any call to be able to
-  return, and any condition but a `while true` to go either way. src/possible.stet defines those
-  paths.
-- Inference ends.
-- The interpreter does what src/meaning.stet says, unless it abandons the run.
-- Two runs are only found to be the same if their output, its order and their endings are equal. A
-  difference is only excused if a run was abandoned, and had printed nothing different. If they're
-  found to differ, the exit code is 3, or 2 if the report can't be written.
-- The exit code is never 0 after a run that stopped at a limit or was abandoned.
+- **No error is missed.** When a function runs, any error that it throws was inferred for it.
+- **No error is made up.** An error is only inferred if some path through the code throws it. For
+  this, any call may return, and any condition but a `while true` may go either way.
+  src/possible.stet defines those paths.
+- **Inference ends,** even through recursion. Nothing is proved about how soon.
+- **Only a function that can fail changes its type.** Its return type becomes `Result<T>` if an error
+  was inferred for it, and stays as it was if none was. Every function keeps its name and parameters.
+- **Other code is untouched.** A function is rewritten if it has a `throw`, `try` or `rethrow`, or
+  calls a function that can fail, and otherwise it isn't. No byte outside the rewritten functions
+  changes, apart from a byte-order mark at the start, which is dropped as the script is read.
+  `--program-only` writes this new text.
+- **A stored result is named after its function.** The name is `_`, the called function's whole name,
+  perhaps some underscores, and a number. No other variable that's added to the same function has
+  that name. Which number it gets, when it gets underscores, and that the other added variables keep
+  their names, is only tested.
+- **CR LF is chosen** for the rewritten functions if the script's first line ends that way, and
+  otherwise LF is. That each of their lines then ends so, and that line endings change nothing else,
+  is only tested.
+- **Each run follows the language's rules,** as src/meaning.stet gives them, unless the interpreter
+  abandons it for going too deep.
+- **A difference between the runs is reported.** They only count as the same if they print the same
+  things in the same order, and end the same way. Otherwise the exit code is 3, or 2 if the report
+  can't be written. The one exception is when a run was abandoned before it printed anything
+  different.
+- **The exit code is never 0** after a run that stopped at a limit or was abandoned.
 
 **Where the proofs stop:**
-- They're about syntax trees. That the printed text reads back as the same tree is only tested, and
-  so is finding where each function's text starts and ends.
+- They're about the script once it's parsed, and the new program before it's printed. Reading the
+  file, and finding where each function's text starts and ends, are only tested. So is that the
+  printed text reads back as the same program.
 - They take a program to mean what src/meaning.stet says, so the real engine has to agree with that.
-  It leaves arithmetic and the built-in functions to the interpreter's own code, which is only tested,
-  apart from the joining and slicing in src/rope.stet, which are proved to keep the right characters.
-- The two about behavior, the conversion's and the interpreter's, leave out a run that gets to
-  something ill-formed, such as a wrong type or an original name that starts with `_`. That the
-  parser and the checker refuse all such scripts is only tested.
+- Arithmetic, comparing values and the built-in functions are only tested, apart from the joining and
+  slicing in src/rope.stet, which are proved to keep the right characters. The proofs share that
+  code, so a slip in comparing texts could also hide a difference between two errors' values.
+- The proofs about behavior and about runs leave out a script that gets to something ill-formed, such
+  as a wrong type or a name of its own that starts with `_`. That all such scripts are refused is
+  only tested.
 - They don't say that a valid script is accepted, or that unthrow never panics.
 
 **Checked on every run:** the printed program is read back and type-checked as the engine's
