@@ -77,3 +77,63 @@ README.md or NOTES.md names each of these, so they aren't counted as bugs.
   refused because it "can end without returning a value", so the script has to be edited first.
 - **Is the interpreter's depth enough?** A function that recurses 1,000 deep from the end of 50
   `else if`s is abandoned, with exit code 4, so its versions can't be compared to the end.
+
+## 2027-01-09, a second review, of 73e1a68
+The code is the same as in the review above, so its bugs and questions still stand. I found no wrong
+conversion, wrong error list or panic. There's one more slow case, and one harmless slip in which
+mistake is reported. The times are for a release build.
+
+### What I tried
+- 60,000 generated scripts, most with a token or a statement changed, added or removed, against a
+  parser, checker and inference written for this review. About 46,000 had a mistake, and just those
+  were refused, at the right place apart from bug 2. (I didn't compare the place for a duplicate
+  declaration, a bad `main` or a token that can't be read.) In the rest, the error lists were right,
+  and each comment above a statement that can be reached was in the new program once.
+- 60,000 joins and slices of texts of up to 3,000 characters, some outside ASCII, each followed by
+  all six comparisons, against Python. Both sides of the limits on calls and on a text's length.
+- About 300 deep scripts: deep expressions inside deep statements inside an endless recursion, and a
+  chain of 1.5 million operators in a dozen places where an expression can stand.
+- Errors named `Error`, `Unit`, `Int` and `None`, variables named `try1` and `done1`, control
+  characters in texts, columns after wide characters, and comments in signatures and between handlers.
+- Odd file names, closed and non-blocking streams, input that stops in the middle of a character, a
+  limit on the output file's size, and a small stack.
+- A chain of 200,000 functions in each direction, 300,000 variables, 100,000 parameters, a million
+  comments, a 50 MB text, and 1,000 handlers that each throw the next one's error.
+
+### Bugs, worst first
+1. **Converting takes minutes when a menu calls every function of a long chain that leads back to
+   it.** Unlike bug 1 above, this needs only one error, and the chain goes only one way. The menu can
+   open any page, each page can go back one, and the first can cancel or return to the menu:
+
+       python3 -c 'n = 30000
+       print("error Cancelled; fn main() { menu(1); } fn menu(c: Int) {")
+       for i in range(n): print(f"if c == {i} {{ p{i}(0); }}")
+       print("} fn p0(c: Int) { if c == 1 { throw Cancelled; } if c == 2 { menu(0); } }")
+       for i in range(1, n): print(f"fn p{i}(c: Int) {{ if c == 1 {{ p{i-1}(0); }} }}")' > menu.script
+       out/unthrow menu.script --program-only
+
+   This 2.2 MB script should take about a second. Without `p0`'s call of `menu`, every function has
+   the same error, and it takes 0.5 s. test/large.sh has a cycle of as many functions, which `main`
+   calls from outside. It took **157 s**. With 5,000 pages it takes 3.5 s, and with 10,000 it takes
+   15 s, so only a very large script suffers.
+
+2. **A duplicate declaration is reported ahead of a later mistake in syntax.** It does no harm, since
+   both mistakes are real and the exit code is 1.
+
+       fn f() {}
+       fn f() {}
+       fn main() { print(1) }
+
+   NOTES.md says that "a mistake in syntax comes before any in names or types, even an earlier one",
+   so it should report the missing `;` at 3:22. It gave ``2:1: `f` is declared twice``. An error
+   that's declared twice, and two fields with one name, do the same.
+
+### For the owner to decide
+- **Should a comment after the last block of an `if` or a `try` stay with that block?** NOTES.md
+  moves it above the whole statement, where it can say the opposite of what its writer meant:
+
+      if paid { send(); }       // the customer has paid
+      else { throw Unpaid; }    // the customer hasn't paid
+
+  This becomes `// the customer hasn't paid` on the line above `if paid {`. A comment after a last
+  handler moves above the `try` in the same way, and stays there even if that handler is dropped.
