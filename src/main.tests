@@ -903,3 +903,73 @@ test "a call that's returned needs no variable, and comments and texts aren't re
     """
   check_output("a.script --program-only", source, expected)
 }
+
+test "a print that would pass the limit on output stops the run, once its arguments are worked out"
+    with scenarios {
+  source = """
+    error Missing;
+    fn field(n: Int) -> Text \{ if n > 0 \{ throw Missing; } return "!"; }
+    fn main() \{
+      let t = "x"; let i = 0;
+      while i < 26 \{ t = t + t; i = i + 1; }
+      print(length(t));
+      try \{ print(t, t, field(1)); } catch Missing \{ print("missing"); }
+      try \{ print(t, t, field(0)); } catch \{ print("caught"); } finally \{ print("cleanup"); }
+      print("end");
+    }
+
+    """
+  expected = """
+    == Possible errors ==
+    field: Missing
+    main: none
+
+    == Original run ==
+    | 67108864
+    | missing
+    stopped: the output is too long
+
+    == Converted run ==
+    | 67108864
+    | missing
+    stopped: the output is too long
+
+    The versions agreed until both stopped at a limit. The rest wasn't compared.
+
+    """
+  with_tool(() => {
+    expect run_command("- --skip-program", input: source)
+      == CommandResult { exit_code: 4, stdout: expected }
+  })
+}
+
+test "a print that would pass the limit by one character prints nothing" with scenarios {
+  source = """
+    fn main() \{
+      let t = "x"; let i = 0;
+      while i < 26 \{ t = t + t; i = i + 1; }
+      print("start");
+      print(t, slice(t, 0, 32891130));
+    }
+
+    """
+  expected = """
+    == Possible errors ==
+    main: none
+
+    == Original run ==
+    | start
+    stopped: the output is too long
+
+    == Converted run ==
+    | start
+    stopped: the output is too long
+
+    The versions agreed until both stopped at a limit. The rest wasn't compared.
+
+    """
+  with_tool(() => {
+    expect run_command("- --skip-program", input: source)
+      == CommandResult { exit_code: 4, stdout: expected }
+  })
+}

@@ -108,6 +108,16 @@ done
 too_long='stopped: a text is too long'
 echo "fn main() { let t = \"x\"; $(repeat 28 't = t + t;') }" | check 4 "$too_long"
 
+# So does output that keeps growing. This loop ends, so that a lack of the limit shows before memory
+# runs out, and the next one has lost its `i = i + 1`.
+too_much='stopped: the output is too long'
+for turn in 'i = i + 1;' ''; do
+  printf 'fn main() { let t = ""; let i = 0; while i < 7000 { t = t + %s; print(t); %s } }' \
+    '"line\n"' "$turn" | check 4 "$too_much"
+  # Each run makes 6,323 prints, and each of those ends with an empty line.
+  [ "$(grep -cxF '| ' out)" = 12646 ] || { echo "the runs stopped at the wrong print"; exit 1; }
+done
+
 # However a script goes on for ever, it's stopped with no option given. The first one prints nothing,
 # so that a lack of any limit shows before memory runs out.
 for endless in \
