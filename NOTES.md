@@ -24,6 +24,7 @@ There are none.
     was called: it starts with `_` and that function's whole name, and ends with its number.
 13. No two variables that the conversion adds to a function have the same name, whatever the script's
     functions are called. What they're called changes no name but those of stored results.
+14. No run prints more than the limit on output, and both versions stop at the same `print`.
 
 ## Other rules
 - The scripts' syntax is the one in README.md. `finally` only starts a cleanup where it follows a

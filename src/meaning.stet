@@ -54,6 +54,12 @@ pub spec fn World.stepped(self) -> World { World { output: @output, steps_left: 
 // The limit on calls in progress, from NOTES.md.
 pub const max_calls = 5000
 
+// The limit on all that a run prints, from README.md.
+pub const max_output_length = 100_000_000
+
+// Each `print` counts as its characters and one more.
+pub spec fn output_length(output: [Text]) -> Int { output.sum(line => line.char_count() + 1) }
+
 pub spec fn run(program: Program, dialect: Dialect, max_steps: Int) -> Evaluated {
   world = World { output: [], steps_left: max_steps }
   found = call("main", [], world, Context { program, dialect, calls_left: max_calls })
