@@ -15,8 +15,12 @@ compares them.
 Giving it with `--program-only` is a wrong option.
 
 Each run stops after 1,000,000 steps, unless `--max-steps` sets a higher or a lower limit. A step is
-a call of one of the script's functions, or the start of a turn of a loop. A run's output is held
-until the run ends, so long texts that are printed many times can still take much memory.
+a call of one of the script's functions, or the start of a turn of a loop.
+
+Each run may print 100 million characters in all, counted as `length` counts them, plus one for each
+`print`. A `print` that would go past that has its arguments worked out, but prints nothing. The run
+stops there, with no handler or cleanup, and ends with `stopped: the output is too long`. No option
+changes this limit, and the converted program doesn't depend on it.
 
 | Exit code | Meaning |
 |-|-|
@@ -24,7 +28,7 @@ until the run ends, so long texts that are printed many times can still take muc
 | 1 | The script has a mistake, which is reported as `FILE:LINE:COLUMN: message` |
 | 2 | An option is wrong, or reading or writing failed |
 | 3 | The runs differ, which would be a bug in unthrow |
-| 4 | Only the start of the runs was compared. Both stopped at the limit on steps, on calls in progress or on a text's length, or one went too deep for the interpreter |
+| 4 | Only the start of the runs was compared. Both stopped at the limit on steps, on output, on calls in progress or on a text's length, or one went too deep for the interpreter |
 
 ## An example
 

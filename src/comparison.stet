@@ -14,10 +14,11 @@ pub fn compare(first: Run, second: Run) -> Verdict {
       and first.ending == second.ending
       and first.ending is not :out_of_stack)
 
-  // Runs that agree are only called incomplete if one of the three limits stopped them.
+  // Runs that agree are only called incomplete if one of the four limits stopped them.
   claim (result is :same_until_limit)
     == (first == second
-      and first.ending is :stopped(:out_of_steps | :too_many_calls | :text_too_long))
+      and first.ending
+        is :stopped(:out_of_steps | :too_many_calls | :text_too_long | :output_too_long))
 
   // A difference is only excused if a run was abandoned, and all that it printed was right.
   claim (result is :unknown)

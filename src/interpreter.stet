@@ -6,6 +6,10 @@ import ./script { Script }
 import ./syntax { Builtin, Expression, Handler, Inspection, Statement }
 import ./values { Error, Fault, Value }
 
+// A run's output is held until it ends, so without this a runaway loop could take all of the
+// memory.
+const max_output_length = 100_000_000
+
 // Conversion adds and removes no calls, so an endless recursion stops both versions at one point.
 const max_calls = 5000
 
@@ -41,7 +45,12 @@ pub fn run(script: Script, max_steps: Size) -> Run {
   Run { output: machine.output, ending }
 }
 
-type Machine { script: read Script, steps_left: Size, output: List<Text> = [] }
+type Machine {
+  script: read Script,
+  steps_left: Size,
+  output: List<Text> = [],
+  output_length: Size = 0,
+}
 
 // The variables of one call. The checker keeps a name from being used outside its scope.
 type Variables = Map<Text, Value>
@@ -181,7 +190,10 @@ fn Machine.builtin(edit self, name: Text, arguments: [Value]) -> Value {
 
   function = Builtin.from_name(name) else panic("the checker found this function")
   if function is not :print { return values.builtin(function, arguments) }
+  length = @output_length + values.line_length(arguments) + 1
+  if length > max_output_length { fail Fault.output_too_long }
   @output.push(values.line(arguments))
+  @output_length = length
   :unit
 }
 

@@ -495,6 +495,10 @@ pub spec fn builtin(name: Text, arguments: [Value], world: World) -> Evaluated {
   function = Builtin.from_name(name) else return world.gives(:failed(:invalid))
   if function is :print {
     if values.line(arguments) returns line {
+      if output_length(world.output + [line]) > max_output_length {
+        return world.gives(:failed(:stopped(:output_too_long)))
+      }
+
       return World { output: world.output + [line], steps_left: world.steps_left }.gives(
         :value(:unit)
       )

@@ -18,6 +18,7 @@ pub table Fault    | is_limit: Bool | message: Str {
   overflow         | false          | "a number doesn't fit in 64 bits"
   bad_slice        | false          | "a slice is out of range"
   text_too_long    | true           | "a text is too long"
+  output_too_long  | true           | "the output is too long"
   too_many_calls   | true           | "too many calls are in progress"
   out_of_steps     | true           | "it reached the limit on steps"
 }
@@ -116,6 +117,15 @@ fn divisor(value: Value) -> Int {
 
 // Returns what a call of `print` writes.
 pub fn line(arguments: [Value]) -> Text { arguments.map(argument => argument.printed()).join("") }
+
+// Counts the characters of `line` without making it, since it may be far too long to hold.
+pub fn line_length(arguments: [Value]) -> Int {
+  claim result == line(arguments).char_count()
+
+  arguments.sum(argument => {
+    if argument is :text(text) { text.length } else { argument.printed().char_count() }
+  })
+}
 
 // Returns the value of a call of a built-in function.
 pub fn builtin(function: Builtin, arguments: [Value]) -> Value {

@@ -118,6 +118,17 @@ for turn in 'i = i + 1;' ''; do
   [ "$(grep -cxF '| ' out)" = 12646 ] || { echo "the runs stopped at the wrong print"; exit 1; }
 done
 
+# These print all but 10 characters of the limit first. Each character counts once, however many
+# bytes it takes, and so does each print.
+almost="let t = \"é\"; $(repeat 26 't = t + t;') print(t, slice(t, 0, 32891125));"
+echo "fn main() { $almost print(-12, true); print(\"😀\"); }" | check 0 '| 😀'
+echo "fn main() { $almost print(-12, true); print(); print(); print(); }" | check 4 "$too_much"
+[ "$(grep -cxF '| ' out)" = 4 ] || { echo "the runs stopped at the wrong print"; exit 1; }
+
+# A print that's far too long is refused without being put together.
+echo "fn main() { let t = \"x\"; $(repeat 26 't = t + t;') print($(repeat 10000 't, ')); }" \
+  | check 4 "$too_much" 15
+
 # However a script goes on for ever, it's stopped with no option given. The first one prints nothing,
 # so that a lack of any limit shows before memory runs out.
 for endless in \
