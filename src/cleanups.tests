@@ -5,6 +5,7 @@ import ./converter
 import ./interpreter
 import ./random_scripts
 import ./script { Script }
+import ./output
 
 // Returns the number of cleanups that started.
 fn check_cleanups(original: Script, max_steps: Size) -> Int {
@@ -16,13 +17,13 @@ fn check_cleanups(original: Script, max_steps: Size) -> Int {
   expect interpreter.run(converted, max_steps) == run
 
   var open = List<Text>()
-  for line in run.output {
+  for line in output.lines(run.output) {
     if line.strip_prefix("open ") is some(number) { open.push(number) }
     if line.strip_prefix("close ") is some(number) { expect open.pop() == number }
   }
 
   expect open.is_empty() or run.ending is :stopped(_)
-  run.output.count(line => line.starts_with("close "))
+  output.lines(run.output).count(line => line.starts_with("close "))
 }
 
 test "each `try` that's entered is closed once, from the inside out, and no cleanup is copied" {

@@ -22,8 +22,10 @@ pub fn compare(first: Run, second: Run) -> Verdict {
 
   // A difference is only excused if a run was abandoned, and all that it printed was right.
   claim (result is :unknown)
-    == ((first.ending is :out_of_stack and first.output.is_prefix_of(second.output))
-      or (second.ending is :out_of_stack and second.output.is_prefix_of(first.output)))
+    == ((first.ending is :out_of_stack
+        and first.output.prints().is_prefix_of(second.output.prints()))
+      or (second.ending is :out_of_stack
+        and second.output.prints().is_prefix_of(first.output.prints())))
 
   if was_cut_short(first, second) or was_cut_short(second, first) { return :unknown }
   if first.output != second.output or first.ending != second.ending { return :different }
@@ -31,5 +33,5 @@ pub fn compare(first: Run, second: Run) -> Verdict {
 }
 
 fn was_cut_short(run: Run, other: Run) -> Bool {
-  run.ending is :out_of_stack and other.output.first_items(run.output.size) == run.output
+  run.ending is :out_of_stack and other.output.starts_with(run.output)
 }

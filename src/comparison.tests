@@ -1,12 +1,13 @@
 import ./interpreter { Ending }
 import ./values { Error }
+import ./output
 
 fn verdict(first: Str, first_ending: Ending, second: Str, second_ending: Ending) -> Verdict {
   compare(run_of(first, first_ending), run_of(second, second_ending))
 }
 
 fn run_of(words: Str, ending: Ending) -> Run {
-  Run { output: words.words().map(word => word), ending }
+  Run { output: output.of(words.words().map(word => word)), ending }
 }
 
 fn failed_with(number: Int) -> Ending { :uncaught(Error { kind: "A", fields: [:int(number)] }) }

@@ -1,6 +1,7 @@
 import ./interpreter
 import ./random_scripts
 import ./syntax { Expression, Statement }
+import ./output
 
 test "everything but the functions that involve errors stays as it was" {
   before = "// Keep.\r\nerror  A;\nfn   safe( n:Int )->Int\{ return ((n)) ; // é\n print(1); }  "
@@ -69,8 +70,8 @@ test "random scripts do the same after conversion, and they reach handlers and e
   var handled = 0, unnamed = 0, endings = Set<Text>()
   for seed in 0..300 {
     run = check_conversion(u64(seed), 2000)
-    handled += run.output.count(line => line.starts_with("handler"))
-    unnamed += run.output.count(line => line == "unnamed fields")
+    handled += output.lines(run.output).count(line => line.starts_with("handler"))
+    unnamed += output.lines(run.output).count(line => line == "unnamed fields")
     endings.add(if run.ending is :stopped(fault) { fault.name } else { run.ending.name })
   }
 

@@ -1,14 +1,11 @@
 // Runs a script. Its exceptions are failures with an `Error`. The claims add up to two: that a run
 // does what meaning.stet says, and that a call only throws what the inference listed for it.
 import ./meaning
+import ./output { Output }
 import ./possible
 import ./script { Script }
 import ./syntax { Builtin, Expression, Handler, Inspection, Statement }
 import ./values { Error, Fault, Value }
-
-// A run's output is held until it ends, so without this a runaway loop could take all of the
-// memory.
-const max_output_length = 100_000_000
 
 // Conversion adds and removes no calls, so an endless recursion stops both versions at one point.
 const max_calls = 5000
@@ -19,14 +16,13 @@ const max_levels = 50_000
 // `:out_of_stack` says nothing about the script, only that the interpreter couldn't follow it.
 pub type Ending = finished | uncaught(Error) | stopped(Fault) | out_of_stack
 
-// `output` has what each call of `print` wrote.
-pub data Run { output: List<Text>, ending: Ending }
+pub data Run { output: Output, ending: Ending }
 
 // It says nothing about a run that's abandoned, or one that a valid script can't make.
 pub spec fn Run.follows(self, wanted: meaning.Evaluated) -> Bool {
   @ending is :out_of_stack
     or wanted.answer is :failed(:invalid)
-    or (@output == wanted.world.output and match wanted.answer {
+    or (@output.prints() == wanted.world.output and match wanted.answer {
       :failed(:threw(error)) => @ending == :uncaught(error)
       :failed(:stopped(fault)) => @ending == :stopped(fault)
       else => @ending is :finished
@@ -38,19 +34,14 @@ pub fn run(script: Script, max_steps: Size) -> Run {
   claim result.follows(meaning.run(script.program, script.dialect, max_steps))
 
   // However a run ends, it has printed no more than the limit.
-  claim meaning.output_length(result.output) <= meaning.max_output_length
+  claim meaning.output_length(result.output.prints()) <= meaning.max_output_length
 
   var machine = Machine { script, steps_left: max_steps }
   ending = machine.run_main()
   Run { output: machine.output, ending }
 }
 
-type Machine {
-  script: read Script,
-  steps_left: Size,
-  output: List<Text> = [],
-  output_length: Size = 0,
-}
+type Machine { script: read Script, steps_left: Size, output: Output = Output() }
 
 // The variables of one call. The checker keeps a name from being used outside its scope.
 type Variables = Map<Text, Value>
@@ -106,7 +97,7 @@ spec fn Context.error(self) -> Error? {
 }
 
 spec fn Machine.world(self) -> meaning.World {
-  meaning.World { output: @output, steps_left: @steps_left }
+  meaning.World { output: @output.prints(), steps_left: @steps_left }
 }
 
 spec fn Machine.state(self, variables: Variables) -> meaning.State {
@@ -190,10 +181,7 @@ fn Machine.builtin(edit self, name: Text, arguments: [Value]) -> Value {
 
   function = Builtin.from_name(name) else panic("the checker found this function")
   if function is not :print { return values.builtin(function, arguments) }
-  length = @output_length + values.line_length(arguments) + 1
-  if length > max_output_length { fail Fault.output_too_long }
-  @output.push(values.line(arguments))
-  @output_length = length
+  @output.print(arguments)
   :unit
 }
 

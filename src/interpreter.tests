@@ -14,7 +14,7 @@ fn described_run(loaded: Script) -> Text {
     else => outcome.ending.name
   }
 
-  (outcome.output + [ending]).join(" ")
+  (output.lines(outcome.output) + [ending]).join(" ")
 }
 
 test ran {

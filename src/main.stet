@@ -103,9 +103,9 @@ fn run_both(original: Script, converted: Script, max_steps: Size) -> Status {
   claim before interpreter.run(_, limit) { limit == max_steps }
 
   original_run = interpreter.run(original, max_steps)
-  io.write_stdout(report.section("Original run", report.transcript(original_run)))
+  report.write_run("Original run", original_run, piece => io.write_stdout(piece))
   converted_run = interpreter.run(converted, max_steps)
-  io.write_stdout(report.section("Converted run", report.transcript(converted_run)))
+  report.write_run("Converted run", converted_run, piece => io.write_stdout(piece))
 
   verdict = comparison.compare(original_run, converted_run)
   io.write_stdout(report.conclusion(verdict))

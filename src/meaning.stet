@@ -12,7 +12,7 @@ import ./syntax {
 import ./values { Error, Fault, Value }
 
 // All that can be seen of a run from outside.
-pub spec data World { output: [Text], steps_left: Int }
+pub spec data World { output: [[u8]], steps_left: Int }
 
 pub type Variables = SpecMap<Text, Value>
 
@@ -58,7 +58,7 @@ pub const max_calls = 5000
 pub const max_output_length = 100_000_000
 
 // Each `print` counts as its characters and one more.
-pub spec fn output_length(output: [Text]) -> Int { output.sum(line => line.char_count() + 1) }
+pub spec fn output_length(output: [[u8]]) -> Int { output.sum(line => line.char_count() + 1) }
 
 pub spec fn run(program: Program, dialect: Dialect, max_steps: Int) -> Evaluated {
   world = World { output: [], steps_left: max_steps }
@@ -495,11 +495,11 @@ pub spec fn builtin(name: Text, arguments: [Value], world: World) -> Evaluated {
   function = Builtin.from_name(name) else return world.gives(:failed(:invalid))
   if function is :print {
     if values.line(arguments) returns line {
-      if output_length(world.output + [line]) > max_output_length {
+      if output_length(world.output + [line.bytes]) > max_output_length {
         return world.gives(:failed(:stopped(:output_too_long)))
       }
 
-      return World { output: world.output + [line], steps_left: world.steps_left }.gives(
+      return World { output: world.output + [line.bytes], steps_left: world.steps_left }.gives(
         :value(:unit)
       )
     }

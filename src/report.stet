@@ -3,7 +3,9 @@ import ./comparison { Verdict }
 import ./interpreter { Ending, Run }
 import ./script { Script }
 
-pub fn section(title: Str, body: Str) -> Text { "== {title} ==\n{body}\n" }
+pub fn section(title: Str, body: Str) -> Text { "{heading(title)}{body}\n" }
+
+fn heading(title: Str) -> Text { "== {title} ==\n" }
 
 pub fn possible_errors(script: Script) -> Text {
   var text = ""
@@ -17,14 +19,26 @@ pub fn possible_errors(script: Script) -> Text {
 
 pub fn program(script: Script) -> Text { "{script.text.trim_end()}\n" }
 
+// A run's section can be several times as long as its output, so it's written in pieces.
+const piece_size = 1 << 16
+
 // Each line of output has a bar before it, so that none can be taken for part of the report.
-pub fn transcript(run: Run) -> Text {
-  var text = ""
-  for printed in run.output {
-    for line in printed.split('\n') { text.add("| {line}\n") }
+pub fn write_run<E>(title: Str, run: Run, write: fn([u8]) fails E) {
+  var piece = heading(title).into_bytes()
+  for index in 0..run.output.count() {
+    for line in run.output.at(index).split('\n') {
+      piece.extend("| ")
+      piece.extend(line)
+      piece.push('\n')
+      if piece.size >= piece_size {
+        write(piece)
+        piece.clear()
+      }
+    }
   }
 
-  text + "{ending_text(run.ending)}\n"
+  piece.extend("{ending_text(run.ending)}\n\n")
+  write(piece)
 }
 
 pub table conclusion(verdict: Verdict) -> Str {
