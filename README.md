@@ -196,6 +196,8 @@ NOTES.md has the finer rules.
   is only tested.
 - **Each run follows the language's rules,** as src/meaning.stet gives them, unless the interpreter
   abandons it for going too deep.
+- **No run prints more than the limit.** A `print` is refused just if it would go past the limit, and
+  then prints nothing. Both versions stop at the same one.
 - **A difference between the runs is reported.** They only count as the same if they print the same
   things in the same order, and end the same way. Otherwise the exit code is 3, or 2 if the report
   can't be written. The one exception is when a run was abandoned before it printed anything

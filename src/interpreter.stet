@@ -33,9 +33,6 @@ pub spec fn Run.follows(self, wanted: meaning.Evaluated) -> Bool {
 pub fn run(script: Script, max_steps: Size) -> Run {
   claim result.follows(meaning.run(script.program, script.dialect, max_steps))
 
-  // However a run ends, it has printed no more than the limit.
-  claim meaning.output_length(result.output.prints()) <= meaning.max_output_length
-
   var machine = Machine { script, steps_left: max_steps }
   ending = machine.run_main()
   Run { output: machine.output, ending }

@@ -99,14 +99,26 @@ pub fn Rope.slice(self, start: Int, end: Int) -> Rope {
 }
 
 pub fn Rope.text(self) -> Text {
+  claim result.char_count() == @length
+
   var text = ""
   @add_to(edit text)
   text
 }
 
 fn Rope.add_to(self, edit text: Text) {
+  claim text.char_count() == (old text).char_count() + @length
+
   match @node.value {
-    :leaf(characters) => for character in characters { text.push_char(character) }
+    :leaf(characters) => for index, character in characters {
+      invariant text.char_count() == (old text).char_count() + index
+
+      spec before = text
+      text.push_char(character)
+      proof utf8_push(before, Int(character))
+      proof utf8_chars_size(before)
+      proof utf8_chars_size(text)
+    }
     :pair(left, right) => {
       left.add_to(edit text)
       right.add_to(edit text)

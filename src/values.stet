@@ -116,14 +116,45 @@ fn divisor(value: Value) -> Int {
 }
 
 // Returns what a call of `print` writes.
-pub fn line(arguments: [Value]) -> Text { arguments.map(argument => argument.printed()).join("") }
+pub fn line(arguments: [Value]) -> Text {
+  claim result.char_count() == printed_length(arguments)
+
+  var text = ""
+  for index, argument in arguments {
+    invariant text.char_count() == printed_length(arguments[..index])
+
+    spec before = text
+    printed = argument.printed()
+    text.add(printed)
+    proof utf8_chars_join(before, printed)
+    proof utf8_chars_size(before)
+    proof utf8_chars_size(printed)
+    proof utf8_chars_size(text)
+  }
+
+  text
+}
 
 // Counts the characters of `line` without making it, since it may be far too long to hold.
 pub fn line_length(arguments: [Value]) -> Int {
-  claim result == line(arguments).char_count()
+  claim if line(arguments) returns text { result == text.char_count() }
 
-  arguments.sum(argument => {
-    if argument is :text(text) { text.length } else { argument.printed().char_count() }
+  var length = 0
+  for index, argument in arguments {
+    invariant length == printed_length(arguments[..index])
+
+    length += if argument is :text(text) { text.length } else { argument.printed().char_count() }
+  }
+
+  length
+}
+
+spec fn printed_length(arguments: [Value]) -> Int {
+  arguments.sum(argument => match argument {
+    :int(number) => "{number}".char_count()
+    :bool(truth) => "{truth}".char_count()
+    :text(text) => text.length
+    else => 0
   })
 }
 
