@@ -40,8 +40,8 @@ There are none.
 - An error thrown in a handler goes to the enclosing `try`, and not to the handlers beside it. A
   second handler for one kind, or any handler after `catch { … }`, is refused.
 - A function is rewritten if it has a `throw` or a `try`, or calls a function that can fail. It then
-  gets a standard layout, and a comment at the end of a statement moves above it. One at the end of
-  a block that `else`, `catch` or a cleanup follows moves to the top of that block.
+  gets a standard layout, and a comment at the end of a statement moves above it. README.md says
+  when one after a block moves into that block. An `if` and all of its `else if`s are one statement.
 - A stored result's number starts again in each function, and shares one count with the `_value`
   variables. If its name would also be that of another variable anywhere in the same function, it
   gets a `_` before its number, or more if that's taken too. No other result gets one. A cleanup's

@@ -78,6 +78,11 @@ The result of a call that can fail is stored in a variable that's named after th
 before its number. So where a cleanup has `_answer1`, the result of `answer()` is `_answer_1`, and
 `f1` with the number 1 and `f` with 11 give `_f1_1` and `_f_11`.
 
+A rewritten function keeps its comments. Where an `if` or a `try` has several blocks and takes up more
+than one line, a comment on the same line after any block's `}` moves to the top of that block, and is
+left out if that block is. After a statement that has one block, or is all on one line, it moves above
+the statement.
+
 ## Cleanups
 A `try` may end with one `finally { … }`, after its handlers, and then needs no handler.
 

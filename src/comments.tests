@@ -6,8 +6,9 @@ import ./converter
 import ./script
 import ./syntax { Statement }
 
-// `comments` has the number of comments about each print.
-type Writer { rng: random.Rng, comments: List<Int> = [] }
+// `comments` has the number of comments about each print. `breaks` is the chance that a line may
+// end wherever one could, so if it's low, many statements have one line or two.
+type Writer { rng: random.Rng, breaks: F64, comments: List<Int> = [] }
 
 fn Writer.new_mark(edit self) -> Int {
   @comments.push(0)
@@ -16,12 +17,18 @@ fn Writer.new_mark(edit self) -> Int {
 
 // Returns a comment that ends the line, or nothing.
 fn Writer.comment(edit self, mark: Int) -> Text {
+  if @rng.chance(@breaks) { @likely_comment(mark) } else { "" }
+}
+
+fn Writer.likely_comment(edit self, mark: Int) -> Text {
   if @rng.chance(0.4) { return "" }
   @comments[mark] += 1
   " // {mark}\n"
 }
 
-fn Writer.own_line(edit self, mark: Int) -> Text { "\n{@comment(mark)}" }
+fn Writer.own_line(edit self, mark: Int) -> Text {
+  if @rng.chance(@breaks) { "\n{@likely_comment(mark)}" } else { "" }
+}
 
 // The block starts by printing `first`.
 fn Writer.block(edit self, first: Int, depth: Int, can_return: Bool = true) -> Text {
@@ -38,6 +45,9 @@ fn Writer.block(edit self, first: Int, depth: Int, can_return: Bool = true) -> T
 fn Writer.compound(edit self, depth: Int, can_return: Bool) -> Text {
   shapes: List<Text> = [
     "if false",
+    "if false|else",
+    "if false|else if false",
+    "if false|else if false|else if false",
     "if false|else if false|else",
     "while false",
     "try|catch A",
@@ -47,18 +57,23 @@ fn Writer.compound(edit self, depth: Int, can_return: Bool) -> Text {
   ]
   headings = shapes[@rng.below(shapes.size)].split('|').map(heading => copy heading)
 
-  // A comment after the last block is about the whole statement, and one after any other block is
-  // about that block.
+  // A comment after a block is about that block, unless the statement has no other, or is all on
+  // one line. Then it's about the whole statement.
   whole = @new_mark()
-  var text = "{@own_line(whole)} print({whole});"
+  above = "{@own_line(whole)} print({whole});{@own_line(whole)}"
+  var text = ""
   for index, heading in headings {
     first = @new_mark()
-    text.add("{@own_line(if index == 0 { whole } else { first })} {heading} ")
+    text.add("{if index == 0 { "" } else { @own_line(first) }} {heading} ")
     text.add(@block(first, @rng.below(depth + 1), can_return and heading != "finally"))
-    text.add(@comment(if index == headings.size - 1 { whole } else { first }))
+    if index < headings.size - 1 {
+      text.add(@comment(first))
+    } else {
+      text.add(@likely_comment(if index > 0 and text.has('\n') { first } else { whole }))
+    }
   }
 
-  text
+  above + text
 }
 
 fn check_block(statements: [Statement], comments: [Int]) {
@@ -80,7 +95,7 @@ fn check_block(statements: [Statement], comments: [Int]) {
 }
 
 test "each comment stays in the block of the code that it's about" (seed: u64) {
-  var writer = Writer { rng: random.new(seed) }
+  var writer = Writer { rng: random.new(seed), breaks: each(1.0, 0.05) }
   first = writer.new_mark()
   source = `error A; error B; fn risky() { throw A; } fn main() ` + writer.block(first, depth: 3)
   check_block(
