@@ -9,7 +9,7 @@ pub type TokenKind = word | number | text | symbol | end
 pub data Token { kind: TokenKind, text: Text, at: Size }
 
 // `text` includes the slashes. A trailing comment is on the same line as the token before it.
-pub data Comment { text: Text, at: Size, is_trailing: Bool }
+pub data Comment { text: Text, at: Size, line_start: Size, is_trailing: Bool }
 
 // The last token is always an `:end`.
 pub data Tokens { tokens: List<Token>, comments: List<Comment> }
@@ -35,7 +35,8 @@ pub fn tokenize(source: Str) -> Tokens {
 
     if input.rest.starts_with("//") {
       is_trailing = not tokens.is_empty() and not gap.has('\n')
-      comments.push(Comment { text: read_comment(edit input), at, is_trailing })
+      line_start = if source.bytes[..at].find_last('\n') is some(end) { end + 1 } else { 0 }
+      comments.push(Comment { text: read_comment(edit input), at, line_start, is_trailing })
     } else {
       tokens.push(read_token(edit input))
     }

@@ -9,11 +9,11 @@ test spellings {
   `"é // \"x\"" / y // z` => `text:é // "x" symbol:/ word:y end:`
 }
 
-test "comments know whether they follow a token on their line" {
+test "comments know where their line starts, and whether they follow a token on it" {
   expect tokenize("// a\r\nx // b\n// c").comments == [
-    Comment { text: "// a", at: 0, is_trailing: false },
-    Comment { text: "// b", at: 8, is_trailing: true },
-    Comment { text: "// c", at: 13, is_trailing: false },
+    Comment { text: "// a", at: 0, line_start: 0, is_trailing: false },
+    Comment { text: "// b", at: 8, line_start: 6, is_trailing: true },
+    Comment { text: "// c", at: 13, line_start: 13, is_trailing: false },
   ]
 }
 

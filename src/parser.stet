@@ -185,21 +185,33 @@ fn Parser.block(edit self) -> List<Statement> {
   }
 }
 
-// Reads a block that more of its statement may follow. A comment between them goes in the next
-// block, unless it's at the end of this one's line.
-fn Parser.block_before(edit self, is_followed: fn(Parser) -> Bool) -> List<Statement> {
+// Reads one of the blocks of the `if` or the `try` that's at `start`. A comment at the end of the
+// block's line goes in it, unless the statement has no other block or is all on that line. Any
+// other comment between two blocks goes in the second.
+fn Parser.block_of(
+  edit self,
+  start: Size,
+  is_first: Bool,
+  is_followed: fn(Parser) -> Bool,
+) -> List<Statement> {
   body = @block()
-  if not is_followed(self) { return body }
+  comment = @trailing_comment() else return body
+  if not is_followed(self) and (is_first or comment.line_start <= start) { return body }
   var statements = @take_comments(before: @end_of_line())
   statements.append(body)
   statements
 }
 
+// Returns the comment that comes right after the last token that was read, on the same line.
+fn Parser.trailing_comment(self) -> read Comment? {
+  last = @tokens[@position - 1].at
+  next = try @comments[@next_comment..].first_where(comment => comment.at > last)
+  if next.is_trailing and next.at < @peek().at { next } else { none }
+}
+
 // Returns an offset that's past the last token that was read, and past a comment that trails it.
 fn Parser.end_of_line(self) -> Size {
-  last = @tokens[@position - 1].at
-  next = @comments[@next_comment..].first_where(comment => comment.at > last) else return last
-  if next.is_trailing and next.at < @peek().at { next.at + 1 } else { last }
+  if @trailing_comment() is some(comment) { comment.at + 1 } else { @tokens[@position - 1].at }
 }
 
 fn Parser.take_comments(edit self, before: Size) -> List<Statement> {
@@ -212,11 +224,15 @@ fn Parser.take_comments(edit self, before: Size) -> List<Statement> {
   taken
 }
 
-fn Parser.statement(edit self) -> Statement {
+// After an `else`, `first_if` is where the chain that this `if` belongs to starts.
+fn Parser.statement(edit self, first_if: Size? = none) -> Statement {
   max_depth max_nesting
 
   at = @peek().at
-  if @eat("if") { return Statement { at, action: @branch() } }
+  if @eat("if") {
+    return Statement { at, action: @branch(first_if else at, is_first: first_if is none) }
+  }
+
   if @eat("while") {
     return Statement { at, action: :repeat(@expression(), @block()) }
   }
@@ -242,27 +258,31 @@ fn Parser.label(edit self) -> Text? {
   label
 }
 
-fn Parser.branch(edit self) -> Action {
+fn Parser.branch(edit self, start: Size, is_first: Bool) -> Action {
   condition = @expression()
-  then = @block_before(parser => parser.is_at("else"))
+  then = @block_of(start, is_first, parser => parser.is_at("else"))
   if not @eat("else") { return :branch(condition, then, []) }
-  :branch(condition, then, if @is_at("if") { [@statement()] } else { @block() })
+  :branch(condition, then, if @is_at("if") { [@statement(start)] } else { @last_block(start) })
 }
 
 fn Parser.rest_of_try(edit self, at: Size) -> Action {
-  var body = @block_of_try()
+  var body = @block_of_try(at, is_first: true)
   if not @is_at_cleanup() {
-    action = Action.attempt(body, @handlers())
+    action = Action.attempt(body, @handlers(at))
     if not @is_at_cleanup() { return action }
     body = [Statement { at, action }]
   }
 
   @demand("finally")
-  :protect(body, @block())
+  :protect(body, @last_block(at))
 }
 
-fn Parser.block_of_try(edit self) -> List<Statement> {
-  @block_before(parser => parser.is_at("catch") or parser.is_at_cleanup())
+fn Parser.last_block(edit self, start: Size) -> List<Statement> {
+  @block_of(start, is_first: false, _ => false)
+}
+
+fn Parser.block_of_try(edit self, start: Size, is_first: Bool) -> List<Statement> {
+  @block_of(start, is_first, parser => parser.is_at("catch") or parser.is_at_cleanup())
 }
 
 // `finally` isn't reserved, so without the brace it starts the next statement.
@@ -270,14 +290,14 @@ fn Parser.is_at_cleanup(self) -> Bool {
   @is_at("finally") and @tokens.get(@position + 1) is some(Token { kind: :symbol, text: "\{", .. })
 }
 
-fn Parser.handlers(edit self) -> List<Handler> {
+fn Parser.handlers(edit self, start: Size) -> List<Handler> {
   var handlers = List<Handler>()
   while handlers.is_empty() or @is_at("catch") {
     at = @peek().at
     @demand("catch")
     kind: Text? = if @is_at("\{") { none } else { @kind_name() }
     bindings = if @is_at("(") { @list(parser => parser.name()) } else { [] }
-    handlers.push(Handler { at, kind, bindings, body: @block_of_try() })
+    handlers.push(Handler { at, kind, bindings, body: @block_of_try(start, is_first: false) })
   }
 
   handlers

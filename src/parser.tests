@@ -132,6 +132,29 @@ test "`finally` is a name unless a block follows, and then comments go as they d
     == `fn f() { try {} catch { // a } finally { // b } finally(); }`
 }
 
+fn laid_out(body: Str) -> Text {
+  reprinted_functions("fn f() \{ {body}\n}")
+    .words()
+    .list()
+    .join(" ")
+    .trim_prefix(`fn f() { `)
+    .trim_suffix(" }")
+}
+
+test laid_out {
+  "if a \{}\nelse \{} // c"               => `if a {} else { // c }`
+  "if\na \{} else if b \{} // c"          => `if a {} else if b { // c }`
+  "if a \{}\nelse \{ if b \{} } // c"     => `if a {} else { // c if b {} }`
+  "if a \{}\nelse \{ if b \{\n} // c\n}"  => `if a {} else { // c if b {} }`
+  "if a \{}\n// b\nelse \{} // c"         => `if a {} else { // c // b }`
+  "if a \{}\nelse \{}\n// c"              => `if a {} // c`
+  "if a \{}\nelse \{} g(); // c"          => `if a {} // c g();`
+  "g(\n); if a \{} else \{} // c"         => `g(); // c if a {}`
+  "\nif a \{} else \{} // c"              => `// c if a {}`
+  "if a \{}\relse \{} // c"               => `// c if a {}`
+  "try \{} catch \{}\r\nfinally \{} // c" => `try {} catch {} finally { // c }`
+}
+
 fn refusal(source: Str) -> Text {
   _ = parse(source) catch problem { return problem.describe(source) }
   "accepted"
