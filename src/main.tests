@@ -1147,3 +1147,33 @@ test "a comment after a statement of one block, or of one line, moves above it" 
     """
   check_output("a.script --program-only", source, expected)
 }
+
+test "long texts that start differently are compared at once" with scenarios {
+  source = """
+    fn main() \{
+      let t = ""; let i = 0;
+      while i < 20000 \{ t = t + "A line of the cafe menu, 40 characters. "; i = i + 1; }
+      let u = "x" + slice(t, 1, length(t));
+      let count = 0;
+      while i > 0 \{ if t == u or u < t \{ count = count + 1; } i = i - 1; }
+      print(count);
+    }
+
+    """
+  expected = """
+    == Possible errors ==
+    main: none
+
+    == Original run ==
+    | 0
+    finished
+
+    == Converted run ==
+    | 0
+    finished
+
+    Both versions printed the same output and ended the same way.
+
+    """
+  check_output("a.script --skip-program", source, expected)
+}

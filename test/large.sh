@@ -97,6 +97,7 @@ for turn in \
     't = same(t);' \
     'try { raise(t); } catch T(caught) { t = caught; }' \
     'if t == "" or t < "a" or "z" <= t { break; }' \
+    'let u = "x" + slice(t, 1, length(t)); if t == u or u < t { break; }' \
     't = page();'; do
   echo "error T(t: Text); fn raise(t: Text) { throw T(t); } fn same(t: Text) -> Text { return t; }
     fn page() -> Text { return \"$text\"; }
