@@ -214,9 +214,9 @@ NOTES.md has the finer rules.
   file, and finding where each function's text starts and ends, are only tested. So is that the
   printed text reads back as the same program.
 - They take a program to mean what src/meaning.stet says, so the real engine has to agree with that.
-- Arithmetic, comparing values and the built-in functions are only tested, apart from the joining and
-  slicing in src/rope.stet, which are proved to keep the right characters. The proofs share that
-  code, so a slip in comparing texts could also hide a difference between two errors' values.
+- Arithmetic, the comparison operators and the built-in functions are only tested, and the proofs
+  share that code. The joining, slicing and comparing of texts that they call, in src/rope.stet, are
+  proved to go by the right characters.
 - The proofs about behavior and about runs leave out a script that gets to something ill-formed, such
   as a wrong type or a name of its own that starts with `_`. That all such scripts are refused is
   only tested.

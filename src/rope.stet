@@ -127,11 +127,59 @@ fn Rope.add_to(self, edit text: Text) {
 }
 
 pub fn Rope.equals(self, other: Rope) -> Bool {
-  @length == other.length and @text() == other.text()
+  claim result == (@characters() == other.characters())
+
+  @length == other.length and matching(self, 0, other, 0) == @length
 }
 
-// Only as much of each is read as the shorter one has.
 pub fn Rope.is_before(self, other: Rope) -> Bool {
-  common = min(@length, other.length)
-  (@slice(0, common).text(), @length) < (other.slice(0, common).text(), other.length)
+  claim result == (@characters() < other.characters())
+
+  same = matching(self, 0, other, 0)
+  same < other.length and (same == @length or @character(same) < other.character(same))
+}
+
+fn Rope.character(self, at: Int) -> Char {
+  require 0 <= at < @length
+  claim result == @characters()[at]
+
+  match @node.value {
+    :leaf(characters) => characters[at]
+    :pair(left, _) if at < left.length => left.character(at)
+    :pair(left, right) => right.character(at - left.length)
+  }
+}
+
+// Counts the characters from these positions up to the first difference, or the end of either rope,
+// and reads no further. Going down the taller tree first means that no piece is looked for twice.
+fn matching(first: Rope, first_at: Int, second: Rope, second_at: Int) -> Int {
+  require 0 <= first_at <= first.length, 0 <= second_at <= second.length
+  claim 0 <= result <= min(first.length - first_at, second.length - second_at)
+  claim first.characters()[first_at..first_at + result]
+    == second.characters()[second_at..second_at + result]
+  claim if first_at + result < first.length and second_at + result < second.length {
+    first.characters()[first_at + result] != second.characters()[second_at + result]
+  }
+
+  most = min(first.length - first_at, second.length - second_at)
+  if most == 0 { return 0 }
+  match (first.node.value, second.node.value) {
+    (:leaf(ours), :leaf(theirs)) => {
+      for count in 0..most {
+        if ours[first_at + count] != theirs[second_at + count] { return count }
+      }
+
+      most
+    }
+    (:pair(left, right), _) if first.height >= second.height => {
+      if first_at >= left.length {
+        return matching(right, first_at - left.length, second, second_at)
+      }
+
+      count = matching(left, first_at, second, second_at)
+      if first_at + count < left.length { return count }
+      count + matching(right, 0, second, second_at + count)
+    }
+    else => matching(second, second_at, first, first_at)
+  }
 }
