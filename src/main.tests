@@ -1177,3 +1177,64 @@ test "long texts that start differently are compared at once" with scenarios {
     """
   check_output("a.script --skip-program", source, expected)
 }
+
+test "errors pass both ways along pages that go forward and back" with scenarios {
+  source = """
+    error E0; fn p0(c: Int) \{ if c == 0 \{ throw E0; } if c == 1 \{ p1(0); } if c == 2 \{ p0(0); } }
+    error E1; fn p1(c: Int) \{ if c == 0 \{ throw E1; } if c == 1 \{ p2(0); } if c == 2 \{ p0(0); } }
+    error E2; fn p2(c: Int) \{ if c == 0 \{ throw E2; } if c == 1 \{ p2(0); } if c == 2 \{ p1(0); } }
+    fn main() \{ p0(3); }
+
+    """
+  expected = """
+    == Possible errors ==
+    p0: E0, E1, E2
+    p1: E0, E1, E2
+    p2: E0, E1, E2
+    main: E0, E1, E2
+
+    == Original run ==
+    finished
+
+    == Converted run ==
+    finished
+
+    Both versions printed the same output and ended the same way.
+
+    """
+  check_output("a.script --skip-program", source, expected)
+}
+
+test "an error passes along a chain that leads back to its menu" with scenarios {
+  source = """
+    error Cancelled;
+    fn main() \{ menu(1); }
+    fn menu(c: Int) \{
+      if c == 0 \{ p0(0); }
+      if c == 1 \{ p1(0); }
+      if c == 2 \{ p2(0); }
+    }
+    fn p0(c: Int) \{ if c == 1 \{ throw Cancelled; } if c == 2 \{ menu(0); } }
+    fn p1(c: Int) \{ if c == 1 \{ p0(0); } }
+    fn p2(c: Int) \{ if c == 1 \{ p1(0); } }
+
+    """
+  expected = """
+    == Possible errors ==
+    main: Cancelled
+    menu: Cancelled
+    p0: Cancelled
+    p1: Cancelled
+    p2: Cancelled
+
+    == Original run ==
+    finished
+
+    == Converted run ==
+    finished
+
+    Both versions printed the same output and ended the same way.
+
+    """
+  check_output("a.script --skip-program", source, expected)
+}

@@ -39,6 +39,28 @@ for thrower in 1 30000; do
   }' | check 0 "f$((30001 - thrower)): A"
 done
 
+# Each page of a form throws one of the errors, and can go on to the next page or back to the last.
+form() {
+  awk -v pages="$1" -v errors="$2" 'BEGIN {
+    for (i = 0; i < errors; i++) printf "error E%d;\n", i
+    for (i = 0; i < pages; i++)
+      printf "fn p%d(c: Int) { if c == 0 { throw E%d; } if c == 1 { p%d(0); } if c == 2 { p%d(0); } }\n",
+        i, i % errors, (i + 1 < pages ? i + 1 : i), (i > 0 ? i - 1 : 0)
+    print "fn main() { p0(1); }"
+  }'
+}
+
+form 1000 1000 | check 0 'failed with E1' 15
+form 5000 300 | check 0 'failed with E1' 15
+
+# A menu can open any of 20,000 pages. Each can go back one, and the first can return to the menu.
+awk 'BEGIN {
+  print "error Cancelled; fn main() { menu(1); } fn menu(c: Int) {"
+  for (i = 0; i < 20000; i++) printf "if c == %d { p%d(0); }\n", i, i
+  print "} fn p0(c: Int) { if c == 1 { throw Cancelled; } if c == 2 { menu(0); } }"
+  for (i = 1; i < 20000; i++) printf "fn p%d(c: Int) { if c == 1 { p%d(0); } }\n", i, i - 1
+}' | check 0 'p19999: Cancelled' 15
+
 echo "$prelude fn main() { $(repeat 50000 'try { bad(1); } catch A { print(7); }') }" \
   | check 0 '| 7'
 
