@@ -1,6 +1,8 @@
 // Infers which errors can escape each function.
 import graph { Graph }
+import ./agenda { Agenda }
 import ./flow { Escapes }
+import ./passing
 import ./plain
 import ./possible
 import ./remaining
@@ -75,29 +77,22 @@ fn first_incomplete(program: Program, escapes: Escapes) -> Text? {
   none
 }
 
-// Callees come first, and each cycle settles before its callers are looked at. Otherwise a large
-// caller would be looked at again for each step that an error takes around a cycle.
+// Looks at each function, and again whenever one that it calls has gained an error.
 fn spread(program: Program, edit escapes: Escapes) {
   proved require lists_only_thrown(program, escapes)
   claim if is_minimal(program, old escapes) { is_minimal(program, escapes) }
   claim lists_only_thrown(program, escapes)
   claim remaining.count(program, escapes) <= remaining.count(program, old escapes)
 
-  calls = call_graph(program)
-  callers = calls.reversed()
-  cycles = calls.strongly_connected_components()
-  for cycle in 0..cycles.count {
-    var due = Deque<u32>(), is_due = Set.of(cycles.members(cycle))
-    for node in is_due { due.push_back(node) }
-    while due.pop_front() is some(node) {
-      decreases (remaining.count(program, escapes), due.size)
+  var agenda = Agenda(
+    calls: call_graph(program, body => survey.of(body).callees.keys()),
+    passing: call_graph(program, body => passing.callees(body)),
+  )
+  while agenda.next() is some(turn) {
+    decreases (remaining.count(program, escapes), agenda.due_count())
 
-      is_due.swap_remove(node)
-      if not update(program, program.functions.key_at(node), edit escapes) { continue }
-      for caller in callers.successors(node) {
-        if cycles.labels[caller] == cycle and is_due.add(caller) { due.push_back(caller) }
-      }
-    }
+    name = program.functions.key_at(turn.function)
+    if update(program, name, edit escapes) { agenda.add_callers(turn) }
   }
 }
 
@@ -145,9 +140,9 @@ fn unlisted_errors(name: Text, body: [Statement], escapes: Escapes) -> Set<Text>
 }
 
 // A function's node is its position in the program. The built-in functions are left out.
-fn call_graph(program: Program) -> Graph {
+fn call_graph(program: Program, callees: fn([Statement]) -> List<Text>) -> Graph {
   Graph.of_lists(program.functions.map((_, function) => {
-    survey.of(function.body).callees.filter_map(callee => program.functions.position(callee))
+    callees(function.body).filter_map(callee => program.functions.position(callee))
   }))
 }
 

@@ -61,6 +61,17 @@ awk 'BEGIN {
   for (i = 1; i < 20000; i++) printf "fn p%d(c: Int) { if c == 1 { p%d(0); } }\n", i, i - 1
 }' | check 0 'p19999: Cancelled' 15
 
+# Each stage replaces the error of the one before with its own, and a chain in the same cycle
+# collects them all.
+awk 'BEGIN {
+  for (i = 1999; i > 0; i--) {
+    printf "fn collect%d() { stage%d(); collect%d(); }\n", i, i, i - 1
+    printf "error E%d; fn stage%d() { try { stage%d(); } catch { throw E%d; } }\n", i, i, i - 1, i
+  }
+  print "error E0; fn stage0() { if false { try { collect1999(); } catch {} } throw E0; }"
+  print "fn collect0() {} fn main() { collect1999(); }"
+}' | check 0 'failed with E1999' 15
+
 echo "$prelude fn main() { $(repeat 50000 'try { bad(1); } catch A { print(7); }') }" \
   | check 0 '| 7'
 

@@ -1,0 +1,13 @@
+import ./parser
+
+fn passed_by(body: Str) -> Text {
+  callees(parser.parse("fn f() \{ {body} }").functions["f"].body).sorted().join(" ")
+}
+
+test passed_by {
+  `if a() { b(c()); } else { while d() { return e(); } }` => "a b c d e"
+  `try { a(); } catch X { b(); } finally { c(); }`        => "a b c"
+  `try { a(); } catch X { rethrow; } catch { b(); } c();` => "b c"
+  `try { a(); } catch { if b() { rethrow; } }`            => "a b"
+  `try { a(); } catch { try { rethrow; } catch {} }`      => ""
+}
