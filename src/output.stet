@@ -66,7 +66,6 @@ pub fn Output.starts_with(self, other: Output) -> Bool {
 
   if other.count() > @count() { return false }
   for index in 0..other.count() {
-    prove @prints()[index] == @at(index) and other.prints()[index] == other.at(index)
     if @at(index) != other.at(index) { return false }
   }
 

@@ -113,11 +113,7 @@ fn Rope.add_to(self, edit text: Text) {
     :leaf(characters) => for index, character in characters {
       invariant text.char_count() == (old text).char_count() + index
 
-      spec before = text
       text.push_char(character)
-      proof utf8_push(before, Int(character))
-      proof utf8_chars_size(before)
-      proof utf8_chars_size(text)
     }
     :pair(left, right) => {
       left.add_to(edit text)

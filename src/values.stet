@@ -120,18 +120,7 @@ pub fn line(arguments: [Value]) -> Text {
   claim result.char_count() == printed_length(arguments)
 
   var text = ""
-  for index, argument in arguments {
-    invariant text.char_count() == printed_length(arguments[..index])
-
-    spec before = text
-    printed = argument.printed()
-    text.add(printed)
-    proof utf8_chars_join(before, printed)
-    proof utf8_chars_size(before)
-    proof utf8_chars_size(printed)
-    proof utf8_chars_size(text)
-  }
-
+  for argument in arguments { text.add(argument.printed()) }
   text
 }
 
