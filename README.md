@@ -78,10 +78,10 @@ The result of a call that can fail is stored in a variable that's named after th
 before its number. So where a cleanup has `_answer1`, the result of `answer()` is `_answer_1`, and
 `f1` with the number 1 and `f` with 11 give `_f1_1` and `_f_11`.
 
-A rewritten function keeps its comments. Where an `if` or a `try` has several blocks and takes up more
-than one line, a comment on the same line after any block's `}` moves to the top of that block, and is
-left out if that block is. After a statement that has one block, or is all on one line, it moves above
-the statement.
+A rewritten function keeps the comments of the code that it keeps. Where an `if` or a `try` has
+several blocks and takes up more than one line, a comment on the same line after any block's `}`
+moves to the top of that block, and is left out if that block is. After a statement that has one
+block, or is all on one line, it moves above the statement.
 
 ## Cleanups
 A `try` may end with one `finally { … }`, after its handlers, and then needs no handler.
@@ -227,7 +227,11 @@ language, which has no exceptions, and that's the program that's run. Unless you
 `--program-only`, the runs are compared, which covers just the path that `main` takes.
 
 **Only tested:** parsing, type checking, printing, where comments go, that a cleanup's text appears
-once or not at all, speed and the report's text, with or without `--skip-program`.
+once or not at all, speed, and the report's text, with or without `--skip-program`, which includes
+copying each run's output into it. test/cycles.py times scripts with many shapes of cycle among their
+calls against copies that have none. Memory is only measured by hand: each run's output takes up to
+400 MB, and its longest `print` is copied once more.
+
 Hundreds of random scripts are converted, read back and run both ways, and 100 of them again with
 function names that cause clashes. Another 500 are compared with Python's own exceptions, and their
 printed programs are also run by test/engine.py, which shares no code with unthrow. Those 500 have
