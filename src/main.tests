@@ -1,5 +1,6 @@
 // These tests run the real main on a simulated machine.
 import server/scenarios { CommandResult, run_command, write_file }
+import ./expected_report { Conclusion, Report, Transcript }
 
 const halves = """
   error Odd(n: Int);
@@ -15,6 +16,28 @@ const halves = """
 
 fn with_tool(scene: fn()) {
   scenarios.run(main, autostart: false, files: [("halves.script", halves)], scene)
+}
+
+// The command starts with `-`, to get the script on standard input, or with `a.script`.
+pub fn check_command(command: Str, source: Str, expected: CommandResult) {
+  with_tool(() => {
+    if command.starts_with("-") {
+      expect run_command(command, input: source) == expected
+    } else {
+      write_file("a.script", source)
+      expect run_command(command) == expected
+    }
+  })
+}
+
+pub fn check_program(source: Str, converted: Str) {
+  check_command("a.script --program-only", source, CommandResult { stdout: converted })
+}
+
+// The command gets `--skip-program` if the report is to have no program.
+pub fn check_report(source: Str, expected: Report, options: Str = "") {
+  skip = if expected.program is none { "--skip-program" } else { "" }
+  check_command("a.script {skip} {options}", source, expected.result())
 }
 
 const converted_halves = """
@@ -43,7 +66,8 @@ const converted_halves = """
 
   """
 
-test "the whole report" with scenarios {
+// This one is spelled out, as a check on how `Report` lays out the rest.
+test "the report has the program, the error lists, both runs and a conclusion" with scenarios {
   expected = """
     == Converted program ==
     {converted_halves}
@@ -98,7 +122,7 @@ test "--skip-program is in the help, and is refused with --program-only" with sc
 }
 
 test "a rewritten function's lines end as the script's first line does" with scenarios {
-  (source, stdout): (Text, Text) = each(
+  (source, expected): (Text, Text) = each(
     (
       "error Empty;\r\n\r\n// Never blank.\r\nfn title(t: Text) -> Text \{\r\n  // check first\r\n"
         + "  if t == \"\" \{ throw Empty; }\r\n  return t + \"\\n\"; // one line\r\n}\r\n\r\n"
@@ -113,70 +137,60 @@ test "a rewritten function's lines end as the script's first line does" with sce
       "error A;\r\nfn f() -> Result<Unit> \{\r\n  return Err(A);\r\n}\nfn main() \{\n  print(1);\r\n}\n",
     ),
   )
-  with_tool(() => {
-    write_file("a.script", source)
-    expect run_command("a.script --program-only") == CommandResult { stdout }
-  })
+  check_program(source, expected)
 }
 
 test "a comment with a lone CR is refused at that CR" with scenarios {
   stderr = "a.script:1:24: this carriage return doesn't end the comment, so use LF or CR LF\n"
-  with_tool(() => {
-    write_file("a.script", "fn main() \{}\r// helpers\rerror A;\rfn f() \{ throw A; }\r")
-    expect run_command("a.script") == CommandResult { exit_code: 1, stderr }
-  })
+  source = "fn main() \{}\r// helpers\rerror A;\rfn f() \{ throw A; }\r"
+  check_command("a.script", source, CommandResult { exit_code: 1, stderr })
 }
+
+const out_of_steps = "stopped: it reached the limit on steps"
 
 test "--max-steps stops a script that never ends" with scenarios {
-  with_tool(() => {
-    result = run_command("- --max-steps 3", input: `fn main() { while true { print(1); } }`)
-    expect result.exit_code == 4
-    expect result.stdout.contains("run ==\n| 1\n| 1\nstopped: it reached the limit on steps\n")
-  })
-}
+  source = `fn main() { while true { print(1); } }`
+  expected = Report {
+    program: source,
+    errors: ["main: none"],
+    run: Transcript { printed: ["1", "1"], ending: out_of_steps },
+    conclusion: :at_limit,
+  }
 
-// The whole report on a script that needs no converting, if both runs have this transcript.
-fn plain_report(source: Str, errors: Str, transcript: Str, conclusion: Str) -> Text {
-  "== Converted program ==\n{source}\n\n== Possible errors ==\n{errors}\n\n"
-    + "== Original run ==\n{transcript}\n\n== Converted run ==\n{transcript}\n\n{conclusion}\n"
+  check_report(source, expected, options: "--max-steps 3")
 }
-
-const agreed_until_limit =
-  "The versions agreed until both stopped at a limit. The rest wasn't compared."
 
 test "runs that both stop at a limit exit with 4, and say so" with scenarios {
-  (command, source, errors, transcript): (Text, Text, Text, Text) = each(
+  (options, program, errors, run): (Text, Text, List<Text>, Transcript) = each(
     (
-      "- --max-steps 0",
+      "--max-steps 0",
       `fn main() { print("x"); }`,
-      "main: none",
-      "stopped: it reached the limit on steps",
+      ["main: none"],
+      Transcript { ending: out_of_steps },
     ),
     (
-      "-",
+      "",
       "fn again() \{ again(); }\nfn main() \{ print(\"x\"); again(); }",
-      "again: none\nmain: none",
-      "| x\nstopped: too many calls are in progress",
+      ["again: none", "main: none"],
+      Transcript { printed: ["x"], ending: "stopped: too many calls are in progress" },
     ),
     (
-      "-",
+      "",
       `fn main() { let t = "a"; while true { t = t + t; } }`,
-      "main: none",
-      "stopped: a text is too long",
+      ["main: none"],
+      Transcript { ending: "stopped: a text is too long" },
     ),
   )
-  stdout = plain_report(source, errors, transcript, agreed_until_limit)
-  with_tool(() => {
-    expect run_command(command, input: "{source}\n") == CommandResult { exit_code: 4, stdout }
-  })
+  check_report("{program}\n", Report { program, errors, run, conclusion: :at_limit }, options)
 }
 
 test "a run stops after a million steps by default" with scenarios {
   source = `fn main() { let i = 0; while true { i = i + 1; if i >= 999998 { print(i); } } }`
-  transcript = "| 999998\n| 999999\nstopped: it reached the limit on steps"
-  stdout = plain_report(source, "main: none", transcript, agreed_until_limit)
-  with_tool(() => {
-    expect run_command("-", input: source) == CommandResult { exit_code: 4, stdout }
+  check_report(source, Report {
+    program: source,
+    errors: ["main: none"],
+    run: Transcript { printed: ["999998", "999999"], ending: out_of_steps },
+    conclusion: :at_limit,
   })
 }
 
@@ -188,15 +202,13 @@ test "--help gives the default limit on steps" with scenarios {
 
 test "--max-steps can raise the limit" with scenarios {
   source = `fn main() { let i = 0; while i < 1200000 { i = i + 1; } print(i); print(1 / (i - i)); }`
-  stdout = plain_report(
-    source,
-    "main: none",
-    "| 1200000\nstopped: division by zero",
-    "Both versions printed the same output and ended the same way.",
-  )
-  with_tool(() => {
-    expect run_command("- --max-steps 2000000", input: source) == CommandResult { stdout }
-  })
+  expected = Report {
+    program: source,
+    errors: ["main: none"],
+    run: Transcript { printed: ["1200000"], ending: "stopped: division by zero" },
+  }
+
+  check_report(source, expected, options: "--max-steps 2000000")
 }
 
 test "runs that get to the script's own end exit with 0, even on their last step" with scenarios {
@@ -210,9 +222,7 @@ test "runs that get to the script's own end exit with 0, even on their last step
   with_tool(() => {
     result = run_command("- --max-steps 1", input: "error A; fn main() \{ {body} }")
     expect result.exit_code == 0
-    expect result.stdout.ends_with(
-      "{ending}\n\nBoth versions printed the same output and ended the same way.\n"
-    )
+    expect result.stdout.ends_with("{ending}\n\n{Conclusion.agreed.sentence}\n")
   })
 }
 
@@ -238,81 +248,61 @@ fn compare_with(conversion: Str) -> u8 {
 }
 
 test "runs that differ in their output or their ending exit with 3, and say so" with scenarios {
-  (right, wrong, transcript): (Text, Text, Text) = each(
-    (`print("a\nb");`, `print("b\na");`, "| b\n| a\nfailed with Odd(3)"),
-    (`print("a\nb");`, "", "failed with Odd(3)"),
-    ("Odd(n)", "Odd(n + 1)", "| a\n| b\nfailed with Odd(4)"),
-    ("Err(_half2.error)", "Ok()", "| a\n| b\nfinished"),
+  run = Transcript { printed: ["a", "b"], ending: "failed with Odd(3)" }
+  (right, wrong, converted_run): (Text, Text, Transcript) = each(
+    (`print("a\nb");`, `print("b\na");`, Transcript { ..run, printed: ["b", "a"] }),
+    (`print("a\nb");`, "", Transcript { ..run, printed: [] }),
+    ("Odd(n)", "Odd(n + 1)", Transcript { ..run, ending: "failed with Odd(4)" }),
+    ("Err(_half2.error)", "Ok()", Transcript { ..run, ending: "finished" }),
   )
-  expected = """
-    == Original run ==
-    | a
-    | b
-    failed with Odd(3)
-
-    == Converted run ==
-    {transcript}
-
-    The versions DIFFER. This is a bug in unthrow, so don't use the converted program.
-
-    """
+  expected = Report { errors: none, run, converted_run, conclusion: :differed }
   scenarios.run(
     () => compare_with(converted_halves.replace(right, wrong)),
     autostart: false,
-    () => {
-      expect run_command("") == CommandResult { exit_code: 3, stdout: expected }
-    },
+    () => { expect run_command("") == expected.result() },
   )
 }
 
 test "a run that's abandoned exits with 4, and says so" with scenarios {
-  with_tool(() => {
-    source = "fn main() \{ {`while true {`.repeat(15)} main(); {"}".repeat(15)} }"
-    result = run_command("-", input: source)
-    expect result.exit_code == 4
-    expect result.stdout.ends_with(
-      "The versions agreed until a run was abandoned. The rest couldn't be compared.\n"
-    )
+  source = "fn main() \{ {`while true { `.repeat(15)}main();{" }".repeat(15)} }\n"
+  check_report(source, Report {
+    errors: ["main: none"],
+    run: Transcript { ending: "abandoned: the interpreter ran out of stack" },
+    conclusion: :abandoned,
   })
 }
 
 const invoice: [u8] = embed "../examples/invoice.script"
 
-test "the invoice example" with scenarios {
-  errors = "== Possible errors ==\nbold: none\nlookup: Missing\nfit: TooLong\n"
-    + "quote: Missing, TooLong\nreply: Missing, TooLong\nline: TooLong\nmain: none\n"
-  transcript = """
-    | looking up name
-    | *name*: > Ada
-    | looking up address
-    | (no address)
-    | looking up notes
-    | giving up on notes
-    | a line had 26 characters
-    finished
-    """
-  with_tool(() => {
-    write_file("invoice.script", invoice)
-    result = run_command("invoice.script --max-steps 1000")
-    expect result.exit_code == 0
-    expect result.stdout.contains(`fn bold(text: Text) -> Text { return "*" + text + "*"; }`)
-    expect result.stdout.contains(
-      "{errors}\n== Original run ==\n{transcript}\n\n== Converted run ==\n{transcript}\n"
-    )
-  })
-}
+test "the invoice example converts and runs, and its `bold` is untouched" with scenarios {
+  source = invoice.utf8_lossy()
+  program = converter.convert(script.load(source)).text
+  expect program.contains(`fn bold(text: Text) -> Text { return "*" + text + "*"; }`)
+  expected = Report {
+    program,
+    errors: [
+      "bold: none",
+      "lookup: Missing",
+      "fit: TooLong",
+      "quote: Missing, TooLong",
+      "reply: Missing, TooLong",
+      "line: TooLong",
+      "main: none",
+    ],
+    run: Transcript {
+      printed: [
+        "looking up name",
+        "*name*: > Ada",
+        "looking up address",
+        "(no address)",
+        "looking up notes",
+        "giving up on notes",
+        "a line had 26 characters",
+      ],
+    },
+  }
 
-// Checks the whole report but the program. `transcript` has a comma after each line of output.
-fn check_report(source: Str, errors: Str, transcript: Str) {
-  (output, ending) = transcript.cut_last(',')
-  lines = "| {output.replace(",", "\n| ")}\n{ending else ""}"
-  stdout = "== Possible errors ==\n{errors}\n\n== Original run ==\n{lines}\n\n"
-    + "== Converted run ==\n{lines}\n\n"
-    + "Both versions printed the same output and ended the same way.\n"
-  with_tool(() => {
-    write_file("a.script", source)
-    expect run_command("a.script --skip-program") == CommandResult { stdout }
-  })
+  check_report(source, expected, options: "--max-steps 1000")
 }
 
 test "a cleanup runs after the handlers, and before an error goes on" with scenarios {
@@ -340,11 +330,15 @@ test "a cleanup runs after the handlers, and before an error goes on" with scena
       try \{ row(); } catch Locked \{ print("locked"); }
     }
     """
-  check_report(
-    source,
-    "lookup: Locked, Missing\ncell: Locked\nrow: Locked\nmain: none",
-    "<tr>,<td>,Ada,</td>,<td>,no age,</td>,<td>,</td>,</tr>,locked,finished",
-  )
+  check_report(source, Report {
+    errors: ["lookup: Locked, Missing", "cell: Locked", "row: Locked", "main: none"],
+    run: Transcript {
+      printed: [
+        "<tr>", "<td>", "Ada", "</td>", "<td>", "no age", "</td>", "<td>", "</td>", "</tr>",
+        "locked",
+      ],
+    },
+  })
 }
 
 test "nested cleanups run from the inside out, and don't change a returned value" with scenarios {
@@ -372,11 +366,15 @@ test "nested cleanups run from the inside out, and don't change a returned value
     }
     fn main() \{ print(pages(2)); print(pages(9)); }
     """
-  check_report(
-    source,
-    "pages: none\nmain: none",
-    "inner 1,outer 1,inner 2,outer 100,2,inner 1,outer 1,page 2,inner 2,between,outer 2,inner 3,outer 3,-3,finished",
-  )
+  check_report(source, Report {
+    errors: ["pages: none", "main: none"],
+    run: Transcript {
+      printed: [
+        "inner 1", "outer 1", "inner 2", "outer 100", "2", "inner 1", "outer 1", "page 2",
+        "inner 2", "between", "outer 2", "inner 3", "outer 3", "-3",
+      ],
+    },
+  })
 }
 
 test "a cleanup's error replaces the waiting exit, and skips the handlers beside it"
@@ -408,11 +406,14 @@ test "a cleanup's error replaces the waiting exit, and skips the handlers beside
       }
     }
     """
-  check_report(
-    source,
-    "close: Stuck\nsave: Full, Stuck\nmain: none",
-    "closed,saved 0,closed,full 1,stuck 2,stuck 3,beside 40,stuck 4,finished",
-  )
+  check_report(source, Report {
+    errors: ["close: Stuck", "save: Full, Stuck", "main: none"],
+    run: Transcript {
+      printed: [
+        "closed", "saved 0", "closed", "full 1", "stuck 2", "stuck 3", "beside 40", "stuck 4",
+      ],
+    },
+  })
 }
 
 test "a cleanup can rethrow an outer error, or catch one of its own" with scenarios {
@@ -436,11 +437,13 @@ test "a cleanup can rethrow an outer error, or catch one of its own" with scenar
       }
     }
     """
-  check_report(
-    source,
-    "again: Bad\nmain: Bad",
-    "cleaning,got outer,handler,ignored second,failed with Bad(\"first\")",
-  )
+  check_report(source, Report {
+    errors: ["again: Bad", "main: Bad"],
+    run: Transcript {
+      printed: ["cleaning", "got outer", "handler", "ignored second"],
+      ending: "failed with Bad(\"first\")",
+    },
+  })
 }
 
 test "the error lists stay exact, and a fault runs no cleanup" with scenarios {
@@ -454,20 +457,17 @@ test "the error lists stay exact, and a fault runs no cleanup" with scenarios {
       try \{ print(share(2)); print(share(0)); } finally \{ print("never"); }
     }
     """
-  check_report(
-    source,
-    "replaced: B\nendless: none\nshare: none\nmain: none",
-    "cleanup 2,3,stopped: division by zero",
-  )
+  check_report(source, Report {
+    errors: ["replaced: B", "endless: none", "share: none", "main: none"],
+    run: Transcript { printed: ["cleanup 2", "3"], ending: "stopped: division by zero" },
+  })
 }
 
 test "a jump out of a cleanup is refused at that statement" with scenarios {
   input = "error A;\nfn main() \{\n  while true \{\n"
     + "    try \{ throw A; } catch A \{ print(\"caught\"); }\n    finally \{ break; }\n  }\n}\n"
   stderr = "-:5:15: this isn't in a loop inside its `finally` block, which it can't leave\n"
-  with_tool(() => {
-    expect run_command("-", input: input) == CommandResult { exit_code: 1, stderr }
-  })
+  check_command("-", input, CommandResult { exit_code: 1, stderr })
 }
 
 test "a function named `finally` can be called right after a handler" with scenarios {
@@ -476,16 +476,7 @@ test "a function named `finally` can be called right after a handler" with scena
   stdout = start
     + "  done1: \{\n    let _error1: Error;\n    try1: \{\n      _error1 = A;\n      break try1;\n"
     + "    }\n    // Only A can get here.\n    print(\"caught\");\n  }\n  finally();\n}\n"
-  with_tool(() => {
-    expect run_command("- --program-only", input: input) == CommandResult { stdout }
-  })
-}
-
-fn check_output(command: Str, source: Str, stdout: Text) {
-  with_tool(() => {
-    write_file("a.script", source)
-    expect run_command(command) == CommandResult { stdout }
-  })
+  check_command("- --program-only", input, CommandResult { stdout })
 }
 
 test "a stored result is named after its function, and shares its count with the values"
@@ -503,8 +494,7 @@ test "a stored result is named after its function, and shares its count with the
     }
 
     """
-  expected = """
-    == Converted program ==
+  program = """
     error Odd(n: Int);
 
     fn half(n: Int) -> Result<Int> \{
@@ -533,22 +523,12 @@ test "a stored result is named after its function, and shares its count with the
       }
     }
 
-    == Possible errors ==
-    half: Odd
-    main: none
-
-    == Original run ==
-    | 3 is odd
-    finished
-
-    == Converted run ==
-    | 3 is odd
-    finished
-
-    Both versions printed the same output and ended the same way.
-
     """
-  check_output("a.script", source, expected)
+  check_report(source, Report {
+    program,
+    errors: ["half: Odd", "main: none"],
+    run: Transcript { printed: ["3 is odd"] },
+  })
 }
 
 test "results in another call's arguments are named too, and the numbers start again in each function"
@@ -620,7 +600,7 @@ test "results in another call's arguments are named too, and the numbers start a
     }
 
     """
-  check_output("a.script --program-only", source, expected)
+  check_program(source, expected)
 }
 
 test "results in a condition, or of a call that stands alone, are named too" with scenarios {
@@ -694,7 +674,7 @@ test "results in a condition, or of a call that stands alone, are named too" wit
     }
 
     """
-  check_output("a.script --program-only", source, expected)
+  check_program(source, expected)
 }
 
 test "results in a handler or a cleanup are named too" with scenarios {
@@ -790,7 +770,7 @@ test "results in a handler or a cleanup are named too" with scenarios {
     }
 
     """
-  check_output("a.script --program-only", source, expected)
+  check_program(source, expected)
 }
 
 test "the result of a function's call to itself is named too" with scenarios {
@@ -806,8 +786,7 @@ test "the result of a function's call to itself is named too" with scenarios {
     fn main() \{ print(total(3)); print(total(-1)); }
 
     """
-  expected = """
-    == Converted program ==
+  program = """
     error Negative;
 
     fn total(n: Int) -> Result<Int> \{
@@ -838,22 +817,12 @@ test "the result of a function's call to itself is named too" with scenarios {
       return Ok();
     }
 
-    == Possible errors ==
-    total: Negative
-    main: Negative
-
-    == Original run ==
-    | 6
-    failed with Negative
-
-    == Converted run ==
-    | 6
-    failed with Negative
-
-    Both versions printed the same output and ended the same way.
-
     """
-  check_output("a.script", source, expected)
+  check_report(source, Report {
+    program,
+    errors: ["total: Negative", "main: Negative"],
+    run: Transcript { printed: ["6"], ending: "failed with Negative" },
+  })
 }
 
 test "a call that's returned needs no variable, and comments and texts aren't renamed"
@@ -901,7 +870,7 @@ test "a call that's returned needs no variable, and comments and texts aren't re
     }
 
     """
-  check_output("a.script --program-only", source, expected)
+  check_program(source, expected)
 }
 
 test "a print that would pass the limit on output stops the run, once its arguments are worked out"
@@ -919,27 +888,10 @@ test "a print that would pass the limit on output stops the run, once its argume
     }
 
     """
-  expected = """
-    == Possible errors ==
-    field: Missing
-    main: none
-
-    == Original run ==
-    | 67108864
-    | missing
-    stopped: the output is too long
-
-    == Converted run ==
-    | 67108864
-    | missing
-    stopped: the output is too long
-
-    The versions agreed until both stopped at a limit. The rest wasn't compared.
-
-    """
-  with_tool(() => {
-    expect run_command("- --skip-program", input: source)
-      == CommandResult { exit_code: 4, stdout: expected }
+  check_report(source, Report {
+    errors: ["field: Missing", "main: none"],
+    run: Transcript { printed: ["67108864", "missing"], ending: "stopped: the output is too long" },
+    conclusion: :at_limit,
   })
 }
 
@@ -953,24 +905,10 @@ test "a print that would pass the limit by one character prints nothing" with sc
     }
 
     """
-  expected = """
-    == Possible errors ==
-    main: none
-
-    == Original run ==
-    | start
-    stopped: the output is too long
-
-    == Converted run ==
-    | start
-    stopped: the output is too long
-
-    The versions agreed until both stopped at a limit. The rest wasn't compared.
-
-    """
-  with_tool(() => {
-    expect run_command("- --skip-program", input: source)
-      == CommandResult { exit_code: 4, stdout: expected }
+  check_report(source, Report {
+    errors: ["main: none"],
+    run: Transcript { printed: ["start"], ending: "stopped: the output is too long" },
+    conclusion: :at_limit,
   })
 }
 
@@ -1019,7 +957,7 @@ test "a comment after the last block of an `if` moves to the top of that block" 
     }
 
     """
-  check_output("a.script --program-only", source, expected)
+  check_program(source, expected)
 }
 
 test "so does one after a last handler or a cleanup, and it is left out if that block is"
@@ -1088,7 +1026,7 @@ test "so does one after a last handler or a cleanup, and it is left out if that 
     }
 
     """
-  check_output("a.script --program-only", source, expected)
+  check_program(source, expected)
 }
 
 test "a comment after a statement of one block, or of one line, moves above it" with scenarios {
@@ -1145,7 +1083,7 @@ test "a comment after a statement of one block, or of one line, moves above it" 
     }
 
     """
-  check_output("a.script --program-only", source, expected)
+  check_program(source, expected)
 }
 
 test "long texts that start differently are compared at once" with scenarios {
@@ -1160,22 +1098,7 @@ test "long texts that start differently are compared at once" with scenarios {
     }
 
     """
-  expected = """
-    == Possible errors ==
-    main: none
-
-    == Original run ==
-    | 0
-    finished
-
-    == Converted run ==
-    | 0
-    finished
-
-    Both versions printed the same output and ended the same way.
-
-    """
-  check_output("a.script --skip-program", source, expected)
+  check_report(source, Report { errors: ["main: none"], run: Transcript { printed: ["0"] } })
 }
 
 test "errors pass both ways along pages that go forward and back" with scenarios {
@@ -1186,23 +1109,10 @@ test "errors pass both ways along pages that go forward and back" with scenarios
     fn main() \{ p0(3); }
 
     """
-  expected = """
-    == Possible errors ==
-    p0: E0, E1, E2
-    p1: E0, E1, E2
-    p2: E0, E1, E2
-    main: E0, E1, E2
-
-    == Original run ==
-    finished
-
-    == Converted run ==
-    finished
-
-    Both versions printed the same output and ended the same way.
-
-    """
-  check_output("a.script --skip-program", source, expected)
+  check_report(source, Report {
+    errors: ["p0: E0, E1, E2", "p1: E0, E1, E2", "p2: E0, E1, E2", "main: E0, E1, E2"],
+    run: Transcript {},
+  })
 }
 
 test "an error passes along a chain that leads back to its menu" with scenarios {
@@ -1219,22 +1129,10 @@ test "an error passes along a chain that leads back to its menu" with scenarios 
     fn p2(c: Int) \{ if c == 1 \{ p1(0); } }
 
     """
-  expected = """
-    == Possible errors ==
-    main: Cancelled
-    menu: Cancelled
-    p0: Cancelled
-    p1: Cancelled
-    p2: Cancelled
-
-    == Original run ==
-    finished
-
-    == Converted run ==
-    finished
-
-    Both versions printed the same output and ended the same way.
-
-    """
-  check_output("a.script --skip-program", source, expected)
+  check_report(source, Report {
+    errors: [
+      "main: Cancelled", "menu: Cancelled", "p0: Cancelled", "p1: Cancelled", "p2: Cancelled",
+    ],
+    run: Transcript {},
+  })
 }
