@@ -1,20 +1,16 @@
 // Checks the rules for cleanups on generated scripts, which print "open N" just before a `try`, and
 // "close N" as its cleanup starts.
 import random
-import ./converter
-import ./interpreter
-import ./random_scripts
-import ./script { Script }
+import ./converter { Conversion }
 import ./output
+import ./random_scripts
+import ./script
 
-// Returns the number of cleanups that started.
-fn check_cleanups(original: Script, max_steps: Size) -> Int {
-  converted = converter.convert(original)
+// Checks that no cleanup is copied, and that they start in order. Returns how many started.
+fn check_cleanups(conversion: Conversion) -> Int {
+  Conversion { converted, run } = conversion
   copies = converted.text.lines().filter_map(line => line.trim().strip_prefix(`print("close `))
   expect Set.of(copies).size == copies.size
-
-  run = interpreter.run(original, max_steps)
-  expect interpreter.run(converted, max_steps) == run
 
   var open = List<Text>()
   for line in output.lines(run.output) {
@@ -30,7 +26,7 @@ test "each `try` that's entered is closed once, from the inside out, and no clea
   set_time_limit(120s)
   var started = 0
   for seed in 0..100 {
-    started += check_cleanups(script.load(random_scripts.from_seed(u64(seed))), 2000)
+    started += check_cleanups(converter.checked(script.load(random_scripts.from_seed(u64(seed)))))
   }
 
   expect started > 500
@@ -81,5 +77,5 @@ test "whatever exits meet a cleanup, the conversion is valid and does the same" 
     script.load(start + "return -1; }")
   }
 
-  _ = check_cleanups(original, 100)
+  _ = check_cleanups(converter.checked(original, max_steps: 100))
 }

@@ -1,7 +1,7 @@
 import ./interpreter
+import ./output
 import ./random_scripts
 import ./syntax { Expression, Statement }
-import ./output
 
 test "everything but the functions that involve errors stays as it was" {
   before = "// Keep.\r\nerror  A;\nfn   safe( n:Int )->Int\{ return ((n)) ; // é\n print(1); }  "
@@ -17,18 +17,17 @@ test "a call that can fail is removed if it can't be reached" {
 
 // Converts these statements as main, and returns its body on one line.
 fn converted_body(body: Str) -> Text {
-  text = convert(script.load("error A; error B; fn main() \{ {body} }")).text
-  (text.cut('{').1 else "").words().list().join(" ")
+  printer.one_line_body(convert(script.load("error A; error B; fn main() \{ {body} }")).text)
 }
 
 test "a comment after the last statement stays, even if that statement leaves" {
   expect converted_body("throw A; // Retry, but\n // only twice.\n")
-    == "// Retry, but return Err(A); // only twice. }"
+    == "// Retry, but return Err(A); // only twice."
 }
 
 test "a comment at the end of a handler's line stays, even if the next handler goes" {
   expect converted_body("try \{ throw A; }\n catch A \{ print(); } // About A.\n catch B \{}")
-    .ends_with("// About A. print(); } }")
+    .ends_with("// About A. print(); }")
 }
 
 test "a function that would become too deep is named" {
@@ -39,37 +38,34 @@ test "a function that would become too deep is named" {
   }
 }
 
-// Returns the original's run.
-fn check_conversion(seed: u64, max_steps: Size) -> interpreter.Run {
-  original = script.load(random_scripts.from_seed(seed))
+pub data Conversion { converted: Script, run: interpreter.Run }
+
+// Converts a script, and checks its functions' types and that both versions have the same run.
+pub fn checked(original: Script, max_steps: Size = 2000) -> Conversion {
   converted = convert(original)
   for name, function in original.program.functions {
-    returns = converted.program.functions[name].returns
-    expect returns
-      == if original.errors_of(name).is_empty() {
-        function.returns
-      } else {
-        :result(function.returns)
-      }
+    can_fail = not original.errors_of(name).is_empty()
+    expect converted.program.functions[name].returns
+      == if can_fail { :result(function.returns) } else { function.returns }
   }
 
   run = interpreter.run(original, max_steps)
   expect interpreter.run(converted, max_steps) == run
-  run
+  Conversion { converted, run }
 }
 
 test "a random script does the same after conversion, wherever it's stopped" (
   seed: u64,
   steps: u8,
 ) {
-  _ = check_conversion(seed, steps)
+  _ = checked(script.load(random_scripts.from_seed(seed)), max_steps: steps)
 }
 
 test "random scripts do the same after conversion, and they reach handlers and every ending" {
   set_time_limit(120s)
   var handled = 0, unnamed = 0, endings = Set<Text>()
   for seed in 0..300 {
-    run = check_conversion(u64(seed), 2000)
+    run = checked(script.load(random_scripts.from_seed(u64(seed)))).run
     handled += output.lines(run.output).count(line => line.starts_with("handler"))
     unnamed += output.lines(run.output).count(line => line == "unnamed fields")
     endings.add(if run.ending is :stopped(fault) { fault.name } else { run.ending.name })

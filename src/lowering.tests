@@ -9,7 +9,7 @@ const helpers =
 fn lowered(source: Str) -> Text {
   original = script.load(helpers + source)
   function = lower(original.program.functions["f"], original.program.kinds, original.escapes)
-  printer.function_text(function, :lf).words().list().join(" ")
+  printer.one_line(printer.function_text(function, :lf))
 }
 
 test "throws and returns become results" {

@@ -126,19 +126,14 @@ test "a function keeps the comments that are inside it" {
 
 test "`finally` is a name unless a block follows, and then comments go as they do before `catch`" {
   start = "fn f() \{ try \{} catch \{} // a\n // b\n finally"
-  expect reprinted_functions(start + ` = finally(finally); }`).words().list().join(" ")
+  expect printer.one_line(reprinted_functions(start + ` = finally(finally); }`))
     == `fn f() { // a try {} catch {} // b finally = finally(finally); }`
-  expect reprinted_functions(start + ` {} finally(); }`).words().list().join(" ")
+  expect printer.one_line(reprinted_functions(start + ` {} finally(); }`))
     == `fn f() { try {} catch { // a } finally { // b } finally(); }`
 }
 
 fn laid_out(body: Str) -> Text {
-  reprinted_functions("fn f() \{ {body}\n}")
-    .words()
-    .list()
-    .join(" ")
-    .trim_prefix(`fn f() { `)
-    .trim_suffix(" }")
+  printer.one_line_body(reprinted_functions("fn f() \{ {body}\n}"))
 }
 
 test laid_out {

@@ -1,23 +1,16 @@
 // Checks the names of stored results in scripts whose functions are named so as to cause clashes.
 import random
 import ./converter
-import ./interpreter
 import ./lexer
 import ./random_scripts
-import ./script { Script }
-
-fn checked_conversion(source: Str) -> Script {
-  original = script.load(source)
-  converted = converter.convert(original)
-  expect interpreter.run(converted, 2000) == interpreter.run(original, 2000)
-  converted
-}
+import ./script
 
 // Converts this as main's body, and lists the variables. Each of the functions can fail.
 fn variables(functions: Str, body: Str) -> Text {
   declarations = functions.words()
     .map(name => "fn {name}(n: Int) -> Int \{ if n < 0 \{ throw A; } return n + 1; }")
-  checked_conversion("error A; {declarations.join(" ")} fn main() \{ {body} }").text
+  source = "error A; {declarations.join(" ")} fn main() \{ {body} }"
+  converter.checked(script.load(source)).converted.text
     .lines()
     .filter_map(line => line.trim().strip_prefix("let ")?.words().first()?.trim_suffix(":"))
     .join(" ")
@@ -53,7 +46,7 @@ test "a result gives way to a cleanup's variable, before, inside or after its `t
     + "fn f(n: Int) -> Int \{ while true \{ n = n + 1; {before} try \{ {inside} "
     + `if n == 1 { continue; } if n == 3 { return n; } if n == 4 { break; } if n == 7 { throw A; } `
     + "} finally \{ {cleanup} } {after} } return 0; } fn main() \{ print(f(0), f(3), f(4)); }"
-  text = checked_conversion(source).text
+  text = converter.checked(script.load(source)).converted.text
   expect text.contains("let _{word}_1 = {word}(n);") and text.contains("print(_{word}_1.value);")
   for own in "answer returned broke continued finished".words() {
     expect text.count("let _{own}1 = ") == 1
@@ -71,7 +64,8 @@ fn tokens_with(seed: u64, names: [Text]) -> List<Text> {
   var source = random_scripts.from_seed(seed)
   for index in 0..safe_names.size { source = source.replace("f{index}(", "#{index}(") }
   for index in 0..safe_names.size { source = source.replace("#{index}(", "{names[index]}(") }
-  lexer.tokenize(checked_conversion(source).text).tokens.map(token => token.text)
+  lexer.tokenize(converter.checked(script.load(source)).converted.text).tokens
+    .map(token => token.text)
 }
 
 // Compares one function's tokens under both sets of names. Returns how many results gave way.
