@@ -33,16 +33,16 @@ test "each `try` that's entered is closed once, from the inside out, and no clea
 }
 
 // Writes little but exits, so that every mix of them meets a cleanup, and much code is dead.
-type Writer { rng: random.Rng, count: Int = 0 }
+type ExitWriter { rng: random.Rng, count: Int = 0 }
 
 // `jumps` has those that are allowed here.
-fn Writer.block(edit self, jumps: List<Text>, depth: Int) -> Text {
+fn ExitWriter.block(edit self, jumps: List<Text>, depth: Int) -> Text {
   var text = ""
   for _ in 0..@rng.between(1, 2) { text.add(@statement(jumps, depth)) }
   text
 }
 
-fn Writer.statement(edit self, jumps: List<Text>, depth: Int) -> Text {
+fn ExitWriter.statement(edit self, jumps: List<Text>, depth: Int) -> Text {
   if depth == 0 or @rng.chance(0.3) {
     choices = jumps + jumps + ["n = n + 1;", "odd(n);", "throw B;", `while true {}`]
     choice = choices[@rng.below(choices.size)]
@@ -65,7 +65,7 @@ fn Writer.statement(edit self, jumps: List<Text>, depth: Int) -> Text {
 }
 
 test "whatever exits meet a cleanup, the conversion is valid and does the same" (seed: u64) {
-  var writer = Writer { rng: random.new(seed) }
+  var writer = ExitWriter { rng: random.new(seed) }
   start = `error A(n: Int); error B; fn odd(n: Int) { if n % 2 == 1 { throw A(n); } } `
     + `fn run(n: Int) { try { print(f(n)); } catch A(m) { print("A", m); } catch { print("B"); } } `
     + `fn main() { run(0); run(1); run(2); run(3); } fn f(n: Int) -> Int { `

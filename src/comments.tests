@@ -8,30 +8,30 @@ import ./syntax { Statement }
 
 // `comments` has the number of comments about each print. `breaks` is the chance that a line may
 // end wherever one could, so if it's low, many statements have one line or two.
-type Writer { rng: random.Rng, breaks: F64, comments: List<Int> = [] }
+type CommentWriter { rng: random.Rng, breaks: F64, comments: List<Int> = [] }
 
-fn Writer.new_mark(edit self) -> Int {
+fn CommentWriter.new_mark(edit self) -> Int {
   @comments.push(0)
   @comments.size - 1
 }
 
 // Returns a comment that ends the line, or nothing.
-fn Writer.comment(edit self, mark: Int) -> Text {
+fn CommentWriter.comment(edit self, mark: Int) -> Text {
   if @rng.chance(@breaks) { @likely_comment(mark) } else { "" }
 }
 
-fn Writer.likely_comment(edit self, mark: Int) -> Text {
+fn CommentWriter.likely_comment(edit self, mark: Int) -> Text {
   if @rng.chance(0.4) { return "" }
   @comments[mark] += 1
   " // {mark}\n"
 }
 
-fn Writer.own_line(edit self, mark: Int) -> Text {
+fn CommentWriter.own_line(edit self, mark: Int) -> Text {
   if @rng.chance(@breaks) { "\n{@likely_comment(mark)}" } else { "" }
 }
 
 // The block starts by printing `first`.
-fn Writer.block(edit self, first: Int, depth: Int, can_return: Bool = true) -> Text {
+fn CommentWriter.block(edit self, first: Int, depth: Int, can_return: Bool = true) -> Text {
   var text = "\{{@comment(first)}{@own_line(first)} print({first});"
   if depth > 0 { text.add(@compound(depth - 1, can_return)) }
 
@@ -42,7 +42,7 @@ fn Writer.block(edit self, first: Int, depth: Int, can_return: Bool = true) -> T
   text + "{@own_line(last)} print({last}); {ending}{@comment(last)}{@own_line(last)}}"
 }
 
-fn Writer.compound(edit self, depth: Int, can_return: Bool) -> Text {
+fn CommentWriter.compound(edit self, depth: Int, can_return: Bool) -> Text {
   shapes: List<Text> = [
     "if false",
     "if false|else",
@@ -95,7 +95,7 @@ fn check_block(statements: [Statement], comments: [Int]) {
 }
 
 test "each comment stays in the block of the code that it's about" (seed: u64) {
-  var writer = Writer { rng: random.new(seed), breaks: each(1.0, 0.05) }
+  var writer = CommentWriter { rng: random.new(seed), breaks: each(1.0, 0.05) }
   first = writer.new_mark()
   source = `error A; error B; fn risky() { throw A; } fn main() ` + writer.block(first, depth: 3)
   check_block(

@@ -18,10 +18,14 @@ data Place {
 }
 
 // `returns` has each function's type.
-type Writer { rng: random.Rng, returns: List<ValueType?>, count: Int = 0 }
+type ScriptWriter { rng: random.Rng, returns: List<ValueType?>, count: Int = 0 }
 
 pub fn from_seed(seed: u64) -> Text {
-  var writer = Writer { rng: random.new(seed), returns: [:int, :bool, :text, none, :int, none] }
+  var writer = ScriptWriter {
+    rng: random.new(seed),
+    returns: [:int, :bool, :text, none, :int, none],
+  }
+
   var text = "error A(n: Int); error B(t: Text, n: Int); error C;\n"
     + `fn say(n: Int) -> Int { print("say ", n); return n % 5; }`
 
@@ -45,17 +49,17 @@ pub fn from_seed(seed: u64) -> Text {
   text + "{writer.statements(Place { returns: none, variables: ["x"] }, 2)}}"
 }
 
-fn Writer.fresh(edit self) -> Int {
+fn ScriptWriter.fresh(edit self) -> Int {
   @count += 1
   @count
 }
 
-fn Writer.pick(edit self, words: Str) -> Text {
+fn ScriptWriter.pick(edit self, words: Str) -> Text {
   choices = words.words().list()
   choices[@rng.below(choices.size)]
 }
 
-fn Writer.statements(edit self, outer: Place, depth: Int) -> Text {
+fn ScriptWriter.statements(edit self, outer: Place, depth: Int) -> Text {
   var text = "", place = outer
   for _ in 0..@rng.between(1, 3) {
     if @rng.chance(0.15) {
@@ -73,7 +77,7 @@ fn Writer.statements(edit self, outer: Place, depth: Int) -> Text {
   text
 }
 
-fn Writer.compound(edit self, place: Place, depth: Int) -> Text {
+fn ScriptWriter.compound(edit self, place: Place, depth: Int) -> Text {
   condition = @expression(:bool, place, 2)
   match @rng.below(9) {
     0 => "if {condition} \{ {@statements(place, depth)}}"
@@ -91,7 +95,7 @@ fn Writer.compound(edit self, place: Place, depth: Int) -> Text {
 }
 
 // Prints "open N" just before the `try`, and "close N" as its cleanup starts.
-fn Writer.with_cleanup(edit self, place: Place, depth: Int) -> Text {
+fn ScriptWriter.with_cleanup(edit self, place: Place, depth: Int) -> Text {
   number = @fresh()
   body = @statements(place, depth)
   handlers: Text = if @rng.chance(0.5) { @handlers(place, depth) } else { "" }
@@ -100,7 +104,7 @@ fn Writer.with_cleanup(edit self, place: Place, depth: Int) -> Text {
     + "finally \{ print(\"close {number}\"); {cleanup}}"
 }
 
-fn Writer.handlers(edit self, outer: Place, depth: Int) -> Text {
+fn ScriptWriter.handlers(edit self, outer: Place, depth: Int) -> Text {
   var text = "", kinds: List<Text> = ["A", "B", "C"]
   @rng.shuffle(edit kinds)
   kinds.truncate(@rng.below(4))
@@ -130,7 +134,7 @@ fn Writer.handlers(edit self, outer: Place, depth: Int) -> Text {
   text
 }
 
-fn Writer.simple(edit self, place: Place) -> Text {
+fn ScriptWriter.simple(edit self, place: Place) -> Text {
   number = @expression(:int, place, 3)
   leaving: Text = match @rng.below(12) {
     0 | 1 =>
@@ -148,20 +152,20 @@ fn Writer.simple(edit self, place: Place) -> Text {
   if @rng.chance(0.3) { leaving } else { "if {@expression(:bool, place, 1)} \{ {leaving} }" }
 }
 
-fn Writer.return_statement(edit self, place: Place) -> Text {
+fn ScriptWriter.return_statement(edit self, place: Place) -> Text {
   type = place.returns else return "return;"
   "return {@expression(type, place, 2)};"
 }
 
-fn Writer.variable(edit self, place: Place) -> Text {
+fn ScriptWriter.variable(edit self, place: Place) -> Text {
   place.variables[@rng.below(place.variables.size)]
 }
 
-fn Writer.call(edit self, function: Int, place: Place, depth: Int) -> Text {
+fn ScriptWriter.call(edit self, function: Int, place: Place, depth: Int) -> Text {
   "f{function}(fuel - 1, {@expression(:int, place, depth)})"
 }
 
-fn Writer.expression(edit self, type: ValueType, place: Place, depth: Int) -> Text {
+fn ScriptWriter.expression(edit self, type: ValueType, place: Place, depth: Int) -> Text {
   if depth == 0 or @rng.chance(0.2) {
     return match type {
       :int => @pick("2 -3 {@variable(place)} say({@fresh()}) say({@fresh()})")
@@ -193,7 +197,7 @@ fn Writer.expression(edit self, type: ValueType, place: Place, depth: Int) -> Te
 }
 
 // Any of the operands may throw. A slice that's out of range ends the run, so few of them are.
-fn Writer.slice(edit self, place: Place, depth: Int) -> Text {
+fn ScriptWriter.slice(edit self, place: Place, depth: Int) -> Text {
   text = @expression(:text, place, depth)
   start = @expression(:int, place, depth)
   end = @expression(:int, place, depth)

@@ -25,7 +25,7 @@ LITERALS = {"Int": ["1", "-2"], "Text": ['"a"', '"é\\t\\"\\\\"'], "Bool": ["tru
 Place = collections.namedtuple("Place", "returns in_loop caught in_cleanup")
 
 
-class Writer:
+class PairWriter:
     """Writes statements as pairs: the script's code, and Python's. Expressions are alike in both."""
 
     def __init__(self, seed):
@@ -197,7 +197,7 @@ def engine_transcript(report):
 
 seen = collections.Counter()
 for seed in range(500):
-    script, python = Writer(seed).program()
+    script, python = PairWriter(seed).program()
     expected = python_transcript(python)
     result = subprocess.run([os.environ["PROGRAM"], "-"], input=script, capture_output=True, encoding="utf-8")
     runs = f"== Original run ==\n{expected}\n\n== Converted run ==\n{expected}\n\n"
