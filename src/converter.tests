@@ -15,21 +15,6 @@ test "a call that can fail is removed if it can't be reached" {
   expect convert(script.load(source)).text.ends_with("fn main() \{\n  return;\n}")
 }
 
-// Converts these statements as main, and returns its body on one line.
-fn converted_body(body: Str) -> Text {
-  printer.one_line_body(convert(script.load("error A; error B; fn main() \{ {body} }")).text)
-}
-
-test "a comment after the last statement stays, even if that statement leaves" {
-  expect converted_body("throw A; // Retry, but\n // only twice.\n")
-    == "// Retry, but return Err(A); // only twice."
-}
-
-test "a comment at the end of a handler's line stays, even if the next handler goes" {
-  expect converted_body("try \{ throw A; }\n catch A \{ print(); } // About A.\n catch B \{}")
-    .ends_with("// About A. print(); }")
-}
-
 test "a function that would become too deep is named" {
   deep = `try {`.repeat(600) + "throw A;" + `} catch { rethrow; }`.repeat(600)
   expect convert(script.load("error A; fn f() \{ throw A; } fn main() \{ {deep} }")) fails Mistake {

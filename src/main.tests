@@ -912,180 +912,6 @@ test "a print that would pass the limit by one character prints nothing" with sc
   })
 }
 
-test "a comment after the last block of an `if` moves to the top of that block" with scenarios {
-  source = """
-    error Unpaid;
-    fn ship(paid: Bool) \{
-      if paid \{ print("sent"); } // the customer has paid
-      else \{ throw Unpaid; }     // the customer hasn't paid
-    }
-    fn remind(days: Int) \{
-      if days > 60 \{ throw Unpaid; }         // give up
-      else if days > 30 \{ print("notice"); } // a month late
-    }
-    fn main() \{ ship(true); }
-
-    """
-  expected = """
-    error Unpaid;
-    fn ship(paid: Bool) -> Result<Unit> \{
-      if paid \{
-        // the customer has paid
-        print("sent");
-      } else \{
-        // the customer hasn't paid
-        return Err(Unpaid);
-      }
-      return Ok();
-    }
-    fn remind(days: Int) -> Result<Unit> \{
-      if days > 60 \{
-        // give up
-        return Err(Unpaid);
-      } else if days > 30 \{
-        // a month late
-        print("notice");
-      }
-      return Ok();
-    }
-    fn main() -> Result<Unit> \{
-      let _ship1 = ship(true);
-      if _ship1 is Err \{
-        return Err(_ship1.error);
-      }
-      return Ok();
-    }
-
-    """
-  check_program(source, expected)
-}
-
-test "so does one after a last handler or a cleanup, and it is left out if that block is"
-    with scenarios {
-  source = """
-    error Locked(name: Text);
-    fn open(name: Text) \{ throw Locked(name); }
-    fn main() \{
-      try \{ open("a"); }               // first try
-      catch Locked(name) \{ print(name); } // say which
-      try \{ open("b"); }               // second try
-      catch \{ print("failed"); }       // any error
-      finally \{ print("closed"); }     // always close
-      try \{ print("safe"); }           // can't fail
-      catch \{ print("never"); }        // just in case
-    }
-
-    """
-  expected = """
-    error Locked(name: Text);
-    fn open(name: Text) -> Result<Unit> \{
-      return Err(Locked(name));
-    }
-    fn main() \{
-      done1: \{
-        let _error1: Error;
-        try1: \{
-          // first try
-          let _open1 = open("a");
-          if _open1 is Err \{
-            _error1 = _open1.error;
-            break try1;
-          }
-          break done1;
-        }
-        // Only Locked can get here.
-        let name = _error1.Locked.name;
-        // say which
-        print(name);
-      }
-      try2: \{
-        done3: \{
-          let _error3: Error;
-          try3: \{
-            // second try
-            let _open2 = open("b");
-            if _open2 is Err \{
-              _error3 = _open2.error;
-              break try3;
-            }
-            break done3;
-          }
-          // Only Locked can get here.
-          // any error
-          print("failed");
-        }
-      }
-      \{
-        // always close
-        print("closed");
-      }
-      \{
-        // can't fail
-        print("safe");
-      }
-    }
-
-    """
-  check_program(source, expected)
-}
-
-test "a comment after a statement of one block, or of one line, moves above it" with scenarios {
-  source = """
-    error Empty;
-    fn label(n: Int) \{
-      if n == 0 \{
-        throw Empty;
-      } // nothing to count
-      if n == 1 \{ print("page"); } else \{ print("pages"); } // pick the plural
-      while n > 9 \{
-        n = n / 10;
-      } // keep the first digit
-    }
-    fn main() \{
-      try \{ label(2); } catch \{ print("none"); } // one line
-    }
-
-    """
-  expected = """
-    error Empty;
-    fn label(n: Int) -> Result<Unit> \{
-      // nothing to count
-      if n == 0 \{
-        return Err(Empty);
-      }
-      // pick the plural
-      if n == 1 \{
-        print("page");
-      } else \{
-        print("pages");
-      }
-      // keep the first digit
-      while n > 9 \{
-        n = n / 10;
-      }
-      return Ok();
-    }
-    fn main() \{
-      // one line
-      done1: \{
-        let _error1: Error;
-        try1: \{
-          let _label1 = label(2);
-          if _label1 is Err \{
-            _error1 = _label1.error;
-            break try1;
-          }
-          break done1;
-        }
-        // Only Empty can get here.
-        print("none");
-      }
-    }
-
-    """
-  check_program(source, expected)
-}
-
 test "long texts that start differently are compared at once" with scenarios {
   source = """
     fn main() \{

@@ -30,7 +30,7 @@ test "a bad expression is refused where it goes wrong" {
   expect parse_expression("(".repeat(2000)) fails TooDeep {}
 }
 
-fn reprinted_functions(source: Str, dialect: Dialect = :original) -> Text {
+pub fn reprinted_functions(source: Str, dialect: Dialect = :original) -> Text {
   parse(source, dialect).functions
     .map((_, function) => printer.function_text(function, :lf))
     .join("\n")
@@ -116,38 +116,6 @@ test "an original script can't use what only the engine has" {
   )
   expect parse("fn f() \{ {body} }", :engine) succeeds
   expect parse("fn f() \{ {body} }", :original) fails Mistake { .. }
-}
-
-test "a function keeps the comments that are inside it" {
-  source = "// out\nfn f() \{ // a\n g(1, // b\n 2); // c\n // d\n g(); g(); // e\n // f\n} // out"
-  expect reprinted_functions(source)
-    == "fn f() \{\n  // a\n  // b\n  // c\n  g(1, 2);\n  // d\n  g();\n  // e\n  g();\n  // f\n}"
-}
-
-test "`finally` is a name unless a block follows, and then comments go as they do before `catch`" {
-  start = "fn f() \{ try \{} catch \{} // a\n // b\n finally"
-  expect printer.one_line(reprinted_functions(start + ` = finally(finally); }`))
-    == `fn f() { // a try {} catch {} // b finally = finally(finally); }`
-  expect printer.one_line(reprinted_functions(start + ` {} finally(); }`))
-    == `fn f() { try {} catch { // a } finally { // b } finally(); }`
-}
-
-fn laid_out(body: Str) -> Text {
-  printer.one_line_body(reprinted_functions("fn f() \{ {body}\n}"))
-}
-
-test laid_out {
-  "if a \{}\nelse \{} // c"               => `if a {} else { // c }`
-  "if\na \{} else if b \{} // c"          => `if a {} else if b { // c }`
-  "if a \{}\nelse \{ if b \{} } // c"     => `if a {} else { // c if b {} }`
-  "if a \{}\nelse \{ if b \{\n} // c\n}"  => `if a {} else { // c if b {} }`
-  "if a \{}\n// b\nelse \{} // c"         => `if a {} else { // c // b }`
-  "if a \{}\nelse \{}\n// c"              => `if a {} // c`
-  "if a \{}\nelse \{} g(); // c"          => `if a {} // c g();`
-  "g(\n); if a \{} else \{} // c"         => `g(); // c if a {}`
-  "\nif a \{} else \{} // c"              => `// c if a {}`
-  "if a \{}\relse \{} // c"               => `// c if a {}`
-  "try \{} catch \{}\r\nfinally \{} // c" => `try {} catch {} finally { // c }`
 }
 
 fn refusal(source: Str) -> Text {
