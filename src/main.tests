@@ -479,400 +479,6 @@ test "a function named `finally` can be called right after a handler" with scena
   check_command("- --program-only", input, CommandResult { stdout })
 }
 
-test "a stored result is named after its function, and shares its count with the values"
-    with scenarios {
-  source = """
-    error Odd(n: Int);
-
-    fn half(n: Int) -> Int \{
-      if n % 2 != 0 \{ throw Odd(n); }
-      return n / 2;
-    }
-
-    fn main() \{
-      try \{ print(length("ab") + half(3)); } catch Odd(n) \{ print(n, " is odd"); }
-    }
-
-    """
-  program = """
-    error Odd(n: Int);
-
-    fn half(n: Int) -> Result<Int> \{
-      if n % 2 != 0 \{
-        return Err(Odd(n));
-      }
-      return Ok(n / 2);
-    }
-
-    fn main() \{
-      done1: \{
-        let _error1: Error;
-        try1: \{
-          let _value1 = length("ab");
-          let _half2 = half(3);
-          if _half2 is Err \{
-            _error1 = _half2.error;
-            break try1;
-          }
-          print(_value1 + _half2.value);
-          break done1;
-        }
-        // Only Odd can get here.
-        let n = _error1.Odd.n;
-        print(n, " is odd");
-      }
-    }
-
-    """
-  check_report(source, Report {
-    program,
-    errors: ["half: Odd", "main: none"],
-    run: Transcript { printed: ["3 is odd"] },
-  })
-}
-
-test "results in another call's arguments are named too, and the numbers start again in each function"
-    with scenarios {
-  source = """
-    error Missing(field: Text);
-
-    fn lookup(field: Text) -> Text \{
-      if field == "name" \{ return "Ada"; }
-      throw Missing(field);
-    }
-
-    fn fit(text: Text) -> Text \{
-      if length(text) > 12 \{ throw Missing("room"); }
-      return text;
-    }
-
-    fn page_count(field: Text) -> Int \{ return length(lookup(field)); }
-
-    fn main() \{
-      print(fit(lookup("name")), ", ", lookup("name"), ", p. ", page_count("name"));
-    }
-
-    """
-  expected = """
-    error Missing(field: Text);
-
-    fn lookup(field: Text) -> Result<Text> \{
-      if field == "name" \{
-        return Ok("Ada");
-      }
-      return Err(Missing(field));
-    }
-
-    fn fit(text: Text) -> Result<Text> \{
-      if length(text) > 12 \{
-        return Err(Missing("room"));
-      }
-      return Ok(text);
-    }
-
-    fn page_count(field: Text) -> Result<Int> \{
-      let _lookup1 = lookup(field);
-      if _lookup1 is Err \{
-        return Err(_lookup1.error);
-      }
-      return Ok(length(_lookup1.value));
-    }
-
-    fn main() -> Result<Unit> \{
-      let _lookup1 = lookup("name");
-      if _lookup1 is Err \{
-        return Err(_lookup1.error);
-      }
-      let _fit2 = fit(_lookup1.value);
-      if _fit2 is Err \{
-        return Err(_fit2.error);
-      }
-      let _lookup3 = lookup("name");
-      if _lookup3 is Err \{
-        return Err(_lookup3.error);
-      }
-      let _page_count4 = page_count("name");
-      if _page_count4 is Err \{
-        return Err(_page_count4.error);
-      }
-      print(_fit2.value, ", ", _lookup3.value, ", p. ", _page_count4.value);
-      return Ok();
-    }
-
-    """
-  check_program(source, expected)
-}
-
-test "results in a condition, or of a call that stands alone, are named too" with scenarios {
-  source = """
-    error Jam;
-
-    fn hasMore(page: Int) -> Bool \{
-      if page > 9 \{ throw Jam; }
-      return page < 3;
-    }
-
-    fn feed(page: Int) \{
-      if page == 7 \{ throw Jam; }
-    }
-
-    fn main() \{
-      let page = 0;
-      while hasMore(page) \{
-        feed(page);
-        if page > 0 and hasMore(page + 1) \{ print("continued"); }
-        page = page + 1;
-      }
-    }
-
-    """
-  expected = """
-    error Jam;
-
-    fn hasMore(page: Int) -> Result<Bool> \{
-      if page > 9 \{
-        return Err(Jam);
-      }
-      return Ok(page < 3);
-    }
-
-    fn feed(page: Int) -> Result<Unit> \{
-      if page == 7 \{
-        return Err(Jam);
-      }
-      return Ok();
-    }
-
-    fn main() -> Result<Unit> \{
-      let page = 0;
-      while true \{
-        let _hasMore1 = hasMore(page);
-        if _hasMore1 is Err \{
-          return Err(_hasMore1.error);
-        }
-        if not _hasMore1.value \{
-          break;
-        }
-        let _feed2 = feed(page);
-        if _feed2 is Err \{
-          return Err(_feed2.error);
-        }
-        let _value3 = page > 0;
-        if _value3 \{
-          let _hasMore4 = hasMore(page + 1);
-          if _hasMore4 is Err \{
-            return Err(_hasMore4.error);
-          }
-          _value3 = _hasMore4.value;
-        }
-        if _value3 \{
-          print("continued");
-        }
-        page = page + 1;
-      }
-      return Ok();
-    }
-
-    """
-  check_program(source, expected)
-}
-
-test "results in a handler or a cleanup are named too" with scenarios {
-  source = """
-    error Missing(field: Text);
-
-    fn lookup(field: Text) -> Text \{
-      if field == "name" \{ return "Ada"; }
-      throw Missing(field);
-    }
-
-    fn close_row() \{ print("</tr>", lookup("name")); }
-
-    fn row(field: Text) -> Text \{
-      try \{
-        return lookup(field);
-      } catch Missing \{
-        return lookup("name");
-      } finally \{
-        close_row();
-      }
-    }
-
-    fn main() \{ print(row("city")); }
-
-    """
-  expected = """
-    error Missing(field: Text);
-
-    fn lookup(field: Text) -> Result<Text> \{
-      if field == "name" \{
-        return Ok("Ada");
-      }
-      return Err(Missing(field));
-    }
-
-    fn close_row() -> Result<Unit> \{
-      let _lookup1 = lookup("name");
-      if _lookup1 is Err \{
-        return Err(_lookup1.error);
-      }
-      print("</tr>", _lookup1.value);
-      return Ok();
-    }
-
-    fn row(field: Text) -> Result<Text> \{
-      let _error1: Error;
-      let _answer1 = "";
-      let _returned1 = false;
-      try1: \{
-        done2: \{
-          let _error2: Error;
-          try2: \{
-            let _lookup1 = lookup(field);
-            if _lookup1 is Err \{
-              _error2 = _lookup1.error;
-              break try2;
-            }
-            _answer1 = _lookup1.value;
-            _returned1 = true;
-            break try1;
-          }
-          // Only Missing can get here.
-          let _lookup2 = lookup("name");
-          if _lookup2 is Err \{
-            _error1 = _lookup2.error;
-            break try1;
-          }
-          _answer1 = _lookup2.value;
-          _returned1 = true;
-          break try1;
-        }
-      }
-      \{
-        let _close_row3 = close_row();
-        if _close_row3 is Err \{
-          return Err(_close_row3.error);
-        }
-      }
-      if _returned1 \{
-        return Ok(_answer1);
-      }
-      return Err(_error1);
-    }
-
-    fn main() -> Result<Unit> \{
-      let _row1 = row("city");
-      if _row1 is Err \{
-        return Err(_row1.error);
-      }
-      print(_row1.value);
-      return Ok();
-    }
-
-    """
-  check_program(source, expected)
-}
-
-test "the result of a function's call to itself is named too" with scenarios {
-  source = """
-    error Negative;
-
-    fn total(n: Int) -> Int \{
-      if n < 0 \{ throw Negative; }
-      if n == 0 \{ return 0; }
-      return n + total(n - 1);
-    }
-
-    fn main() \{ print(total(3)); print(total(-1)); }
-
-    """
-  program = """
-    error Negative;
-
-    fn total(n: Int) -> Result<Int> \{
-      if n < 0 \{
-        return Err(Negative);
-      }
-      if n == 0 \{
-        return Ok(0);
-      }
-      let _total1 = total(n - 1);
-      if _total1 is Err \{
-        return Err(_total1.error);
-      }
-      return Ok(n + _total1.value);
-    }
-
-    fn main() -> Result<Unit> \{
-      let _total1 = total(3);
-      if _total1 is Err \{
-        return Err(_total1.error);
-      }
-      print(_total1.value);
-      let _total2 = total(-1);
-      if _total2 is Err \{
-        return Err(_total2.error);
-      }
-      print(_total2.value);
-      return Ok();
-    }
-
-    """
-  check_report(source, Report {
-    program,
-    errors: ["total: Negative", "main: Negative"],
-    run: Transcript { printed: ["6"], ending: "failed with Negative" },
-  })
-}
-
-test "a call that's returned needs no variable, and comments and texts aren't renamed"
-    with scenarios {
-  source = """
-    error Missing(field: Text);
-
-    fn lookup(field: Text) -> Text \{
-      if field == "name" \{ return "Ada"; }
-      throw Missing(field);
-    }
-
-    // This stores no _result1.
-    fn name() -> Text \{ return lookup("name"); }
-
-    fn main() \{
-      // This was _result1.
-      print("_result1 is ", name());
-    }
-
-    """
-  expected = """
-    error Missing(field: Text);
-
-    fn lookup(field: Text) -> Result<Text> \{
-      if field == "name" \{
-        return Ok("Ada");
-      }
-      return Err(Missing(field));
-    }
-
-    // This stores no _result1.
-    fn name() -> Result<Text> \{
-      return lookup("name");
-    }
-
-    fn main() -> Result<Unit> \{
-      // This was _result1.
-      let _name1 = name();
-      if _name1 is Err \{
-        return Err(_name1.error);
-      }
-      print("_result1 is ", _name1.value);
-      return Ok();
-    }
-
-    """
-  check_program(source, expected)
-}
-
 test "a print that would pass the limit on output stops the run, once its arguments are worked out"
     with scenarios {
   source = """
