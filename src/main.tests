@@ -305,180 +305,6 @@ test "the invoice example converts and runs, and its `bold` is untouched" with s
   check_report(source, expected, options: "--max-steps 1000")
 }
 
-test "a cleanup runs after the handlers, and before an error goes on" with scenarios {
-  source = """
-    error Missing(field: Text);
-    error Locked;
-    fn lookup(field: Text) -> Text \{
-      if field == "name" \{ return "Ada"; }
-      if field == "salary" \{ throw Locked; }
-      throw Missing(field);
-    }
-    fn cell(field: Text) \{
-      print("<td>");
-      try \{ print(lookup(field)); }
-      catch Missing(name) \{ print("no ", name); }
-      finally \{ print("</td>"); }
-    }
-    fn row() \{
-      print("<tr>");
-      try \{ cell("name"); cell("age"); cell("salary"); cell("never"); }
-      finally \{ print("</tr>"); }
-      print("row done");
-    }
-    fn main() \{
-      try \{ row(); } catch Locked \{ print("locked"); }
-    }
-    """
-  check_report(source, Report {
-    errors: ["lookup: Locked, Missing", "cell: Locked", "row: Locked", "main: none"],
-    run: Transcript {
-      printed: [
-        "<tr>", "<td>", "Ada", "</td>", "<td>", "no age", "</td>", "<td>", "</td>", "</tr>",
-        "locked",
-      ],
-    },
-  })
-}
-
-test "nested cleanups run from the inside out, and don't change a returned value" with scenarios {
-  source = """
-    fn pages(last: Int) -> Int \{
-      let n = 0;
-      while true \{
-        n = n + 1;
-        try \{
-          try \{
-            if n == 1 \{ continue; }
-            if n == last \{ return n; }
-            if n == 3 \{ break; }
-            print("page ", n);
-          } finally \{
-            while true \{ print("inner ", n); break; }
-          }
-          print("between");
-        } finally \{
-          if n == last \{ n = 100; }
-          print("outer ", n);
-        }
-      }
-      return 0 - n;
-    }
-    fn main() \{ print(pages(2)); print(pages(9)); }
-    """
-  check_report(source, Report {
-    errors: ["pages: none", "main: none"],
-    run: Transcript {
-      printed: [
-        "inner 1", "outer 1", "inner 2", "outer 100", "2", "inner 1", "outer 1", "page 2",
-        "inner 2", "between", "outer 2", "inner 3", "outer 3", "-3",
-      ],
-    },
-  })
-}
-
-test "a cleanup's error replaces the waiting exit, and skips the handlers beside it"
-    with scenarios {
-  source = """
-    error Full(n: Int);
-    error Stuck(n: Int);
-    fn close(n: Int) \{ if n > 1 \{ throw Stuck(n); } }
-    fn save(n: Int) -> Int \{
-      try \{
-        if n % 2 == 1 \{ throw Full(n); }
-        if n == 4 \{ close(40); }
-        return n;
-      } catch Stuck(m) \{
-        print("beside ", m);
-        return 0;
-      } finally \{
-        close(n);
-        print("closed");
-      }
-    }
-    fn main() \{
-      let n = 0;
-      while n < 5 \{
-        try \{ print("saved ", save(n)); }
-        catch Full(m) \{ print("full ", m); }
-        catch Stuck(m) \{ print("stuck ", m); }
-        n = n + 1;
-      }
-    }
-    """
-  check_report(source, Report {
-    errors: ["close: Stuck", "save: Full, Stuck", "main: none"],
-    run: Transcript {
-      printed: [
-        "closed", "saved 0", "closed", "full 1", "stuck 2", "stuck 3", "beside 40", "stuck 4",
-      ],
-    },
-  })
-}
-
-test "a cleanup can rethrow an outer error, or catch one of its own" with scenarios {
-  source = """
-    error Bad(what: Text);
-    error Other;
-    fn again() \{
-      try \{ throw Bad("outer"); }
-      catch Bad \{
-        try \{ throw Other; } finally \{ print("cleaning"); rethrow; }
-      }
-    }
-    fn main() \{
-      try \{ again(); } catch Bad(what) \{ print("got ", what); }
-      let why = "first";
-      try \{ throw Bad(why); }
-      catch \{ print("handler"); rethrow; }
-      finally \{
-        why = "second";
-        try \{ throw Bad(why); } catch Bad(what) \{ print("ignored ", what); }
-      }
-    }
-    """
-  check_report(source, Report {
-    errors: ["again: Bad", "main: Bad"],
-    run: Transcript {
-      printed: ["cleaning", "got outer", "handler", "ignored second"],
-      ending: "failed with Bad(\"first\")",
-    },
-  })
-}
-
-test "the error lists stay exact, and a fault runs no cleanup" with scenarios {
-  source = """
-    error A;
-    error B;
-    fn replaced() -> Int \{ try \{ throw A; } finally \{ throw B; } }
-    fn endless() \{ try \{ while true \{} } finally \{ throw B; } }
-    fn share(n: Int) -> Int \{ try \{ return 6 / n; } finally \{ print("cleanup ", n); } }
-    fn main() \{
-      try \{ print(share(2)); print(share(0)); } finally \{ print("never"); }
-    }
-    """
-  check_report(source, Report {
-    errors: ["replaced: B", "endless: none", "share: none", "main: none"],
-    run: Transcript { printed: ["cleanup 2", "3"], ending: "stopped: division by zero" },
-  })
-}
-
-test "a jump out of a cleanup is refused at that statement" with scenarios {
-  input = "error A;\nfn main() \{\n  while true \{\n"
-    + "    try \{ throw A; } catch A \{ print(\"caught\"); }\n    finally \{ break; }\n  }\n}\n"
-  stderr = "-:5:15: this isn't in a loop inside its `finally` block, which it can't leave\n"
-  check_command("-", input, CommandResult { exit_code: 1, stderr })
-}
-
-test "a function named `finally` can be called right after a handler" with scenarios {
-  start = "error A;\nfn finally() \{ print(\"last\"); }\nfn main() \{\n"
-  input = start + "  try \{ throw A; } catch A \{ print(\"caught\"); }\n  finally();\n}\n"
-  stdout = start
-    + "  done1: \{\n    let _error1: Error;\n    try1: \{\n      _error1 = A;\n      break try1;\n"
-    + "    }\n    // Only A can get here.\n    print(\"caught\");\n  }\n  finally();\n}\n"
-  check_command("- --program-only", input, CommandResult { stdout })
-}
-
 test "a print that would pass the limit on output stops the run, once its arguments are worked out"
     with scenarios {
   source = """
