@@ -1,3 +1,6 @@
+import server/scenarios
+import ./expected_report { Report, Transcript }
+import ./main { check_report }
 import ./parser
 
 fn inferred(source: Str) -> Text {
@@ -28,4 +31,40 @@ test "a recursive call can bring a handler to life, and that one another" {
   expect inferred(
     `fn a() { if p { throw X; } try { a(); } catch Y { throw Z; } catch X { throw Y; } }`
   ) == "a(X Y Z)"
+}
+
+test "errors pass both ways along pages that go forward and back" with scenarios {
+  source = `
+    error E0; fn p0(c: Int) { if c == 0 { throw E0; } if c == 1 { p1(0); } if c == 2 { p0(0); } }
+    error E1; fn p1(c: Int) { if c == 0 { throw E1; } if c == 1 { p2(0); } if c == 2 { p0(0); } }
+    error E2; fn p2(c: Int) { if c == 0 { throw E2; } if c == 1 { p2(0); } if c == 2 { p1(0); } }
+    fn main() { p0(3); }
+
+    `
+  check_report(source, Report {
+    errors: ["p0: E0, E1, E2", "p1: E0, E1, E2", "p2: E0, E1, E2", "main: E0, E1, E2"],
+    run: Transcript {},
+  })
+}
+
+test "an error passes along a chain that leads back to its menu" with scenarios {
+  source = `
+    error Cancelled;
+    fn main() { menu(1); }
+    fn menu(c: Int) {
+      if c == 0 { p0(0); }
+      if c == 1 { p1(0); }
+      if c == 2 { p2(0); }
+    }
+    fn p0(c: Int) { if c == 1 { throw Cancelled; } if c == 2 { menu(0); } }
+    fn p1(c: Int) { if c == 1 { p0(0); } }
+    fn p2(c: Int) { if c == 1 { p1(0); } }
+
+    `
+  check_report(source, Report {
+    errors: [
+      "main: Cancelled", "menu: Cancelled", "p0: Cancelled", "p1: Cancelled", "p2: Cancelled",
+    ],
+    run: Transcript {},
+  })
 }

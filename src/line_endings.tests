@@ -1,11 +1,38 @@
 // Checks that a script's line endings change nothing but those of its conversion.
 import random
+import server/scenarios { CommandResult }
 import ./converter
 import ./interpreter
+import ./main { check_command, check_program }
 import ./random_scripts
 import ./report
 import ./script { Script }
 import ./syntax { Function }
+
+test "a rewritten function's lines end as the script's first line does" with scenarios {
+  (source, expected): (Text, Text) = each(
+    (
+      "error Empty;\r\n\r\n// Never blank.\r\nfn title(t: Text) -> Text \{\r\n  // check first\r\n"
+        + "  if t == \"\" \{ throw Empty; }\r\n  return t + \"\\n\"; // one line\r\n}\r\n\r\n"
+        + "fn main() \{\r\n  print(\"ready\");\r\n}\r\n",
+      "error Empty;\r\n\r\n// Never blank.\r\nfn title(t: Text) -> Result<Text> \{\r\n"
+        + "  // check first\r\n  if t == \"\" \{\r\n    return Err(Empty);\r\n  }\r\n"
+        + "  // one line\r\n  return Ok(t + \"\\n\");\r\n}\r\n\r\n"
+        + "fn main() \{\r\n  print(\"ready\");\r\n}\r\n",
+    ),
+    (
+      "error A;\r\nfn f() \{\n  throw A;\n}\nfn main() \{\n  print(1);\r\n}\n",
+      "error A;\r\nfn f() -> Result<Unit> \{\r\n  return Err(A);\r\n}\nfn main() \{\n  print(1);\r\n}\n",
+    ),
+  )
+  check_program(source, expected)
+}
+
+test "a comment with a lone CR is refused at that CR" with scenarios {
+  stderr = "a.script:1:24: this carriage return doesn't end the comment, so use LF or CR LF\n"
+  source = "fn main() \{}\r// helpers\rerror A;\rfn f() \{ throw A; }\r"
+  check_command("a.script", source, CommandResult { exit_code: 1, stderr })
+}
 
 // Returns a script of many lines that end in LF. It has comments in every place, and a text with a
 // lone CR in it, which isn't a line ending.

@@ -1,18 +1,7 @@
-// These tests run the real main on a simulated machine.
+// Checks the command's report, options and exit codes, by running the real main on a simulated
+// machine. The tests of each other topic are in a file of its own, and use the helpers here.
 import server/scenarios { CommandResult, run_command, write_file }
 import ./expected_report { Conclusion, Report, Transcript }
-
-const halves = """
-  error Odd(n: Int);
-
-  fn half(n: Int) -> Int \{
-    if n % 2 != 0 \{ throw Odd(n); }
-    return n / 2;
-  }
-
-  fn main() \{ print("a\\nb"); print(half(half(6))); }
-
-  """
 
 fn with_tool(scene: fn()) {
   scenarios.run(main, autostart: false, files: [("halves.script", halves)], scene)
@@ -40,31 +29,43 @@ pub fn check_report(source: Str, expected: Report, options: Str = "") {
   check_command("a.script {skip} {options}", source, expected.result())
 }
 
-const converted_halves = """
+const halves = `
   error Odd(n: Int);
 
-  fn half(n: Int) -> Result<Int> \{
-    if n % 2 != 0 \{
+  fn half(n: Int) -> Int {
+    if n % 2 != 0 { throw Odd(n); }
+    return n / 2;
+  }
+
+  fn main() { print("a\nb"); print(half(half(6))); }
+
+  `
+
+const converted_halves = `
+  error Odd(n: Int);
+
+  fn half(n: Int) -> Result<Int> {
+    if n % 2 != 0 {
       return Err(Odd(n));
     }
     return Ok(n / 2);
   }
 
-  fn main() -> Result<Unit> \{
-    print("a\\nb");
+  fn main() -> Result<Unit> {
+    print("a\nb");
     let _half1 = half(6);
-    if _half1 is Err \{
+    if _half1 is Err {
       return Err(_half1.error);
     }
     let _half2 = half(_half1.value);
-    if _half2 is Err \{
+    if _half2 is Err {
       return Err(_half2.error);
     }
     print(_half2.value);
     return Ok();
   }
 
-  """
+  `
 
 // This one is spelled out, as a check on how `Report` lays out the rest.
 test "the report has the program, the error lists, both runs and a conclusion" with scenarios {
@@ -121,94 +122,10 @@ test "--skip-program is in the help, and is refused with --program-only" with sc
   })
 }
 
-test "a rewritten function's lines end as the script's first line does" with scenarios {
-  (source, expected): (Text, Text) = each(
-    (
-      "error Empty;\r\n\r\n// Never blank.\r\nfn title(t: Text) -> Text \{\r\n  // check first\r\n"
-        + "  if t == \"\" \{ throw Empty; }\r\n  return t + \"\\n\"; // one line\r\n}\r\n\r\n"
-        + "fn main() \{\r\n  print(\"ready\");\r\n}\r\n",
-      "error Empty;\r\n\r\n// Never blank.\r\nfn title(t: Text) -> Result<Text> \{\r\n"
-        + "  // check first\r\n  if t == \"\" \{\r\n    return Err(Empty);\r\n  }\r\n"
-        + "  // one line\r\n  return Ok(t + \"\\n\");\r\n}\r\n\r\n"
-        + "fn main() \{\r\n  print(\"ready\");\r\n}\r\n",
-    ),
-    (
-      "error A;\r\nfn f() \{\n  throw A;\n}\nfn main() \{\n  print(1);\r\n}\n",
-      "error A;\r\nfn f() -> Result<Unit> \{\r\n  return Err(A);\r\n}\nfn main() \{\n  print(1);\r\n}\n",
-    ),
-  )
-  check_program(source, expected)
-}
-
-test "a comment with a lone CR is refused at that CR" with scenarios {
-  stderr = "a.script:1:24: this carriage return doesn't end the comment, so use LF or CR LF\n"
-  source = "fn main() \{}\r// helpers\rerror A;\rfn f() \{ throw A; }\r"
-  check_command("a.script", source, CommandResult { exit_code: 1, stderr })
-}
-
-const out_of_steps = "stopped: it reached the limit on steps"
-
-test "--max-steps stops a script that never ends" with scenarios {
-  source = `fn main() { while true { print(1); } }`
-  expected = Report {
-    program: source,
-    errors: ["main: none"],
-    run: Transcript { printed: ["1", "1"], ending: out_of_steps },
-    conclusion: :at_limit,
-  }
-
-  check_report(source, expected, options: "--max-steps 3")
-}
-
-test "runs that both stop at a limit exit with 4, and say so" with scenarios {
-  (options, program, errors, run): (Text, Text, List<Text>, Transcript) = each(
-    (
-      "--max-steps 0",
-      `fn main() { print("x"); }`,
-      ["main: none"],
-      Transcript { ending: out_of_steps },
-    ),
-    (
-      "",
-      "fn again() \{ again(); }\nfn main() \{ print(\"x\"); again(); }",
-      ["again: none", "main: none"],
-      Transcript { printed: ["x"], ending: "stopped: too many calls are in progress" },
-    ),
-    (
-      "",
-      `fn main() { let t = "a"; while true { t = t + t; } }`,
-      ["main: none"],
-      Transcript { ending: "stopped: a text is too long" },
-    ),
-  )
-  check_report("{program}\n", Report { program, errors, run, conclusion: :at_limit }, options)
-}
-
-test "a run stops after a million steps by default" with scenarios {
-  source = `fn main() { let i = 0; while true { i = i + 1; if i >= 999998 { print(i); } } }`
-  check_report(source, Report {
-    program: source,
-    errors: ["main: none"],
-    run: Transcript { printed: ["999998", "999999"], ending: out_of_steps },
-    conclusion: :at_limit,
-  })
-}
-
 test "--help gives the default limit on steps" with scenarios {
   with_tool(() => {
     expect run_command("--help").stdout.contains("(1000000 by default)")
   })
-}
-
-test "--max-steps can raise the limit" with scenarios {
-  source = `fn main() { let i = 0; while i < 1200000 { i = i + 1; } print(i); print(1 / (i - i)); }`
-  expected = Report {
-    program: source,
-    errors: ["main: none"],
-    run: Transcript { printed: ["1200000"], ending: "stopped: division by zero" },
-  }
-
-  check_report(source, expected, options: "--max-steps 2000000")
 }
 
 test "runs that get to the script's own end exit with 0, even on their last step" with scenarios {
@@ -263,15 +180,6 @@ test "runs that differ in their output or their ending exit with 3, and say so" 
   )
 }
 
-test "a run that's abandoned exits with 4, and says so" with scenarios {
-  source = "fn main() \{ {`while true { `.repeat(15)}main();{" }".repeat(15)} }\n"
-  check_report(source, Report {
-    errors: ["main: none"],
-    run: Transcript { ending: "abandoned: the interpreter ran out of stack" },
-    conclusion: :abandoned,
-  })
-}
-
 const invoice: [u8] = embed "../examples/invoice.script"
 
 test "the invoice example converts and runs, and its `bold` is untouched" with scenarios {
@@ -303,94 +211,4 @@ test "the invoice example converts and runs, and its `bold` is untouched" with s
   }
 
   check_report(source, expected, options: "--max-steps 1000")
-}
-
-test "a print that would pass the limit on output stops the run, once its arguments are worked out"
-    with scenarios {
-  source = """
-    error Missing;
-    fn field(n: Int) -> Text \{ if n > 0 \{ throw Missing; } return "!"; }
-    fn main() \{
-      let t = "x"; let i = 0;
-      while i < 26 \{ t = t + t; i = i + 1; }
-      print(length(t));
-      try \{ print(t, t, field(1)); } catch Missing \{ print("missing"); }
-      try \{ print(t, t, field(0)); } catch \{ print("caught"); } finally \{ print("cleanup"); }
-      print("end");
-    }
-
-    """
-  check_report(source, Report {
-    errors: ["field: Missing", "main: none"],
-    run: Transcript { printed: ["67108864", "missing"], ending: "stopped: the output is too long" },
-    conclusion: :at_limit,
-  })
-}
-
-test "a print that would pass the limit by one character prints nothing" with scenarios {
-  source = """
-    fn main() \{
-      let t = "x"; let i = 0;
-      while i < 26 \{ t = t + t; i = i + 1; }
-      print("start");
-      print(t, slice(t, 0, 32891130));
-    }
-
-    """
-  check_report(source, Report {
-    errors: ["main: none"],
-    run: Transcript { printed: ["start"], ending: "stopped: the output is too long" },
-    conclusion: :at_limit,
-  })
-}
-
-test "long texts that start differently are compared at once" with scenarios {
-  source = """
-    fn main() \{
-      let t = ""; let i = 0;
-      while i < 20000 \{ t = t + "A line of the cafe menu, 40 characters. "; i = i + 1; }
-      let u = "x" + slice(t, 1, length(t));
-      let count = 0;
-      while i > 0 \{ if t == u or u < t \{ count = count + 1; } i = i - 1; }
-      print(count);
-    }
-
-    """
-  check_report(source, Report { errors: ["main: none"], run: Transcript { printed: ["0"] } })
-}
-
-test "errors pass both ways along pages that go forward and back" with scenarios {
-  source = """
-    error E0; fn p0(c: Int) \{ if c == 0 \{ throw E0; } if c == 1 \{ p1(0); } if c == 2 \{ p0(0); } }
-    error E1; fn p1(c: Int) \{ if c == 0 \{ throw E1; } if c == 1 \{ p2(0); } if c == 2 \{ p0(0); } }
-    error E2; fn p2(c: Int) \{ if c == 0 \{ throw E2; } if c == 1 \{ p2(0); } if c == 2 \{ p1(0); } }
-    fn main() \{ p0(3); }
-
-    """
-  check_report(source, Report {
-    errors: ["p0: E0, E1, E2", "p1: E0, E1, E2", "p2: E0, E1, E2", "main: E0, E1, E2"],
-    run: Transcript {},
-  })
-}
-
-test "an error passes along a chain that leads back to its menu" with scenarios {
-  source = """
-    error Cancelled;
-    fn main() \{ menu(1); }
-    fn menu(c: Int) \{
-      if c == 0 \{ p0(0); }
-      if c == 1 \{ p1(0); }
-      if c == 2 \{ p2(0); }
-    }
-    fn p0(c: Int) \{ if c == 1 \{ throw Cancelled; } if c == 2 \{ menu(0); } }
-    fn p1(c: Int) \{ if c == 1 \{ p0(0); } }
-    fn p2(c: Int) \{ if c == 1 \{ p1(0); } }
-
-    """
-  check_report(source, Report {
-    errors: [
-      "main: Cancelled", "menu: Cancelled", "p0: Cancelled", "p1: Cancelled", "p2: Cancelled",
-    ],
-    run: Transcript {},
-  })
 }

@@ -1,4 +1,7 @@
 import random
+import server/scenarios
+import ./expected_report { Report, Transcript }
+import ./main { check_report }
 
 fn check_balance(rope: Rope) {
   :pair(left, right) = rope.node.value else return
@@ -51,4 +54,19 @@ test "the same characters are equal, however they were put together" {
   expect whole != joined and whole.equals(joined)
   expect not whole.is_before(joined) and not joined.is_before(whole)
   expect Rope(text).is_before(joined) and joined.is_before(Rope(text + "b"))
+}
+
+test "long texts that start differently are compared at once" with scenarios {
+  source = `
+    fn main() {
+      let t = ""; let i = 0;
+      while i < 20000 { t = t + "A line of the cafe menu, 40 characters. "; i = i + 1; }
+      let u = "x" + slice(t, 1, length(t));
+      let count = 0;
+      while i > 0 { if t == u or u < t { count = count + 1; } i = i - 1; }
+      print(count);
+    }
+
+    `
+  check_report(source, Report { errors: ["main: none"], run: Transcript { printed: ["0"] } })
 }
