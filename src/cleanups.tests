@@ -167,6 +167,24 @@ test "the error lists are exact with cleanups, and dividing by zero runs no clea
   })
 }
 
+test "a slice that's out of range stops the run, with no handler or cleanup" with scenarios {
+  source = `
+    error Empty;
+    fn first(t: Text, n: Int) -> Text { if t == "" { throw Empty; } return slice(t, 0, n); }
+    fn main() {
+      print(-7 / 2, " ", -7 % 2, " ", length("héllo"), " ", "z" < "é");
+      try { print(first("héllo", 2)); print(first("héllo", 6)); }
+      catch { print("caught"); }
+      finally { print("cleanup"); }
+    }
+
+    `
+  check_report(source, Report {
+    errors: ["first: Empty", "main: none"],
+    run: Transcript { printed: ["-3 -1 5 true", "hé"], ending: "stopped: a slice is out of range" },
+  })
+}
+
 test "a jump out of a cleanup is refused at that statement" with scenarios {
   input = "error A;\nfn main() \{\n  while true \{\n"
     + "    try \{ throw A; } catch A \{ print(\"caught\"); }\n    finally \{ break; }\n  }\n}\n"

@@ -232,6 +232,75 @@ test "a comment after a statement of one block, or of one line, moves above it" 
   check_program(source, expected)
 }
 
+test "comments between blocks, after an inner `if` and after a chain each find their place"
+    with scenarios {
+  source = `
+    error Late;
+    fn remind(days: Int) {
+      if days > 60 { throw Late; }
+      // between the blocks
+      else { } // nothing to do
+      if days > 30 { if days > 40 { print(1); }
+        else { print(2); } } // the outer one has one block
+      if days > 9 { print(3); } else if days > 1 { print(4); } // a chain on one line
+    }
+    fn main() {}
+
+    `
+  expected = `
+    error Late;
+    fn remind(days: Int) -> Result<Unit> {
+      if days > 60 {
+        return Err(Late);
+      } else {
+        // nothing to do
+        // between the blocks
+      }
+      // the outer one has one block
+      if days > 30 {
+        if days > 40 {
+          print(1);
+        } else {
+          print(2);
+        }
+      }
+      // a chain on one line
+      if days > 9 {
+        print(3);
+      } else if days > 1 {
+        print(4);
+      }
+      return Ok();
+    }
+    fn main() {}
+
+    `
+  check_program(source, expected)
+}
+
+test "a comment is left out with the dead code below it, but an untouched function loses nothing"
+    with scenarios {
+  source = `
+    error A;
+    fn f() -> Int {
+      throw A;
+      // This goes with its statement.
+      print("dead");
+    }
+    fn main() { return; print("kept"); }
+
+    `
+  expected = `
+    error A;
+    fn f() -> Result<Int> {
+      return Err(A);
+    }
+    fn main() { return; print("kept"); }
+
+    `
+  check_program("\u{feff}{source}", expected)
+}
+
 // In these scripts, the comment `// 7` is about the statement `print(7);`, so they have to end up
 // in the same block, or both be left out.
 //

@@ -68,3 +68,19 @@ test "an error passes along a chain that leads back to its menu" with scenarios 
     run: Transcript {},
   })
 }
+
+test "handlers in a cycle turn each error into the next, and one that none reaches adds nothing"
+    with scenarios {
+  source = `
+    error X; error Y; error Z; error Never;
+    fn a(n: Int) { if n == 0 { throw X; } try { c(n - 1); } catch Y { throw Z; } }
+    fn b(n: Int) { try { a(n); } catch X { throw Y; } }
+    fn c(n: Int) { try { b(n); } catch Z { print("z"); } catch Never { throw Never; } }
+    fn main() { try { a(2); print("a"); } catch { print("caught"); } a(1); }
+
+    `
+  check_report(source, Report {
+    errors: ["a: X, Z", "b: Y, Z", "c: Y", "main: X, Z"],
+    run: Transcript { printed: ["z", "a"], ending: "failed with Z" },
+  })
+}

@@ -95,6 +95,27 @@ test "the report has the program, the error lists, both runs and a conclusion" w
   })
 }
 
+test "each printed line has a bar, and an error that escapes is shown with the values it was thrown with"
+    with scenarios {
+  source = `
+    error Bad(what: Text, n: Int, sure: Bool);
+    fn main() {
+      print("two\nlines");
+      print();
+      try { throw Bad("a \"b\"\n", -1, true); }
+      catch Bad(what, n, sure) { n = 5; print(n); rethrow; }
+    }
+
+    `
+  check_report(source, Report {
+    errors: ["main: Bad"],
+    run: Transcript {
+      printed: ["two", "lines", "", "5"],
+      ending: `failed with Bad("a \"b\"\n", -1, true)`,
+    },
+  })
+}
+
 test "--program-only prints the program and nothing else" with scenarios {
   with_tool(() => {
     expect run_command("halves.script --program-only") == CommandResult { stdout: converted_halves }
@@ -154,6 +175,13 @@ test "a script that's wrong or missing is reported" with scenarios {
       == CommandResult { exit_code: 2, stderr: "unthrow: \"lost\": no such file or folder\n" }
     expect run_command("").exit_code == 2
   })
+}
+
+test "a function that's declared twice is reported ahead of a later mistake in syntax"
+    with scenarios {
+  source = "fn f() \{}\nfn f() \{}\nfn main() \{ print(1) }\n"
+  stderr = "-:2:1: `f` is declared twice\n"
+  check_command("-", source, CommandResult { exit_code: 1, stderr })
 }
 
 // No script is known to convert wrongly, so this is given a wrong conversion of `halves`.

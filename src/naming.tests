@@ -469,6 +469,54 @@ test "a result gives way to a cleanup's variable, before, inside or after its `t
   }
 }
 
+test "the result of `answer()` gives way to the value that waits for a cleanup" with scenarios {
+  source = `
+    error A;
+    fn answer() -> Int { throw A; }
+    fn f() -> Int { try { return answer(); } finally { print("end"); } }
+    fn main() {}
+
+    `
+  expected = `
+    error A;
+    fn answer() -> Result<Int> {
+      return Err(A);
+    }
+    fn f() -> Result<Int> {
+      let _error1: Error;
+      let _answer1 = 0;
+      let _returned1 = false;
+      try1: {
+        let _answer_1 = answer();
+        if _answer_1 is Err {
+          _error1 = _answer_1.error;
+          break try1;
+        }
+        _answer1 = _answer_1.value;
+        _returned1 = true;
+        break try1;
+      }
+      {
+        print("end");
+      }
+      if _returned1 {
+        return Ok(_answer1);
+      }
+      return Err(_error1);
+    }
+    fn main() {}
+
+    `
+  check_program(source, expected)
+}
+
+test "a result can get an underscore because of a clash between two other variables" {
+  handled = `try { g(0); } catch {}`.repeat(9)
+  body = "error1(0); {handled} " + `try { throw A; } catch {} try { error_(0); } catch {}`
+  names = variables("g error1 error_", body)
+  expect names.ends_with(" _error11 _error__11") and not names.contains("_error_11")
+}
+
 const awkward_names: List<Text> = "f f1 f2 f11 f_ f_1 f1_ value value1 error1 answer returned returned1 broke continued finished".words()
   .map(name => name)
 
