@@ -6,7 +6,6 @@ import ./main { check_program }
 import ./parser
 import ./printer
 import ./script
-import ./syntax { Statement }
 
 test "a function keeps the comments that are inside it" {
   source = "// out\nfn f() \{ // a\n g(1, // b\n 2); // c\n // d\n g(); g(); // e\n // f\n} // out"

@@ -1,5 +1,6 @@
 // Reads a script into a syntax tree, by recursive descent.
-import ./lexer { Comment, Token }
+import ./comments { Placer }
+import ./lexer { Token }
 import ./mistake { Mistake }
 import ./rope { Rope }
 import ./syntax {
@@ -20,20 +21,16 @@ pub fn parse(source: Str, dialect: Dialect = :original) -> Program {
   parser.program() catch TooDeep(_) { fail mistake.too_deep(parser.peek().at) }
 }
 
-type Parser {
-  dialect: Dialect,
-  tokens: List<Token>,
-  comments: List<Comment>,
-  position: Size = 0,
-  next_comment: Size = 0,
-}
+type Parser { dialect: Dialect, tokens: List<Token>, comments: Placer, position: Size = 0 }
 
 fn Parser.new(source: Str, dialect: Dialect) -> Parser {
   lexer.Tokens { tokens, comments } = lexer.tokenize(source)
-  Parser { dialect, tokens, comments }
+  Parser { dialect, tokens, comments: Placer(comments) }
 }
 
 fn Parser.peek(self) -> read Token { @tokens[@position] }
+
+fn Parser.last(self) -> read Token { @tokens[@position - 1] }
 
 fn Parser.is_at(self, spelling: Str) -> Bool {
   @peek().kind is :word | :symbol and @peek().text == spelling
@@ -93,7 +90,7 @@ fn Parser.kind_name(edit self) -> Text {
 // Consumes a token, and returns its text.
 fn Parser.advance(edit self) -> Text {
   @position += 1
-  @tokens[@position - 1].text
+  @last().text
 }
 
 // Reads items that are separated by commas, in parentheses.
@@ -139,13 +136,13 @@ fn Parser.program(edit self) -> Program {
 
 fn Parser.function(edit self) -> Function {
   at = @peek().at
-  _ = @take_comments(before: at)  // These aren't part of the function's text.
+  _ = @comments.before(at)  // These aren't part of the function's text.
   @demand("fn")
   name = @name()
   parameters = @parameters()
   returns = if @eat("->") { @return_type() } else { Type.unit }
   body = @block()
-  Function { at, end: @tokens[@position - 1].at + 1, name, parameters, returns, body }
+  Function { at, end: @last().at + 1, name, parameters, returns, body }
 }
 
 fn Parser.parameters(edit self) -> List<Parameter> {
@@ -171,68 +168,30 @@ fn Parser.type(edit self) -> Type {
   fail @expected("`Int`, `Bool` or `Text`")
 }
 
+// All comments get into the tree here, in the places that comments.stet chooses.
 fn Parser.block(edit self) -> List<Statement> {
   @demand("\{")
   var statements = List<Statement>()
   loop {
-    statements.append(@take_comments(before: @peek().at))
-    if @eat("}") { return statements }
+    statements.append(@comments.before(@peek().at))
+    if @eat("}") { break }
 
-    // A comment inside a statement or at the end of its line goes above it.
+    @comments.start_statement(@peek().at)
     statement = @statement()
-    statements.append(@take_comments(before: @end_of_line()))
+    statements.append(@comments.end_statement(@last().at, @peek().at))
     statements.push(statement)
   }
-}
 
-// Reads one of the blocks of the `if` or the `try` that's at `start`. A comment at the end of the
-// block's line goes in it, unless the statement has no other block or is all on that line. Any
-// other comment between two blocks goes in the second.
-fn Parser.block_of(
-  edit self,
-  start: Size,
-  is_first: Bool,
-  is_followed: fn(Parser) -> Bool,
-) -> List<Statement> {
-  body = @block()
-  comment = @trailing_comment() else return body
-  if not is_followed(self) and (is_first or comment.line_start <= start) { return body }
-  var statements = @take_comments(before: @end_of_line())
-  statements.append(body)
+  has_next_block = @is_at("else") or @is_at("catch") or @is_at_cleanup()
+  if @comments.end_block(@peek().at, has_next_block) is some(top) { statements.insert(0, top) }
   statements
 }
 
-// Returns the comment that comes right after the last token that was read, on the same line.
-fn Parser.trailing_comment(self) -> read Comment? {
-  last = @tokens[@position - 1].at
-  next = try @comments[@next_comment..].first_where(comment => comment.at > last)
-  if next.is_trailing and next.at < @peek().at { next } else { none }
-}
-
-// Returns an offset that's past the last token that was read, and past a comment that trails it.
-fn Parser.end_of_line(self) -> Size {
-  if @trailing_comment() is some(comment) { comment.at + 1 } else { @tokens[@position - 1].at }
-}
-
-fn Parser.take_comments(edit self, before: Size) -> List<Statement> {
-  var taken = List<Statement>()
-  while @comments.get(@next_comment) is some(comment) and comment.at < before {
-    taken.push(Statement { at: comment.at, action: :comment(comment.text) })
-    @next_comment += 1
-  }
-
-  taken
-}
-
-// After an `else`, `first_if` is where the chain that this `if` belongs to starts.
-fn Parser.statement(edit self, first_if: Size? = none) -> Statement {
+fn Parser.statement(edit self) -> Statement {
   max_depth max_nesting
 
   at = @peek().at
-  if @eat("if") {
-    return Statement { at, action: @branch(first_if else at, is_first: first_if is none) }
-  }
-
+  if @eat("if") { return Statement { at, action: @rest_of_if() } }
   if @eat("while") {
     return Statement { at, action: :repeat(@expression(), @block()) }
   }
@@ -258,31 +217,23 @@ fn Parser.label(edit self) -> Text? {
   label
 }
 
-fn Parser.branch(edit self, start: Size, is_first: Bool) -> Action {
+fn Parser.rest_of_if(edit self) -> Action {
   condition = @expression()
-  then = @block_of(start, is_first, parser => parser.is_at("else"))
+  then = @block()
   if not @eat("else") { return :branch(condition, then, []) }
-  :branch(condition, then, if @is_at("if") { [@statement(start)] } else { @last_block(start) })
+  :branch(condition, then, if @is_at("if") { [@statement()] } else { @block() })
 }
 
 fn Parser.rest_of_try(edit self, at: Size) -> Action {
-  var body = @block_of_try(at, is_first: true)
+  var body = @block()
   if not @is_at_cleanup() {
-    action = Action.attempt(body, @handlers(at))
+    action = Action.attempt(body, @handlers())
     if not @is_at_cleanup() { return action }
     body = [Statement { at, action }]
   }
 
   @demand("finally")
-  :protect(body, @last_block(at))
-}
-
-fn Parser.last_block(edit self, start: Size) -> List<Statement> {
-  @block_of(start, is_first: false, _ => false)
-}
-
-fn Parser.block_of_try(edit self, start: Size, is_first: Bool) -> List<Statement> {
-  @block_of(start, is_first, parser => parser.is_at("catch") or parser.is_at_cleanup())
+  :protect(body, @block())
 }
 
 // `finally` isn't reserved, so without the brace it starts the next statement.
@@ -290,14 +241,14 @@ fn Parser.is_at_cleanup(self) -> Bool {
   @is_at("finally") and @tokens.get(@position + 1) is some(Token { kind: :symbol, text: "\{", .. })
 }
 
-fn Parser.handlers(edit self, start: Size) -> List<Handler> {
+fn Parser.handlers(edit self) -> List<Handler> {
   var handlers = List<Handler>()
   while handlers.is_empty() or @is_at("catch") {
     at = @peek().at
     @demand("catch")
     kind: Text? = if @is_at("\{") { none } else { @kind_name() }
     bindings = if @is_at("(") { @list(parser => parser.name()) } else { [] }
-    handlers.push(Handler { at, kind, bindings, body: @block_of_try(start, is_first: false) })
+    handlers.push(Handler { at, kind, bindings, body: @block() })
   }
 
   handlers
