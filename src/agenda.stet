@@ -1,17 +1,32 @@
 // Chooses which function the inference looks at next. Any order gives the same errors, but a poor
 // one looks at a function again for each step that an error takes around a cycle of calls.
 //
-// Callees come first, and each cycle settles before its callers are looked at. That takes rounds,
-// in which each function has a few turns, and takes those for which it's due. A round goes through
-// the cycle's groups, which are functions whose errors can pass to each other, and sweeps each one:
-// - The first sweep gathers the group's errors in one function, and the second hands them out.
-// - That's enough unless handlers stop some errors on the way, so both are then made backward.
-// An error that doesn't pass on may still bring a handler to life, so the round ends with a sweep
-// of the whole cycle.
+// Callees come first, and each cycle settles before its callers are looked at. That takes rounds. A
+// round goes through the cycle's groups, which are functions whose errors can pass to each other,
+// and then through the whole cycle. A function that's due takes its turn in the next sweep to
+// reach it.
 import graph { Graph }
 
-// Turns are taken in the order of these fields. A function is a node of the graph of calls.
-pub data Turn { cycle: u32, round: Int, group: Int, sweep: Int, place: Int, function: u32 }
+// A round makes the first four sweeps of one group before it goes on to the next group. The first
+// two are enough, unless handlers stop some errors on the way.
+type Sweep =
+  | gather             // brings all of the group's errors to one function, its root
+  | hand_out           // takes them from there to the others
+  | gather_backward    // is `gather` in reverse order
+  | hand_out_backward  // is `hand_out` in reverse order
+  | whole_cycle        // is for errors that don't pass on, but bring a handler to life
+
+// Turns are taken in the order of these fields. `group` only counts in the sweeps of groups, and
+// `sweep` is a position in `Sweep.all`. A function is a node of the graph of calls.
+pub data Turn {
+  cycle: u32,
+  round: Int,
+  is_after_groups: Bool,
+  group: u32,
+  sweep: u8,
+  place: u32,
+  function: u32,
+}
 
 Turn is Ordered
 
@@ -19,18 +34,17 @@ Turn is Ordered
 // error. So for each of this many callees, it sits out a round between those that it's in.
 const callees_per_round = 16
 
-// Each list has an item for each function. `places` has its place in three of the sweeps.
+// `cycles`, `groups` and `is_due` have an item for each function. So does each sweep's list in
+// `places`, which says when that sweep gets to the function.
 pub type Agenda {
   calls: Graph,
   callers: Graph,
   cycles: List<u32>,
   groups: List<u32>,
-  places: List<Places>,
+  places: List<List<u32>>,
   is_due: List<Bool>,
   turns: Heap<Turn> = Heap(),
 }
-
-data Places { gathering: Int = 0, handing_out: Int = 0, whole_cycle: Int = 0 }
 
 // `passing` has the calls that errors can pass through. At first, every function is due.
 pub fn Agenda.new(calls: Graph, passing: Graph) -> Agenda {
@@ -38,13 +52,18 @@ pub fn Agenda.new(calls: Graph, passing: Graph) -> Agenda {
   cycles = calls.strongly_connected_components()
   groups = passing.strongly_connected_components()
 
-  // A group's members are in an order in which each, but its root, has a caller that comes later.
+  // In `groups.order`, each member but the root has a caller that comes later. In `from_roots`,
+  // each has a callee that comes earlier.
   roots = List.filled_by(count, function => Int(groups.root_of(function)))
   within = passing.filter_edges((from, edge) => groups.labels[from] == groups.labels[edge.target])
-  var places = List.filled(count, Places {})
-  for place, function in groups.order { places[function].gathering = place }
-  for place, function in within.reversed().reachable(roots) { places[function].handing_out = place }
-  for place, function in cycles.order { places[function].whole_cycle = place }
+  from_roots = within.reversed().reachable(roots)
+  places = Sweep.all.map(sweep => match sweep {
+    :gather => places_in(groups.order)
+    :hand_out => places_in(from_roots)
+    :gather_backward => places_in(groups.order.reversed())
+    :hand_out_backward => places_in(from_roots.reversed())
+    :whole_cycle => places_in(cycles.order)
+  })
 
   var agenda = Agenda {
     calls,
@@ -55,28 +74,31 @@ pub fn Agenda.new(calls: Graph, passing: Graph) -> Agenda {
     is_due: List.filled(count, false),
   }
 
-  for function in 0..count { agenda.add(agenda.turns_in(0, u32(function))[0]) }
+  for function in 0..count {
+    agenda.add(agenda.turn(u32(function), round: 0, sweep: :gather))
+  }
+
   agenda
 }
 
-fn Agenda.turns_in(self, round: Int, function: u32) -> [Turn; 5] {
-  Places { gathering, handing_out, whole_cycle } = @places[function]
-  first = Turn {
+// Returns each function's position in an order that has them all.
+fn places_in(order: [u32]) -> List<u32> {
+  var places = List.filled(order.size, u32(0))
+  for place, function in order { places[function] = u32(place) }
+  places
+}
+
+fn Agenda.turn(self, function: u32, round: Int, sweep: Sweep) -> Turn {
+  is_after_groups = sweep is :whole_cycle
+  Turn {
     cycle: @cycles[function],
     round,
-    group: @groups[function],
-    sweep: 0,
-    place: gathering,
+    is_after_groups,
+    group: if is_after_groups { 0 } else { @groups[function] },
+    sweep: u8(Int(sweep)),
+    place: @places[Int(sweep)][function],
     function,
   }
-
-  [
-    first,
-    Turn { ..first, sweep: 1, place: handing_out },
-    Turn { ..first, sweep: 2, place: -gathering },
-    Turn { ..first, sweep: 3, place: -handing_out },
-    Turn { ..first, group: Int.max_value(), place: whole_cycle },
-  ]
 }
 
 fn Agenda.add(edit self, turn: Turn) {
@@ -96,10 +118,18 @@ pub fn Agenda.next(edit self) -> Turn? {
 // Makes a function's callers due, since it gained an error in this turn.
 pub fn Agenda.add_callers(edit self, now: Turn) {
   for caller in copy @callers.successors(now.function) {
-    if @is_due[caller] { continue }
-    period = 1 + @calls.successors(caller).size / callees_per_round
-    round = now.round.round_up(period)
-    later = @turns_in(round, caller).first_where(turn => turn > now)
-    @add(later else @turns_in(round + period, caller)[0])
+    if not @is_due[caller] { @add(@next_turn(caller, now)) }
   }
+}
+
+// Returns the function's first turn after this one, in a round that it doesn't sit out.
+fn Agenda.next_turn(self, function: u32, now: Turn) -> Turn {
+  period = 1 + @calls.successors(function).size / callees_per_round
+  round = now.round.round_up(period)
+  for sweep in Sweep.all {
+    turn = @turn(function, round, sweep)
+    if turn > now { return turn }
+  }
+
+  @turn(function, round + period, :gather)
 }

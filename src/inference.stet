@@ -41,8 +41,8 @@ pub fn infer(program: Program) -> Escapes {
   var escapes = Escapes()
   for name, _ in program.functions { escapes[name] = Set() }
 
-  // One round is enough. Looking again means that a slip in the call graph can't lose an error, and
-  // starting each round with a gain means that it can't keep the loop going either.
+  // One call of `spread` is enough. Checking after it means that a slip in the call graph can't
+  // lose an error, and gaining one before each call means that it can't keep the loop going either.
   while first_incomplete(program, escapes) is some(name) {
     // It's minimal all along, and complete once the loop ends.
     invariant is_minimal(program, escapes) and lists_only_thrown(program, escapes)
