@@ -2,7 +2,6 @@
 import graph { Graph }
 import ./agenda { Agenda }
 import ./flow { Escapes }
-import ./passing
 import ./plain
 import ./possible
 import ./remaining
@@ -84,10 +83,7 @@ fn spread(program: Program, edit escapes: Escapes) {
   claim lists_only_thrown(program, escapes)
   claim remaining.count(program, escapes) <= remaining.count(program, old escapes)
 
-  var agenda = Agenda(
-    calls: call_graph(program, body => survey.of(body).callees.keys()),
-    passing: call_graph(program, body => passing.callees(body)),
-  )
+  var agenda = agenda_for(program)
   while agenda.next() is some(turn) {
     decreases (remaining.count(program, escapes), agenda.due_count())
 
@@ -139,11 +135,20 @@ fn unlisted_errors(name: Text, body: [Statement], escapes: Escapes) -> Set<Text>
   if escapes.get(name) is some(listed) { errors.difference(listed) } else { errors }
 }
 
+fn agenda_for(program: Program) -> Agenda {
+  var calls = List<List<Int>>(), passing = List<List<Int>>()
+  for _, function in program.functions {
+    found = survey.of(function.body)
+    calls.push(nodes(program, found.all_callees()))
+    passing.push(nodes(program, found.passing_callees()))
+  }
+
+  Agenda(Graph.of_lists(calls), Graph.of_lists(passing))
+}
+
 // A function's node is its position in the program. The built-in functions are left out.
-fn call_graph(program: Program, callees: fn([Statement]) -> List<Text>) -> Graph {
-  Graph.of_lists(program.functions.map((_, function) => {
-    callees(function.body).filter_map(callee => program.functions.position(callee))
-  }))
+fn nodes(program: Program, functions: [Text]) -> List<Int> {
+  functions.filter_map(name => program.functions.position(name))
 }
 
 // An error is only listed for one of the program's functions, and not for one whose code is plain.

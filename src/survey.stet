@@ -2,12 +2,26 @@
 import ./flow { Escapes }
 import ./plain
 import ./possible
-import ./syntax { Expression, Statement }
+import ./syntax { Expression, Handler, Statement }
 
-pub data Survey { callees: Set<Text> = Set(), uses_exceptions: Bool = false }
+// `callees` says for each function that's called whether its errors may pass out of the code. They
+// can't from a shielded call, which is one in the body of a `try` whose `catch { … }` has no
+// `rethrow`. That only guides the order of the inference, and never its result.
+pub type Survey {
+  callees: Map<Text, Bool> = Map(),
+  uses_exceptions: Bool = false,
+  is_shielded: Bool = false,  // whether the walk is in such a body now
+  has_rethrow: Bool = false,  // whether it has met a `rethrow` that isn't shielded
+}
+
+pub fn Survey.all_callees(self) -> List<Text> { @callees.keys() }
+
+pub fn Survey.passing_callees(self) -> List<Text> {
+  @callees.filter_map((callee, may_pass) => if may_pass { some(copy callee) } else { none })
+}
 
 pub spec fn Survey.is_plain(self, escapes: Escapes) -> Bool {
-  not @uses_exceptions and every callee in @callees {
+  not @uses_exceptions and every callee, _ in @callees {
     every kind: Text { not possible.is_listed(escapes, callee, kind) }
   }
 }
@@ -15,7 +29,7 @@ pub spec fn Survey.is_plain(self, escapes: Escapes) -> Bool {
 pub fn Survey.involves_errors(self, escapes: Escapes) -> Bool {
   claim result == not @is_plain(escapes)
 
-  @uses_exceptions or @callees.any(callee => flow.can_fail(callee, escapes))
+  @uses_exceptions or @callees.any((callee, _) => flow.can_fail(callee, escapes))
 }
 
 pub fn of(body: [Statement]) -> Survey {
@@ -66,18 +80,35 @@ fn Survey.statement(edit self, statement: Statement) {
       @uses_exceptions = true
       @expressions(arguments)
     }
-    :rethrow => @uses_exceptions = true
-    :attempt(body, handlers) => {
+    :rethrow => {
       @uses_exceptions = true
-      @block(body)
-      for handler in handlers { @block(handler.body) }
+      if not @is_shielded { @has_rethrow = true }
     }
+    :attempt(body, handlers) => @attempt(body, handlers)
     :protect(body, cleanup) => {
       @uses_exceptions = true
       @block(body)
       @block(cleanup)
     }
   }
+}
+
+// The handlers come first, since they decide whether the body is shielded.
+fn Survey.attempt(edit self, body: [Statement], handlers: [Handler]) {
+  claim every escapes: Escapes { not @is_plain(escapes) }
+
+  @uses_exceptions = true
+  var is_shielded = @is_shielded
+  for handler in handlers {
+    had_rethrow = replace(edit @has_rethrow, false)
+    @block(handler.body)
+    if handler.kind is none and not @has_rethrow { is_shielded = true }
+    if had_rethrow { @has_rethrow = true }
+  }
+
+  was_shielded = replace(edit @is_shielded, is_shielded)
+  @block(body)
+  @is_shielded = was_shielded
 }
 
 fn Survey.expression(edit self, expression: Expression) {
@@ -94,7 +125,8 @@ fn Survey.expression(edit self, expression: Expression) {
       @expression(right)
     }
     :call(function, arguments) => {
-      @callees.add(function)
+      edit may_pass = @callees.get_or_insert(function, false)
+      if not @is_shielded { may_pass = true }
       @expressions(arguments)
     }
   }

@@ -1,7 +1,7 @@
 import ./parser
 
 fn passed_by(body: Str) -> Text {
-  callees(parser.parse("fn f() \{ {body} }").functions["f"].body).sorted().join(" ")
+  of(parser.parse("fn f() \{ {body} }").functions["f"].body).passing_callees().sorted().join(" ")
 }
 
 test passed_by {
@@ -10,4 +10,7 @@ test passed_by {
   `try { a(); } catch X { rethrow; } catch { b(); } c();` => "b c"
   `try { a(); } catch { if b() { rethrow; } }`            => "a b"
   `try { a(); } catch { try { rethrow; } catch {} }`      => ""
+  `a(); try { a(); b(); } catch {} b();`                  => "a b"
+  `try { a(); } catch { rethrow; try { b(); } catch {} }` => "a"
+  `try { try { a(); } catch X {} b(); } catch {}`         => ""
 }
