@@ -27,25 +27,45 @@ pub fn lower(function: Function, kinds: Kinds, escapes: Escapes) -> Function {
   claim simulation.replaces_body(function.body, result.body, site)
 
   returns_result = flow.can_fail(function.name, escapes)
-  var lowering = Lowering { kinds, escapes, returns: function.returns, returns_result }
-  caught = Set<Text>()
-  var body = lowering.block(function.body, Scope { caught })
+  var (body, clashes) = lower_body(function, kinds, escapes, avoided: Set())
 
   // A stored result gives way even to a later variable, so after a clash this starts again.
-  if not lowering.namer.clashes.is_empty() {
-    namer = Namer(lowering.namer.clashes)
-    lowering = Lowering { kinds, escapes, returns: function.returns, returns_result, namer }
-    body = lowering.block(function.body, Scope { caught })
+  if not clashes.is_empty() {
+    body = lower_body(function, kinds, escapes, avoided: clashes).0
   }
 
   spec lowered = body.statements
-  if returns_result and flow.of_block(function.body, escapes, caught).can_finish() {
+  if returns_result and flow.of_block(function.body, escapes, Set()).can_finish() {
     body.add(:return_value(:ok(none)))
   }
 
   proof simulation.whole_body(function.body, lowered, body.statements, site)
   returns: Type = if returns_result { :result(function.returns) } else { function.returns }
   Function { ..function, returns, body: body.statements }
+}
+
+// Returns the new code, and the names that were wanted more than once. No stored result gets one of
+// the names in `avoided`.
+fn lower_body(
+  function: Function,
+  kinds: Kinds,
+  escapes: Escapes,
+  take avoided: Set<Text>,
+) -> (Code, Set<Text>) {
+  spec site = simulation.top(kinds, escapes, possible.can_fail(escapes, function.name))
+  claim simulation.lowers_block(function.body, result.0.statements, site, Counts.at_start())
+
+  var lowering = Lowering {
+    kinds,
+    escapes,
+    returns: function.returns,
+    returns_result: flow.can_fail(function.name, escapes),
+    namer: Namer(avoided),
+  }
+
+  caught = Set<Text>()
+  body = lowering.block(function.body, Scope { caught })
+  (body, lowering.namer.clashes)
 }
 
 // `returns` is the original's type. The counts give the made-up names their numbers.
@@ -56,7 +76,7 @@ type Lowering {
   returns_result: Bool,
   temporaries: Size = 0,
   tries: Size = 0,
-  namer: Namer = Namer(Set()),
+  namer: Namer,
 }
   claim every method {
     identical(self, Lowering {
@@ -402,14 +422,14 @@ fn Lowering.attempt(
 
   this = @next_try()
   spec counts = @counts()
-  var guarded = @block(body, Scope { ..scope, catcher: this })
-  spec lowered = guarded.statements
-  if exits.can_finish() { guarded.add(:leave(this.end_label())) }
-  spec closed = guarded.statements
+  var new_body = @block(body, Scope { ..scope, catcher: this })
+  spec lowered = new_body.statements
+  if exits.can_finish() { new_body.add(:leave(this.end_label())) }
+  spec closed = new_body.statements
 
   var whole = Code {}
   whole.add(:declare_error(this.variable))
-  whole.add(:block(this.body_label(), guarded.statements))
+  whole.add(:block(this.body_label(), new_body.statements))
   spec dispatch = Dispatch {
     handlers,
     errors: exits.errors.keys(),
@@ -553,7 +573,7 @@ fn Lowering.protect(
   claim simulation.lowers_action(:protect(body, cleanup), site, from, code.statements)
 
   exits = flow.of_block(body, @escapes, scope.caught)
-  detour = @guarded(body, exits, scope, edit code)
+  detour = @protected_body(body, exits, scope, edit code)
   spec middle = @mark(code)
   if exits.is_empty() {
     proof simulation.unused_cleanup(body, cleanup, detour, site, from, middle.code)
@@ -582,7 +602,7 @@ fn Lowering.protect(
 }
 
 // Adds the code that comes before a cleanup, and returns the variables that say how it was left.
-fn Lowering.guarded(
+fn Lowering.protected_body(
   edit self,
   body: [Statement],
   exits: Exits,
@@ -599,11 +619,11 @@ fn Lowering.guarded(
   code.declare(detour, not exits.errors.is_empty(), @returns)
   spec middle = @mark(code)
 
-  var guarded = @block(body, Scope { ..scope, catcher: this, on_return: detour, on_jump: detour })
-  spec lowered = guarded.statements
-  guarded.set_flag(detour.finished)
-  proof simulation.guarded_body(body, lowered, guarded.statements, detour, site, from, middle)
-  code.add(:block(detour.catcher.label, guarded.statements))
+  var new_body = @block(body, Scope { ..scope, catcher: this, on_return: detour, on_jump: detour })
+  spec lowered = new_body.statements
+  new_body.set_flag(detour.finished)
+  proof simulation.protected_body(body, lowered, new_body.statements, detour, site, from, middle)
+  code.add(:block(detour.catcher.label, new_body.statements))
   detour
 }
 

@@ -130,7 +130,7 @@ spec fn Site.detour(self, outcome: Outcome) -> Detour? {
 // The variables that have been made up so far, and how many `try`s have been given labels.
 pub spec data Counts { variables: SpecSet<Text>, tries: Int }
 
-spec fn Counts.at_start() -> Counts { Counts { variables: SpecSet<Text>(), tries: 0 } }
+pub spec fn Counts.at_start() -> Counts { Counts { variables: SpecSet<Text>(), tries: 0 } }
 
 pub spec fn Counts.is_within(self, later: Counts) -> Bool {
   later.variables.has_all(@variables) and @tries <= later.tries

@@ -204,7 +204,7 @@ proof fn exit_is_recorded(
   claim waits(wanted, leaving(closed, detour.catcher.label), variables, detour, counts)
 }
 
-pub proof fn guarded_body(
+pub proof fn protected_body(
   body: [Statement],
   lowered: [Statement],
   closed: [Statement],
