@@ -5,7 +5,7 @@
 // round goes through the cycle's groups, which are functions whose errors can pass to each other,
 // and then through the whole cycle. A function that's due takes its turn in the next sweep to
 // reach it.
-import graph { Graph }
+import graph { Components, Graph }
 
 // A round makes the first four sweeps of one group before it goes on to the next group. The first
 // two are enough, unless handlers stop some errors on the way.
@@ -52,11 +52,8 @@ pub fn Agenda.new(calls: Graph, passing: Graph) -> Agenda {
   cycles = calls.strongly_connected_components()
   groups = passing.strongly_connected_components()
 
-  // In `groups.order`, each member but the root has a caller that comes later. In `from_roots`,
-  // each has a callee that comes earlier.
-  roots = List.filled_by(count, function => Int(groups.root_of(function)))
-  within = passing.filter_edges((from, edge) => groups.labels[from] == groups.labels[edge.target])
-  from_roots = within.reversed().reachable(roots)
+  // In `groups.order`, each member but the root has a caller that comes later.
+  from_roots = order_from_roots(passing, groups)
   places = Sweep.all.map(sweep => match sweep {
     :gather => places_in(groups.order)
     :hand_out => places_in(from_roots)
@@ -79,6 +76,15 @@ pub fn Agenda.new(calls: Graph, passing: Graph) -> Agenda {
   }
 
   agenda
+}
+
+// Returns an order in which each member of a group, but its root, has a callee that comes earlier.
+fn order_from_roots(passing: Graph, groups: Components) -> List<u32> {
+  require groups.labels.size == passing.node_count
+
+  roots = List.filled_by(passing.node_count, function => Int(groups.root_of(function)))
+  within = passing.filter_edges((from, edge) => groups.labels[from] == groups.labels[edge.target])
+  within.reversed().reachable(roots)
 }
 
 // Returns each function's position in an order that has them all.
