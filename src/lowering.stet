@@ -7,7 +7,7 @@ import ./naming { Namer }
 import ./plain
 import ./possible
 import ./rope { Rope }
-import ./simulation { Catcher, Counts, Detour, Dispatch, Mark, Names, Site, Way }
+import ./simulation { Catcher, Used, Detour, Dispatch, Mark, Names, Site, Way }
 import ./survey
 import ./syntax { Action, BinaryOperator, Expression, Function, Handler, Kinds, Statement, Type }
 
@@ -53,7 +53,7 @@ fn lower_body(
   take avoided: Set<Text>,
 ) -> (Code, Set<Text>) {
   spec site = simulation.top(kinds, escapes, possible.can_fail(escapes, function.name))
-  claim simulation.lowers_block(function.body, result.0.statements, site, Counts.at_start())
+  claim simulation.lowers_block(function.body, result.0.statements, site, Used.at_start())
 
   var lowering = Lowering {
     kinds,
@@ -68,7 +68,7 @@ fn lower_body(
   (body, lowering.namer.clashes)
 }
 
-// `returns` is the original's type. The counts give the made-up names their numbers.
+// `returns` is the original's type. The two counts give the made-up names their numbers.
 type Lowering {
   kinds: read Kinds,
   escapes: read Escapes,
@@ -84,14 +84,12 @@ type Lowering {
       temporaries: @temporaries,
       tries: @tries,
       namer: @namer,
-    }) and (old self).counts().is_within(@counts())
+    }) and (old self).used().is_within(@used())
   }
 
-spec fn Lowering.counts(self) -> Counts { Counts { variables: @namer.names(), tries: @tries } }
+spec fn Lowering.used(self) -> Used { Used { variables: @namer.names(), tries: @tries } }
 
-spec fn Lowering.mark(self, code: Code) -> Mark {
-  Mark { code: code.statements, counts: @counts() }
-}
+spec fn Lowering.mark(self, code: Code) -> Mark { Mark { code: code.statements, used: @used() } }
 
 spec fn Lowering.site(self, scope: Scope) -> Site {
   Site {
@@ -115,7 +113,7 @@ data Try { number: Size, variable: Text }
 
 fn Lowering.next_try(edit self) -> Try {
   claim result.number == @tries and @tries == old @tries + 1
-  claim simulation.is_new(result.variable, (old self).counts(), @counts())
+  claim simulation.is_new(result.variable, (old self).used(), @used())
   claim simulation.starts_with(result.variable, 'e')
 
   @tries += 1
@@ -237,7 +235,7 @@ fn Lowering.block(edit self, statements: [Statement], scope: Scope) -> Code {
     statements,
     result.statements,
     (old self).site(scope),
-    (old self).counts(),
+    (old self).used(),
   )
 
   var code = Code {}
@@ -311,7 +309,7 @@ fn Lowering.action(edit self, action: Action, scope: Scope, edit code: Code) {
       tested = @expression(condition, scope, edit code)
       spec middle = @mark(code)
       new_then = @block(then, scope).statements
-      spec later = @counts()
+      spec later = @used()
       new_otherwise = @block(otherwise, scope).statements
       proof simulation.branch(
         condition, then, otherwise, tested, new_then, new_otherwise, site, from, middle, later,
@@ -421,7 +419,7 @@ fn Lowering.attempt(
   }
 
   this = @next_try()
-  spec counts = @counts()
+  spec used = @used()
   var new_body = @block(body, Scope { ..scope, catcher: this })
   spec lowered = new_body.statements
   if exits.can_finish() { new_body.add(:leave(this.end_label())) }
@@ -435,10 +433,10 @@ fn Lowering.attempt(
     errors: exits.errors.keys(),
     names: this.names(),
     site,
-    head: Mark { code: whole.statements, counts },
+    head: Mark { code: whole.statements, used },
   }
 
-  prove simulation.guards(dispatch, body, lowered, closed, from.counts)
+  prove simulation.guards(dispatch, body, lowered, closed, from.used)
 
   // An error is left over just if no handler takes it. Saying so keeps the proof quick.
   prove every kind: Text {
@@ -466,7 +464,7 @@ fn Lowering.handlers(
     and dispatch.names == owner.names()
     and dispatch.has_own_end()
   proved require identical(dispatch.site, @site(scope))
-  proved require dispatch.head.code == code.statements and dispatch.head.counts.is_within(@counts())
+  proved require dispatch.head.code == code.statements and dispatch.head.used.is_within(@used())
   proved require are_routes_of(routes, dispatch)
   claim simulation.dispatches(dispatch, handlers.size, code.statements)
 
@@ -478,13 +476,13 @@ fn Lowering.handlers(
 
     caught = routes.caught[index]
     prove dispatch.sends(index, caught.keys())
-    spec (before, counts) = (code.statements, @counts())
+    spec (before, used) = (code.statements, @used())
     if caught.is_empty() { continue }
 
     // A handler's own errors go to the enclosing `try`, and not to the handlers beside it.
     var handling = @handler(handler, owner, Scope { ..scope, handling: owner, caught })
     spec lowered = handling.statements
-    prove simulation.is_next_handler(dispatch, index, caught.keys(), lowered, counts)
+    prove simulation.is_next_handler(dispatch, index, caught.keys(), lowered, used)
     is_last =
       routes.uncaught.is_empty() and routes.caught[index + 1..].all(later => later.is_empty())
     if handler.kind is some(kind) and not is_last {
@@ -499,7 +497,7 @@ fn Lowering.handlers(
         caught.keys(),
         lowered,
         handling.statements,
-        counts,
+        used,
         before,
       )
       code.add_if(:inspect(owner.variable, :is_kind(kind)), handling)
@@ -516,7 +514,7 @@ fn Lowering.handlers(
         index,
         caught.keys(),
         lowered,
-        counts,
+        used,
         before,
         code.statements,
       )
@@ -536,7 +534,7 @@ spec fn are_routes_of(routes: Routes, dispatch: Dispatch) -> Bool {
 fn Lowering.handler(edit self, handler: Handler, owner: Try, scope: Scope) -> Code {
   proved require scope.handling == owner
   spec site = (old self).site(scope)
-  claim simulation.lowers_handler(handler, result.statements, site, (old self).counts())
+  claim simulation.lowers_handler(handler, result.statements, site, (old self).used())
 
   var code = Code {}
   if handler.kind is some(kind) {
@@ -596,7 +594,7 @@ fn Lowering.protect(
     site,
     from,
     middle,
-    @counts(),
+    @used(),
     code.statements,
   )
 }
@@ -612,7 +610,7 @@ fn Lowering.protected_body(
   spec site = (old self).site(scope)
   spec from = (old self).mark(old code)
   claim simulation.gathers(body, result, site, from, code.statements)
-  claim result.tells_apart(exits) and result.is_within(@counts())
+  claim result.tells_apart(exits) and result.is_within(@used())
 
   this = @next_try()
   detour = this.detour(exits, @returns, edit @namer)
@@ -750,7 +748,7 @@ fn Lowering.call(
     site,
     from,
     middle,
-    @counts(),
+    @used(),
   )
   var on_error = Code {}
   on_error.raise(:inspect(outcome, :error), scope)
@@ -880,7 +878,7 @@ type Role = value | result_of(function: Text)
 
 // Puts a value in a new variable, and returns that variable's name.
 fn Lowering.store(edit self, role: Role, take value: Expression, edit code: Code) -> Text {
-  claim simulation.is_new(result, (old self).counts(), @counts())
+  claim simulation.is_new(result, (old self).used(), @used())
   claim code.statements == old code.statements + simulation.line(:define(result, value))
   claim if role is :result_of(function) { naming.is_named(result, function, @temporaries) }
 

@@ -127,19 +127,20 @@ spec fn Site.detour(self, outcome: Outcome) -> Detour? {
   }
 }
 
-// The variables that have been made up so far, and how many `try`s have been given labels.
-pub spec data Counts { variables: SpecSet<Text>, tries: Int }
+// What the rewriting of a function has used up so far: the names of the variables that it has made
+// up, and the numbers up to `tries`, which are in labels.
+pub spec data Used { variables: SpecSet<Text>, tries: Int }
 
-pub spec fn Counts.at_start() -> Counts { Counts { variables: SpecSet<Text>(), tries: 0 } }
+pub spec fn Used.at_start() -> Used { Used { variables: SpecSet<Text>(), tries: 0 } }
 
-pub spec fn Counts.is_within(self, later: Counts) -> Bool {
+pub spec fn Used.is_within(self, later: Used) -> Bool {
   later.variables.has_all(@variables) and @tries <= later.tries
 }
 
-pub spec fn Counts.has(self, name: Text) -> Bool { @variables.has(name) }
+pub spec fn Used.has(self, name: Text) -> Bool { @variables.has(name) }
 
 // The name wasn't in use at `before`, and no later name will clash with it.
-pub spec fn is_new(name: Text, before: Counts, after: Counts) -> Bool {
+pub spec fn is_new(name: Text, before: Used, after: Used) -> Bool {
   is_made_up(name) and not before.has(name) and after.has(name)
 }
 
@@ -149,9 +150,9 @@ pub spec fn label_number(label: Text) -> Int {
 }
 
 // The detour is that of an earlier `try`.
-pub spec fn is_open(detour: Detour?, counts: Counts) -> Bool {
+pub spec fn is_open(detour: Detour?, used: Used) -> Bool {
   if detour is some(one) {
-    one.has_own_names() and 0 < label_number(one.catcher.label) <= counts.tries
+    one.has_own_names() and 0 < label_number(one.catcher.label) <= used.tries
   }
 }
 
@@ -175,10 +176,10 @@ spec fn number_after(prefix: [u8], name: [u8]) -> Int {
 }
 
 // How far the rewriting of one block has got.
-pub spec data Mark { code: [Statement], counts: Counts }
+pub spec data Mark { code: [Statement], used: Used }
 
 pub spec fn Mark.follows(self, earlier: Mark) -> Bool {
-  earlier.code.is_prefix_of(@code) and earlier.counts.is_within(@counts)
+  earlier.code.is_prefix_of(@code) and earlier.used.is_within(@used)
 }
 
 pub spec fn line(action: Action) -> [Statement] { [Statement { at: 0, action }] }
@@ -186,19 +187,19 @@ pub spec fn line(action: Action) -> [Statement] { [Statement { at: 0, action }] 
 // The states of the two versions, as a piece of code starts.
 spec data Start { setting: Setting, original: State, converted: State, handling: Error? }
 
-spec fn Start.fits(self, site: Site, counts: Counts) -> Bool {
+spec fn Start.fits(self, site: Site, used: Used) -> Bool {
   @setting.is_sound()
     and identical(@setting.escapes, site.escapes)
     and identical(@setting.original.kinds, site.kinds)
     and are_alike(@original, @converted)
     and (if site.catcher is some(catcher) { is_made_up(catcher.variable) })
-    and is_open(site.on_return, counts)
-    and is_open(site.on_jump, counts)
+    and is_open(site.on_return, used)
+    and is_open(site.on_jump, used)
     and if @handling is some(error) {
       site.caught.has(error.kind)
         and site.handling is some(handling)
         and is_made_up(handling.variable)
-        and counts.has(handling.variable)
+        and used.has(handling.variable)
         and @converted.variables.get(handling.variable) == Value.error(error)
     }
 }
@@ -228,33 +229,25 @@ spec fn agree(original: Variables, converted: Variables) -> Bool {
 }
 
 // The variables that were made up earlier are left alone, apart from a catcher's.
-spec fn keeps(before: Variables, after: Variables, counts: Counts, catcher: Catcher?) -> Bool {
+spec fn keeps(before: Variables, after: Variables, used: Used, catcher: Catcher?) -> Bool {
   every name: Text {
-    if is_made_up(name)
-        and counts.has(name)
-        and not (catcher is some(one) and one.variable == name) {
+    if is_made_up(name) and used.has(name) and not (catcher is some(one) and one.variable == name) {
       after.get(name) == before.get(name)
     }
   }
 }
 
 // New code, which started with `variables`, ended in the way that stands for the original's ending.
-spec fn ends_alike(
-  wanted: Done,
-  got: Done,
-  variables: Variables,
-  site: Site,
-  counts: Counts,
-) -> Bool {
+spec fn ends_alike(wanted: Done, got: Done, variables: Variables, site: Site, used: Used) -> Bool {
   if site.detour(wanted.outcome) is some(detour) {
-    return takes_detour(wanted, got, variables, detour, counts)
+    return takes_detour(wanted, got, variables, detour, used)
   }
 
   wanted.outcome is :failed(:invalid)
     or (got.state.world == wanted.state.world and match (wanted.outcome, site.catcher) {
       (:next | :broke | :continued, _) => got.outcome == wanted.outcome
         and agree(wanted.state.variables, got.state.variables)
-        and keeps(variables, got.state.variables, counts, none)
+        and keeps(variables, got.state.variables, used, none)
       (:returned(value), _) =>
         got.outcome == :returned(if site.returns_result { :ok(value) } else { value })
       (:failed(:threw(error)), none) => got.outcome == :returned(:err(error))
@@ -262,7 +255,7 @@ spec fn ends_alike(
           == :left(meaning.Label { name: catcher.label })
         and got.state.variables.get(catcher.variable) == Value.error(error)
         and agree(wanted.state.variables, got.state.variables)
-        and keeps(variables, got.state.variables, counts, catcher)
+        and keeps(variables, got.state.variables, used, catcher)
       (:failed(_), _) => got.outcome == wanted.outcome
       (:left(_), _) => false
     })
@@ -274,7 +267,7 @@ spec fn takes_detour(
   got: Done,
   variables: Variables,
   detour: Detour,
-  counts: Counts,
+  used: Used,
 ) -> Bool {
   flag = match wanted.outcome {
     :broke => detour.broke
@@ -287,7 +280,7 @@ spec fn takes_detour(
     and has_flag(got.state.variables, flag, true)
     and (if wanted.outcome is :returned(value) { detour.carries(value, got.state.variables) })
     and every name: Text {
-      if is_made_up(name) and counts.has(name) and flag != name and detour.value != name {
+      if is_made_up(name) and used.has(name) and flag != name and detour.value != name {
         got.state.variables.get(name) == variables.get(name)
       }
     }
@@ -337,8 +330,8 @@ spec fn lowers_at(
 
 spec fn adds_alike(wanted: Done, site: Site, from: Mark, code: [Statement], start: Start) -> Bool {
   got = run(from.code, code, start.converted, start.setting)
-  if start.fits(site, from.counts) {
-    ends_alike(wanted, got, start.converted.variables, site, from.counts)
+  if start.fits(site, from.used) {
+    ends_alike(wanted, got, start.converted.variables, site, from.used)
   }
 }
 
@@ -347,9 +340,9 @@ pub spec fn lowers_block(
   statements: [Statement],
   code: [Statement],
   site: Site,
-  counts: Counts,
+  used: Used,
 ) -> Bool {
-  lowers(statements, site, Mark { code: [], counts }, code)
+  lowers(statements, site, Mark { code: [], used }, code)
 }
 
 // The same, for one statement.
@@ -399,16 +392,16 @@ spec fn computes_at(
 ) -> Bool {
   wanted = meaning.evaluate(expression, start.original, start.setting.before())
   got = run(from.code, to.code, start.converted, start.setting)
-  if not start.fits(site, from.counts) or wanted.answer is :failed(:invalid) { return true }
+  if not start.fits(site, from.used) or wanted.answer is :failed(:invalid) { return true }
   if got.outcome is not :next {
     return wanted.answer is :failed(failure)
-      and fails_alike(wanted.world, failure, got, start, site, from.counts)
+      and fails_alike(wanted.world, failure, got, start, site, from.used)
   }
 
-  changes_nothing(start, got.state, from.counts)
+  changes_nothing(start, got.state, from.used)
     and wanted.answer is not :failed(:threw(_))
     and meaning.evaluate(remainder, got.state, start.setting.after()) == wanted
-    and is_safe(remainder, to.counts)
+    and is_safe(remainder, to.used)
 }
 
 // The same, for a list of expressions.
@@ -438,16 +431,16 @@ spec fn computes_all_at(
 ) -> Bool {
   wanted = meaning.evaluate_all(expressions, start.original, start.setting.before())
   got = run(from.code, to.code, start.converted, start.setting)
-  if not start.fits(site, from.counts) or wanted.failure is some(:invalid) { return true }
+  if not start.fits(site, from.used) or wanted.failure is some(:invalid) { return true }
   if got.outcome is not :next {
     return wanted.failure is some(failure)
-      and fails_alike(wanted.world, failure, got, start, site, from.counts)
+      and fails_alike(wanted.world, failure, got, start, site, from.used)
   }
 
-  changes_nothing(start, got.state, from.counts)
+  changes_nothing(start, got.state, from.used)
     and wanted.failure is not some(:threw(_))
     and meaning.evaluate_all(remainders, got.state, start.setting.after()) == wanted
-    and if are_settled(remainders) { are_safe(remainders, to.counts) }
+    and if are_settled(remainders) { are_safe(remainders, to.used) }
 }
 
 spec fn fails_alike(
@@ -456,20 +449,20 @@ spec fn fails_alike(
   got: Done,
   start: Start,
   site: Site,
-  counts: Counts,
+  used: Used,
 ) -> Bool {
   ends_alike(
     start.original.in_world(world).ends(:failed(failure)),
     got,
     start.converted.variables,
     site,
-    counts,
+    used,
   )
 }
 
-spec fn changes_nothing(start: Start, state: State, counts: Counts) -> Bool {
+spec fn changes_nothing(start: Start, state: State, used: Used) -> Bool {
   agree(start.original.variables, state.variables)
-    and keeps(start.converted.variables, state.variables, counts, none)
+    and keeps(start.converted.variables, state.variables, used, none)
 }
 
 // It has no effects, so it doesn't matter when it's evaluated.
@@ -482,12 +475,12 @@ pub spec fn are_settled(expressions: [Expression]) -> Bool {
 }
 
 // If it's a variable, or a part of one, then the code for later operands won't change that.
-spec fn is_safe(expression: Expression, counts: Counts) -> Bool {
-  if expression is :variable(name) | :inspect(name, _) { not is_made_up(name) or counts.has(name) }
+spec fn is_safe(expression: Expression, used: Used) -> Bool {
+  if expression is :variable(name) | :inspect(name, _) { not is_made_up(name) or used.has(name) }
 }
 
-spec fn are_safe(expressions: [Expression], counts: Counts) -> Bool {
-  every index in 0..expressions.size { is_safe(expressions[index], counts) }
+spec fn are_safe(expressions: [Expression], used: Used) -> Bool {
+  every index in 0..expressions.size { is_safe(expressions[index], used) }
 }
 
 // The code that sends an error value to where a `throw` would have gone.

@@ -4,7 +4,7 @@ part of simulation
 
 // Its label has the number of the latest `try`, and its variables were made up between these
 // points.
-pub spec fn Detour.is_new(self, before: Counts, after: Counts) -> Bool {
+pub spec fn Detour.is_new(self, before: Used, after: Used) -> Bool {
   label_number(@catcher.label) == after.tries and every name: Text {
     if @owns(name) { is_new(name, before, after) }
   }
@@ -155,24 +155,18 @@ spec fn gathers_at(
 ) -> Bool {
   wanted = meaning.block(body, start.original, start.setting.before(), start.handling)
   got = run(from.code, code, start.converted, start.setting)
-  if start.fits(site, from.counts) {
-    waits(wanted, got, start.converted.variables, detour, from.counts)
+  if start.fits(site, from.used) {
+    waits(wanted, got, start.converted.variables, detour, from.used)
   }
 }
 
-spec fn waits(
-  wanted: Done,
-  got: Done,
-  variables: Variables,
-  detour: Detour,
-  counts: Counts,
-) -> Bool {
+spec fn waits(wanted: Done, got: Done, variables: Variables, detour: Detour, used: Used) -> Bool {
   match wanted.outcome {
     :failed(:invalid) => true
     :failed(:stopped(_)) => got.outcome == wanted.outcome and got.state.world == wanted.state.world
     else => got.outcome is :next
       and are_alike(wanted.state, got.state)
-      and keeps(variables, got.state.variables, counts, none)
+      and keeps(variables, got.state.variables, used, none)
       and detour.records(wanted.outcome, got.state.variables)
   }
 }
@@ -188,11 +182,11 @@ proof fn exit_is_recorded(
   variables: Variables,
   detour: Detour,
   site: Site,
-  counts: Counts,
-  later: Counts,
+  used: Used,
+  later: Used,
 ) {
-  require detour.has_own_names(), detour.is_new(counts, later), detour.is_clear(variables)
-  require counts.is_within(later), counts.tries < later.tries
+  require detour.has_own_names(), detour.is_new(used, later), detour.is_clear(variables)
+  require used.is_within(later), used.tries < later.tries
   require ends_alike(wanted, got, variables, site.inside(detour), later)
 
   spec closed = if got.outcome is :next {
@@ -201,7 +195,7 @@ proof fn exit_is_recorded(
     got
   }
 
-  claim waits(wanted, leaving(closed, detour.catcher.label), variables, detour, counts)
+  claim waits(wanted, leaving(closed, detour.catcher.label), variables, detour, used)
 }
 
 pub proof fn protected_body(
@@ -213,10 +207,10 @@ pub proof fn protected_body(
   from: Mark,
   middle: Mark,
 ) {
-  require detour.has_own_names(), detour.is_new(from.counts, middle.counts)
-  require from.counts.is_within(middle.counts), 0 <= from.counts.tries < middle.counts.tries
+  require detour.has_own_names(), detour.is_new(from.used, middle.used)
+  require from.used.is_within(middle.used), 0 <= from.used.tries < middle.used.tries
   require declares(detour, from.code, middle.code)
-  require lowers_block(body, lowered, site.inside(detour), middle.counts)
+  require lowers_block(body, lowered, site.inside(detour), middle.used)
   require closed == with_flag(lowered, detour.finished), closed.size <= Size.max_items()
 
   spec last = Action.block(detour.catcher.label, closed)
@@ -224,17 +218,17 @@ pub proof fn protected_body(
   claim gathers(body, detour, site, from, code)
 
   prove every start: Start { gathers_at(body, detour, site, from, code, start) } by {
-    if start.fits(site, from.counts) {
+    if start.fits(site, from.used) {
       declared = run(from.code, middle.code, start.converted, start.setting).state
       inner = start.at(start.original, declared)
       prove declares_at(detour, from.code, middle.code, start)
-      prove changes_nothing(start, declared, from.counts)
-      prove inner.fits(site.inside(detour), middle.counts)
+      prove changes_nothing(start, declared, from.used)
+      prove inner.fits(site.inside(detour), middle.used)
 
       wanted = meaning.block(body, start.original, start.setting.before(), start.handling)
       got = run([], lowered, declared, start.setting)
       use_lowers(body, site.inside(detour), Mark { ..middle, code: [] }, lowered, inner)
-      exit_is_recorded(wanted, got, declared.variables, detour, site, from.counts, middle.counts)
+      exit_is_recorded(wanted, got, declared.variables, detour, site, from.used, middle.used)
       run_flag([], lowered, detour.finished, declared, start.setting)
       run_one_more(from.code, middle.code, last, start.converted, start.setting)
       unfold meaning.perform(last, declared, start.setting.after(), none)
@@ -299,20 +293,14 @@ pub spec fn Detour.tells_apart(self, exits: Exits) -> Bool {
 // A start just after a cleanup, and the exit that has waited for it.
 spec data Resumption { start: Start, outcome: Outcome }
 
-spec fn Resumption.fits(self, detour: Detour, site: Site, counts: Counts) -> Bool {
-  @start.fits(site, counts) and detour.records(@outcome, @start.converted.variables)
+spec fn Resumption.fits(self, detour: Detour, site: Site, used: Used) -> Bool {
+  @start.fits(site, used) and detour.records(@outcome, @start.converted.variables)
 }
 
 spec fn Resumption.is_taken(self, site: Site, from: Mark, code: [Statement]) -> Bool {
   got = run(from.code, code, @start.converted, @start.setting)
   got.outcome is not :next
-    and ends_alike(
-      @start.original.ends(@outcome),
-      got,
-      @start.converted.variables,
-      site,
-      from.counts,
-    )
+    and ends_alike(@start.original.ends(@outcome), got, @start.converted.variables, site, from.used)
 }
 
 spec fn Resumption.passes(self, from: Mark, code: [Statement]) -> Bool {
@@ -343,7 +331,7 @@ spec fn resumes_one_at(
   code: [Statement],
   waiting: Resumption,
 ) -> Bool {
-  if not waiting.fits(detour, site, from.counts) or is_before(waiting.outcome, Int(way)) {
+  if not waiting.fits(detour, site, from.used) or is_before(waiting.outcome, Int(way)) {
     return true
   }
 
@@ -369,19 +357,19 @@ proof fn run_exit(
   way: Way,
   detour: Detour,
   site: Site,
-  counts: Counts,
+  used: Used,
   waiting: Resumption,
 ) {
   require is_exit(exit, way, detour, site),
-    waiting.fits(detour, site, counts),
+    waiting.fits(detour, site, used),
     way_of(waiting.outcome) == way
-  claim waiting.is_taken(site, Mark { code: [], counts }, exit)
+  claim waiting.is_taken(site, Mark { code: [], used }, exit)
 
   start = waiting.start
   match way {
-    :returned => run_return([], detour.answer(), site, counts, start)
-    :broke => run_jump([], :break_loop, site, counts, start)
-    :continued => run_jump([], :continue_loop, site, counts, start)
+    :returned => run_return([], detour.answer(), site, used, start)
+    :broke => run_jump([], :break_loop, site, used, start)
+    :continued => run_jump([], :continue_loop, site, used, start)
     :failed => run_raising(
       [],
       :variable(detour.catcher.variable),
@@ -409,8 +397,8 @@ pub proof fn tested_way(way: Way, detour: Detour, exit: [Statement], site: Site,
 
   prove every waiting: Resumption { resumes_one_at(way, detour, site, from, code, waiting) } by {
     Start { converted, setting, .. } = waiting.start
-    if waiting.fits(detour, site, from.counts) and not is_before(waiting.outcome, Int(way)) {
-      if way_of(waiting.outcome) == way { run_exit(exit, way, detour, site, from.counts, waiting) }
+    if waiting.fits(detour, site, from.used) and not is_before(waiting.outcome, Int(way)) {
+      if way_of(waiting.outcome) == way { run_exit(exit, way, detour, site, from.used, waiting) }
       if detour.test(way) is some(test) {
         run_test(way, detour, waiting.outcome, converted, setting)
         run_one_more(from.code, from.code, :branch(test, exit, []), converted, setting)
@@ -446,7 +434,7 @@ spec fn resumes_at(
   code: [Statement],
   waiting: Resumption,
 ) -> Bool {
-  if not waiting.fits(detour, site, from.counts) or not is_expected(waiting.outcome, exits) {
+  if not waiting.fits(detour, site, from.used) or not is_expected(waiting.outcome, exits) {
     return true
   }
 
@@ -498,21 +486,21 @@ pub proof fn whole_cleanup(
   site: Site,
   from: Mark,
   middle: Mark,
-  later: Counts,
+  later: Used,
   code: [Statement],
 ) {
   require body.size <= Size.max_items(),
     cleanup.size <= Size.max_items(),
     lowered.size <= Size.max_items()
-  require from.counts.is_within(middle.counts), middle.counts.is_within(later)
-  require gathers(body, detour, site, from, middle.code), detour.is_within(middle.counts)
-  require lowers_block(cleanup, lowered, site, middle.counts)
+  require from.used.is_within(middle.used), middle.used.is_within(later)
+  require gathers(body, detour, site, from, middle.code), detour.is_within(middle.used)
+  require lowers_block(cleanup, lowered, site, middle.used)
   require every exit: possible.Exit {
     if possible.block_exit(body, exit, site.escapes, site.caught) { exits.has(exit) }
   }
 
   spec last = Action.block(none, lowered)
-  spec cleaned = Mark { code: middle.code + line(last), counts: later }
+  spec cleaned = Mark { code: middle.code + line(last), used: later }
 
   require if possible.block_exit(cleanup, :jump(:next), site.escapes, site.caught) {
     resumes(detour, exits, Way.all.size, site, cleaned, code)
@@ -531,19 +519,19 @@ pub proof fn whole_cleanup(
     run_one_more(from.code, middle.code, last, start.converted, start.setting)
     run_in_turn(from.code, cleaned.code, code, start.converted, start.setting)
     unfold meaning.perform(action, start.original, before, start.handling)
-    if start.fits(site, from.counts) and done.outcome is not :failed(:stopped(_) | :invalid) {
+    if start.fits(site, from.used) and done.outcome is not :failed(:stopped(_) | :invalid) {
       inner = start.at(done.state, ready)
       wanted = meaning.block(cleanup, done.state, before, start.handling)
       got = run([], lowered, ready, start.setting)
-      goes_on(start, done.state, ready, site, from.counts, middle.counts)
+      goes_on(start, done.state, ready, site, from.used, middle.used)
       use_lowers(cleanup, site, Mark { ..middle, code: [] }, lowered, inner)
       prove identical(meaning.perform(last, ready, start.setting.after(), none), got)
       if wanted.outcome is :next {
         waiting = Resumption { start: start.at(wanted.state, got.state), outcome: done.outcome }
         predicted.block(body, start.original, start.given(site))
         predicted.block(cleanup, done.state, start.given(site))
-        stays_recorded(detour, done.outcome, ready.variables, got.state.variables, middle.counts)
-        goes_on(start, wanted.state, got.state, site, from.counts, later)
+        stays_recorded(detour, done.outcome, ready.variables, got.state.variables, middle.used)
+        goes_on(start, wanted.state, got.state, site, from.used, later)
         prove is_expected(done.outcome, exits)
         prove resumes_at(detour, exits, Way.all.size, site, cleaned, code, waiting)
       }
@@ -552,10 +540,10 @@ pub proof fn whole_cleanup(
 }
 
 // Its variables have been made up by now.
-pub spec fn Detour.is_within(self, counts: Counts) -> Bool {
+pub spec fn Detour.is_within(self, used: Used) -> Bool {
   opaque
   every name: Text {
-    if @owns(name) { is_made_up(name) and counts.has(name) }
+    if @owns(name) { is_made_up(name) and used.has(name) }
   }
 }
 
@@ -565,10 +553,8 @@ proof fn stays_recorded(
   outcome: Outcome,
   before: Variables,
   after: Variables,
-  counts: Counts,
+  used: Used,
 ) {
-  require detour.is_within(counts),
-    detour.records(outcome, before),
-    keeps(before, after, counts, none)
+  require detour.is_within(used), detour.records(outcome, before), keeps(before, after, used, none)
   claim detour.records(outcome, after)
 }

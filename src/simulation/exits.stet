@@ -81,14 +81,14 @@ proof fn run_detour(
   run_flag(code, code, flag, state, setting)
 }
 
-proof fn run_jump(code: [Statement], action: Action, site: Site, counts: Counts, start: Start) {
-  require action is :break_loop | :continue_loop, start.fits(site, counts)
+proof fn run_jump(code: [Statement], action: Action, site: Site, used: Used, start: Start) {
+  require action is :break_loop | :continue_loop, start.fits(site, used)
   claim ends_alike(
     start.original.ends(if action is :break_loop { :broke } else { :continued }),
     run(code, with_jump(code, action, site.on_jump), start.converted, start.setting),
     start.converted.variables,
     site,
-    counts,
+    used,
   )
 
   if site.on_jump is some(detour) {
@@ -104,18 +104,12 @@ pub proof fn jump(action: Action, site: Site, from: Mark) {
   claim lowers_action(action, site, from, code)
 
   prove every start: Start { lowers_action_at(action, site, from, code, start) } by {
-    run_jump(from.code, action, site, from.counts, start)
+    run_jump(from.code, action, site, from.used, start)
   }
 }
 
-proof fn run_return(
-  code: [Statement],
-  value: Expression?,
-  site: Site,
-  counts: Counts,
-  start: Start,
-) {
-  require can_carry(site.on_return, value), start.fits(site, counts)
+proof fn run_return(code: [Statement], value: Expression?, site: Site, used: Used, start: Start) {
+  require can_carry(site.on_return, value), start.fits(site, used)
 
   spec found = if value is some(answer) {
     meaning.evaluate(answer, start.converted, start.setting.after())
@@ -131,7 +125,7 @@ proof fn run_return(
       got,
       start.converted.variables,
       site,
-      counts,
+      used,
     )
   }
 
@@ -158,7 +152,7 @@ pub proof fn bare_return(site: Site, from: Mark) {
   claim lowers_action(action, site, from, code)
 
   prove every start: Start { lowers_action_at(action, site, from, code, start) } by {
-    run_return(from.code, none, site, from.counts, start)
+    run_return(from.code, none, site, from.used, start)
   }
 }
 
@@ -182,8 +176,8 @@ pub proof fn returned_value(
     run_in_turn(from.code, middle.code, code, start.converted, start.setting)
     if ready.outcome is :next and wanted.answer is not :failed(:invalid) {
       original = start.original.in_world(ready.state.world)
-      goes_on(start, original, ready.state, site, from.counts, middle.counts)
-      run_return(middle.code, remainder, site, middle.counts, start.at(original, ready.state))
+      goes_on(start, original, ready.state, site, from.used, middle.used)
+      run_return(middle.code, remainder, site, middle.used, start.at(original, ready.state))
     }
   }
 }

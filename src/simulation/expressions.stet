@@ -84,10 +84,8 @@ pub proof fn stored(
   middle: Mark,
   to: Mark,
 ) {
-  require computes(expression, remainder, site, from, middle),
-    is_new(name, middle.counts, to.counts)
-  require to.code == middle.code + line(:define(name, remainder)),
-    middle.counts.is_within(to.counts)
+  require computes(expression, remainder, site, from, middle), is_new(name, middle.used, to.used)
+  require to.code == middle.code + line(:define(name, remainder)), middle.used.is_within(to.used)
   claim computes(expression, :variable(name), site, from, to)
 
   prove every start: Start {
@@ -100,16 +98,16 @@ proof fn stays_settled(
   operand: Expression,
   before: State,
   after: State,
-  counts: Counts,
+  used: Used,
   setting: Setting,
 ) {
   require is_settled(operand)
 
   spec found = meaning.evaluate(operand, before, setting.after())
   claim found.world == before.world and found.answer is :value(_) | :failed(:invalid)
-  claim if is_safe(operand, counts)
+  claim if is_safe(operand, used)
       and agree(before.variables, after.variables)
-      and keeps(before.variables, after.variables, counts, none) {
+      and keeps(before.variables, after.variables, used, none) {
     meaning.evaluate(operand, after, setting.after()) == after.world.gives(found.answer)
   }
 }
@@ -118,7 +116,7 @@ proof fn stay_settled(
   operands: [Expression],
   before: State,
   after: State,
-  counts: Counts,
+  used: Used,
   setting: Setting,
 ) {
   require are_settled(operands)
@@ -126,15 +124,15 @@ proof fn stay_settled(
 
   spec found = meaning.evaluate_all(operands, before, setting.after())
   claim found.world == before.world and found.failure is none | some(:invalid)
-  claim if are_safe(operands, counts)
+  claim if are_safe(operands, used)
       and agree(before.variables, after.variables)
-      and keeps(before.variables, after.variables, counts, none) {
+      and keeps(before.variables, after.variables, used, none) {
     meaning.evaluate_all(operands, after, setting.after()) == Listed { ..found, world: after.world }
   }
 
   unfold meaning.evaluate_all(operands, before, setting.after())
   if operands.last() is some(last) {
-    stay_settled(operands[..operands.size - 1], before, after, counts, setting)
+    stay_settled(operands[..operands.size - 1], before, after, used, setting)
   }
 }
 
@@ -169,7 +167,7 @@ pub proof fn both_operands(
       start.at(start.original.in_world(halfway.world), halfway),
     )
     run_in_turn(from.code, middle.code, to.code, start.converted, start.setting)
-    stays_settled(first, halfway, end, middle.counts, start.setting)
+    stays_settled(first, halfway, end, middle.used, start.setting)
     unfold meaning.evaluate(whole, start.original, start.setting.before())
   }
 }
@@ -191,7 +189,7 @@ pub proof fn short_circuit(
   middle: Mark,
   inner: Mark,
 ) {
-  require operator is :both | :either, is_new(answer, from.counts, middle.counts)
+  require operator is :both | :either, is_new(answer, from.used, middle.used)
   require computes(left, :variable(answer), site, from, middle), inner.code.size < Size.max_items()
   require computes(right, second, site, Mark { ..middle, code: [] }, inner)
 
@@ -270,7 +268,7 @@ pub proof fn next_operand(
     )
     run_in_turn(from.code, middle.code, to.code, start.converted, start.setting)
     if are_settled(remainders) {
-      stay_settled(remainders, halfway, end, middle.counts, start.setting)
+      stay_settled(remainders, halfway, end, middle.used, start.setting)
     }
 
     unfold meaning.evaluate_all(whole, start.original, start.setting.before())
@@ -311,17 +309,17 @@ pub proof fn tested_call(
   site: Site,
   from: Mark,
   middle: Mark,
-  counts: Counts,
+  used: Used,
 ) {
   require computes_all(arguments, remainders, site, from, middle),
     possible.can_fail(site.escapes, name)
-  require is_new(outcome, middle.counts, counts), middle.counts.is_within(counts)
+  require is_new(outcome, middle.used, used), middle.used.is_within(used)
 
   spec whole = Expression.call(name, arguments)
   spec store = Action.define(outcome, :call(name, remainders))
   spec on_error = raising(:inspect(outcome, :error), site.catcher)
   spec test = Action.branch(:inspect(outcome, :is_err), on_error, [])
-  spec to = Mark { code: middle.code + line(store) + line(test), counts }
+  spec to = Mark { code: middle.code + line(store) + line(test), used }
   claim computes(whole, :inspect(outcome, :value), site, from, to)
 
   prove every start: Start {

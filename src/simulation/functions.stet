@@ -22,7 +22,7 @@ pub spec fn replaces_body(body: [Statement], code: [Statement], site: Site) -> B
 }
 
 spec fn replaces_body_at(body: [Statement], code: [Statement], site: Site, start: Start) -> Bool {
-  if start.fits(site, Counts.at_start()) and start.handling is none {
+  if start.fits(site, Used.at_start()) and start.handling is none {
     answers_alike(
       meaning.block(body, start.original, start.setting.before(), none).as_call(),
       meaning.block(code, start.converted, start.setting.after(), none).as_call(),
@@ -35,7 +35,7 @@ spec fn replaces_body_at(body: [Statement], code: [Statement], site: Site, start
 pub proof fn whole_body(body: [Statement], lowered: [Statement], code: [Statement], site: Site) {
   require site.catcher is none,
     site.on_return is none,
-    lowers_block(body, lowered, site, Counts.at_start())
+    lowers_block(body, lowered, site, Used.at_start())
 
   spec ending = Action.return_value(:ok(none))
 
@@ -50,7 +50,7 @@ pub proof fn whole_body(body: [Statement], lowered: [Statement], code: [Statemen
   claim replaces_body(body, code, site)
 
   prove every start: Start { replaces_body_at(body, code, site, start) } by {
-    use_lowers(body, site, Mark { code: [], counts: Counts.at_start() }, lowered, start)
+    use_lowers(body, site, Mark { code: [], used: Used.at_start() }, lowered, start)
     predicted.block(body, start.original, start.given(site))
     run_one_more([], lowered, ending, start.converted, start.setting)
   }

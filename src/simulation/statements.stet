@@ -18,17 +18,17 @@ proof fn goes_on(
   original: State,
   converted: State,
   site: Site,
-  counts: Counts,
-  later: Counts,
+  used: Used,
+  later: Used,
 ) {
-  require start.fits(site, counts), counts.is_within(later)
+  require start.fits(site, used), used.is_within(later)
   require original.world == converted.world, agree(original.variables, converted.variables)
-  require keeps(start.converted.variables, converted.variables, counts, none)
+  require keeps(start.converted.variables, converted.variables, used, none)
   claim start.at(original, converted).fits(site, later)
   claim every wanted: Done {
     every got: Done {
       if ends_alike(wanted, got, converted.variables, site, later) {
-        ends_alike(wanted, got, start.converted.variables, site, counts)
+        ends_alike(wanted, got, start.converted.variables, site, used)
       }
     }
   }
@@ -44,7 +44,7 @@ pub proof fn next_statement(
   middle: Mark,
   code: [Statement],
 ) {
-  require 0 <= index < statements.size, from.counts.is_within(middle.counts)
+  require 0 <= index < statements.size, from.used.is_within(middle.used)
   require lowers(statements[..index], site, from, middle.code)
   require lowers_action(statements[index].action, site, middle, code)
   claim lowers(statements[..index + 1], site, from, code)
@@ -55,7 +55,7 @@ pub proof fn next_statement(
     got = run(from.code, middle.code, start.converted, start.setting)
     run_in_turn(from.code, middle.code, code, start.converted, start.setting)
     if wanted.outcome is :next {
-      goes_on(start, wanted.state, got.state, site, from.counts, middle.counts)
+      goes_on(start, wanted.state, got.state, site, from.used, middle.used)
     }
   }
 }
@@ -205,10 +205,10 @@ pub proof fn branch(
   site: Site,
   from: Mark,
   middle: Mark,
-  later: Counts,
+  later: Used,
 ) {
-  require computes(condition, tested, site, from, middle), middle.counts.is_within(later)
-  require lowers_block(then, new_then, site, middle.counts),
+  require computes(condition, tested, site, from, middle), middle.used.is_within(later)
+  require lowers_block(then, new_then, site, middle.used),
     lowers_block(otherwise, new_otherwise, site, later)
 
   spec action = Action.branch(condition, then, otherwise)
@@ -227,8 +227,8 @@ pub proof fn branch(
         then,
         new_then,
         site,
-        from.counts,
-        middle.counts,
+        from.used,
+        middle.used,
         start,
         start.original.in_world(world),
         ready.state.in_world(world),
@@ -237,7 +237,7 @@ pub proof fn branch(
         otherwise,
         new_otherwise,
         site,
-        from.counts,
+        from.used,
         later,
         start,
         start.original.in_world(world),
@@ -252,50 +252,42 @@ proof fn inner_block(
   statements: [Statement],
   code: [Statement],
   site: Site,
-  counts: Counts,
-  later: Counts,
+  used: Used,
+  later: Used,
   start: Start,
   original: State,
   converted: State,
 ) {
-  require lowers_block(statements, code, site, later),
-    start.fits(site, counts),
-    counts.is_within(later)
+  require lowers_block(statements, code, site, later), start.fits(site, used), used.is_within(later)
   require are_alike(original, converted),
-    keeps(start.converted.variables, converted.variables, counts, none)
+    keeps(start.converted.variables, converted.variables, used, none)
   claim ends_alike(
     meaning.block(statements, original, start.setting.before(), start.handling),
     meaning.block(code, converted, start.setting.after(), none),
     start.converted.variables,
     site,
-    counts,
+    used,
   )
 
-  goes_on(start, original, converted, site, counts, later)
+  goes_on(start, original, converted, site, used, later)
 }
 
 // The new code is the single statement `last`, and each start shows that it does the same.
 proof fn one_for_one(action: Action, last: Action, site: Site, from: Mark) {
-  require every start: Start { performs_alike(action, last, site, from.counts, start) }
+  require every start: Start { performs_alike(action, last, site, from.used, start) }
 
   spec code = from.code + line(last)
   claim lowers_action(action, site, from, code)
 }
 
-spec fn performs_alike(
-  action: Action,
-  last: Action,
-  site: Site,
-  counts: Counts,
-  start: Start,
-) -> Bool {
-  if start.fits(site, counts) {
+spec fn performs_alike(action: Action, last: Action, site: Site, used: Used, start: Start) -> Bool {
+  if start.fits(site, used) {
     ends_alike(
       meaning.perform(action, start.original, start.setting.before(), start.handling),
       meaning.perform(last, start.converted, start.setting.after(), none),
       start.converted.variables,
       site,
-      counts,
+      used,
     )
   }
 }
@@ -327,14 +319,14 @@ pub proof fn plain_loop(
   from: Mark,
 ) {
   require site.on_jump is none
-  require plain.expression(condition, site.escapes), lowers_block(body, code, site, from.counts)
+  require plain.expression(condition, site.escapes), lowers_block(body, code, site, from.used)
 
   spec action = Action.repeat(condition, body)
   spec last = Action.repeat(condition, code)
   claim lowers_action(action, site, from, from.code + line(last))
 
-  prove every start: Start { performs_alike(action, last, site, from.counts, start) } by {
-    plain_turns(condition, body, code, site, from.counts, start)
+  prove every start: Start { performs_alike(action, last, site, from.used, start) } by {
+    plain_turns(condition, body, code, site, from.used, start)
   }
 }
 
@@ -343,13 +335,13 @@ proof fn plain_turns(
   body: [Statement],
   code: [Statement],
   site: Site,
-  counts: Counts,
+  used: Used,
   start: Start,
 ) {
   require site.on_jump is none
   require plain.expression(condition, site.escapes),
-    lowers_block(body, code, site, counts),
-    start.fits(site, counts)
+    lowers_block(body, code, site, used),
+    start.fits(site, used)
   decreases start.original.world.steps_left
 
   spec before = start.setting.before()
@@ -359,7 +351,7 @@ proof fn plain_turns(
     meaning.repeat(condition, code, start.converted, after, none),
     start.converted.variables,
     site,
-    counts,
+    used,
   )
 
   if start.original.world.steps_left > 0 {
@@ -375,8 +367,8 @@ proof fn plain_turns(
       body,
       code,
       site,
-      counts,
-      counts,
+      used,
+      used,
       start,
       start.original.in_world(world),
       start.converted.in_world(world),
@@ -384,7 +376,7 @@ proof fn plain_turns(
     wanted = meaning.block(body, start.original.in_world(world), before, start.handling)
     got = meaning.block(code, start.converted.in_world(world), after, none)
     if wanted.outcome is :next | :continued {
-      plain_turns(condition, body, code, site, counts, start.at(wanted.state, got.state))
+      plain_turns(condition, body, code, site, used, start.at(wanted.state, got.state))
     }
   }
 }
@@ -401,9 +393,9 @@ pub spec fn tests_first(
   middle: Mark,
   code: [Statement],
   site: Site,
-  counts: Counts,
+  used: Used,
 ) -> Bool {
-  computes(condition, tested, site, Mark { code: [], counts }, middle)
+  computes(condition, tested, site, Mark { code: [], used }, middle)
     and lowers(body, site, Mark { ..middle, code: middle.code + line(break_unless(tested)) }, code)
 }
 
@@ -417,14 +409,14 @@ pub proof fn tested_loop(
   from: Mark,
 ) {
   require site.on_jump is none
-  require tests_first(condition, body, tested, middle, code, site, from.counts)
+  require tests_first(condition, body, tested, middle, code, site, from.used)
 
   spec action = Action.repeat(condition, body)
   spec last = Action.repeat(:bool(true), code)
   claim lowers_action(action, site, from, from.code + line(last))
 
-  prove every start: Start { performs_alike(action, last, site, from.counts, start) } by {
-    tested_turns(condition, body, tested, middle, code, site, from.counts, start)
+  prove every start: Start { performs_alike(action, last, site, from.used, start) } by {
+    tested_turns(condition, body, tested, middle, code, site, from.used, start)
   }
 
   one_for_one(action, last, site, from)
@@ -449,30 +441,30 @@ proof fn tested_turn(
   middle: Mark,
   code: [Statement],
   site: Site,
-  counts: Counts,
+  used: Used,
   start: Start,
 ) {
   require site.on_jump is none
-  require tests_first(condition, body, tested, middle, code, site, counts), start.fits(site, counts)
+  require tests_first(condition, body, tested, middle, code, site, used), start.fits(site, used)
   claim ends_alike(
     turn_of(condition, body, start),
     run([], code, start.converted, start.setting),
     start.converted.variables,
     site,
-    counts,
+    used,
   )
 
   heading = middle.code + line(break_unless(tested))
   found = meaning.evaluate(condition, start.original, start.setting.before())
   ready = run([], middle.code, start.converted, start.setting)
   (original, converted) = (start.original.in_world(found.world), ready.state.in_world(found.world))
-  use_computes(condition, tested, site, Mark { code: [], counts }, middle, start)
+  use_computes(condition, tested, site, Mark { code: [], used }, middle, start)
   run_one_more([], middle.code, break_unless(tested), start.converted, start.setting)
   run_in_turn([], heading, code, start.converted, start.setting)
   run_if(:unary(:invert, tested), line(:break_loop), ready.state, start.setting)
   run_one_more([], [], :break_loop, converted, start.setting)
   if ready.outcome is :next and found.answer is :value(:bool(true)) {
-    goes_on(start, original, converted, site, counts, middle.counts)
+    goes_on(start, original, converted, site, used, middle.used)
   }
 }
 
@@ -483,11 +475,11 @@ proof fn tested_turns(
   middle: Mark,
   code: [Statement],
   site: Site,
-  counts: Counts,
+  used: Used,
   start: Start,
 ) {
   require site.on_jump is none
-  require tests_first(condition, body, tested, middle, code, site, counts), start.fits(site, counts)
+  require tests_first(condition, body, tested, middle, code, site, used), start.fits(site, used)
   decreases start.original.world.steps_left
 
   spec before = start.setting.before()
@@ -497,7 +489,7 @@ proof fn tested_turns(
     meaning.repeat(:bool(true), code, start.converted, after, none),
     start.converted.variables,
     site,
-    counts,
+    used,
   )
 
   unfold meaning.repeat(condition, body, start.original, before, start.handling)
@@ -505,7 +497,7 @@ proof fn tested_turns(
   if start.original.world.steps_left > 0 {
     world = start.original.world.stepped()
     stepped = start.at(start.original.in_world(world), start.converted.in_world(world))
-    tested_turn(condition, body, tested, middle, code, site, counts, stepped)
+    tested_turn(condition, body, tested, middle, code, site, used, stepped)
     wanted = turn_of(condition, body, stepped)
     got = run([], code, stepped.converted, start.setting)
     if wanted.outcome is :next | :continued {
@@ -516,7 +508,7 @@ proof fn tested_turns(
         middle,
         code,
         site,
-        counts,
+        used,
         start.at(wanted.state, got.state),
       )
     }

@@ -9,7 +9,7 @@ pub proof fn unused_handlers(
   site: Site,
   from: Mark,
 ) {
-  require lowers_block(body, code, site, from.counts)
+  require lowers_block(body, code, site, from.used)
   require every kind: Text {
     if possible.block_exit(body, :error(kind), site.escapes, site.caught) {
       not possible.is_caught(handlers, :error(kind))
@@ -20,35 +20,30 @@ pub proof fn unused_handlers(
   spec last = Action.block(none, code)
   claim lowers_action(action, site, from, from.code + line(last))
 
-  prove every start: Start { performs_alike(action, last, site, from.counts, start) } by {
+  prove every start: Start { performs_alike(action, last, site, from.used, start) } by {
     predicted.block(body, start.original, start.given(site))
     unfold meaning.perform(action, start.original, start.setting.before(), start.handling)
   }
 }
 
 // Starting with an error of one of the site's kinds, `code` does what the handler does.
-pub spec fn lowers_handler(
-  handler: Handler,
-  code: [Statement],
-  site: Site,
-  counts: Counts,
-) -> Bool {
+pub spec fn lowers_handler(handler: Handler, code: [Statement], site: Site, used: Used) -> Bool {
   opaque
-  every start: Start { lowers_handler_at(handler, code, site, counts, start) }
+  every start: Start { lowers_handler_at(handler, code, site, used, start) }
 }
 
 spec fn lowers_handler_at(
   handler: Handler,
   code: [Statement],
   site: Site,
-  counts: Counts,
+  used: Used,
   start: Start,
 ) -> Bool {
   if start.handling is some(error) and possible.catches(handler, error.kind) {
     adds_alike(
       meaning.handle(handler, error, start.original, start.setting.before()),
       site,
-      Mark { code: [], counts },
+      Mark { code: [], used },
       code,
       start,
     )
@@ -72,11 +67,11 @@ proof fn run_bindings(
   error: Error,
   code: [Statement],
   site: Site,
-  counts: Counts,
+  used: Used,
   start: Start,
 ) {
   require binds(handler, variable, site.kinds, code),
-    start.fits(site, counts),
+    start.fits(site, used),
     start.handling == error
   require site.handling is some(handling) and handling.variable == variable
   require possible.catches(handler, error.kind),
@@ -89,11 +84,11 @@ proof fn run_bindings(
     meaning.bound(handler.bindings[..code.size], error.fields, start.original.variables),
     got.state.variables,
   )
-  claim keeps(start.converted.variables, got.state.variables, counts, none)
+  claim keeps(start.converted.variables, got.state.variables, used, none)
 
   if code.last() is some(last) and last.action is :define(_, value) {
     earlier = code[..code.size - 1]
-    run_bindings(handler, variable, error, earlier, site, counts, start)
+    run_bindings(handler, variable, error, earlier, site, used, start)
   }
 }
 
@@ -108,9 +103,9 @@ pub proof fn bound_handler(
     handler.kind is none or middle.code.size == handler.bindings.size
   require site.handling is some(handling) and handling.variable == variable
   require lowers(handler.body, site, middle, code)
-  claim lowers_handler(handler, code, site, middle.counts)
+  claim lowers_handler(handler, code, site, middle.used)
 
-  prove every start: Start { lowers_handler_at(handler, code, site, middle.counts, start) } by {
+  prove every start: Start { lowers_handler_at(handler, code, site, middle.used, start) } by {
     if start.handling is some(error) {
       if meaning.can_bind(handler, error, start.setting.before()) {
         original = State {
@@ -119,9 +114,9 @@ pub proof fn bound_handler(
         }
 
         converted = run([], middle.code, start.converted, start.setting).state
-        run_bindings(handler, variable, error, middle.code, site, middle.counts, start)
+        run_bindings(handler, variable, error, middle.code, site, middle.used, start)
         run_in_turn([], middle.code, code, start.converted, start.setting)
-        goes_on(start, original, converted, site, middle.counts, middle.counts)
+        goes_on(start, original, converted, site, middle.used, middle.used)
 
         // Once the names are bound, the handler's body runs like any other block.
         use_lowers(handler.body, site, middle, code, start.at(original, converted))
@@ -170,7 +165,7 @@ pub spec fn dispatches(dispatch: Dispatch, count: Int, code: [Statement]) -> Boo
 
 spec fn dispatches_at(dispatch: Dispatch, count: Int, code: [Statement], start: Start) -> Bool {
   error = start.handling else return true
-  if not start.fits(dispatch.handler_site(dispatch.errors), dispatch.head.counts) { return true }
+  if not start.fits(dispatch.handler_site(dispatch.errors), dispatch.head.used) { return true }
 
   got = run(dispatch.head.code, code, start.converted, start.setting)
   if meaning.handler_for(dispatch.handlers, error.kind) is some(index) and index < count {
@@ -181,7 +176,7 @@ spec fn dispatches_at(dispatch: Dispatch, count: Int, code: [Statement], start: 
         leaving(got, dispatch.names.end),
         start.converted.variables,
         dispatch.site,
-        dispatch.head.counts,
+        dispatch.head.used,
       ) and (got.outcome is not :next or dispatch.is_closed(count)))
   } else {
     identical(got, start.converted.ends(:next))
@@ -206,14 +201,14 @@ pub spec fn is_next_handler(
   index: Int,
   caught: [Text],
   handling: [Statement],
-  counts: Counts,
+  used: Used,
 ) -> Bool {
   0 <= index < dispatch.handlers.size
     and (any kind: Text { caught.has(kind) })
     and dispatch.sends(index, caught)
     and dispatch.has_own_end()
-    and dispatch.head.counts.is_within(counts)
-    and lowers_handler(dispatch.handlers[index], handling, dispatch.handler_site(caught), counts)
+    and dispatch.head.used.is_within(used)
+    and lowers_handler(dispatch.handlers[index], handling, dispatch.handler_site(caught), used)
 }
 
 proof fn run_handler(
@@ -221,13 +216,13 @@ proof fn run_handler(
   index: Int,
   caught: [Text],
   handling: [Statement],
-  counts: Counts,
+  used: Used,
   error: Error,
   start: Start,
 ) {
-  require is_next_handler(dispatch, index, caught, handling, counts)
+  require is_next_handler(dispatch, index, caught, handling, used)
   require start.handling == error,
-    start.fits(dispatch.handler_site(dispatch.errors), dispatch.head.counts)
+    start.fits(dispatch.handler_site(dispatch.errors), dispatch.head.used)
 
   spec wanted =
     meaning.handle(dispatch.handlers[index], error, start.original, start.setting.before())
@@ -238,7 +233,7 @@ proof fn run_handler(
       run([], handling, start.converted, start.setting),
       start.converted.variables,
       dispatch.site,
-      dispatch.head.counts,
+      dispatch.head.used,
     )
       and (wanted.outcome is not :next
         or possible.block_exit(
@@ -251,7 +246,7 @@ proof fn run_handler(
 
   if meaning.handler_for(dispatch.handlers, error.kind) == index {
     site = dispatch.handler_site(caught)
-    prove lowers_handler_at(dispatch.handlers[index], handling, site, counts, start)
+    prove lowers_handler_at(dispatch.handlers[index], handling, site, used, start)
     predicted.handler(dispatch.handlers[index], error, start.original, start.given(site))
   }
 }
@@ -295,11 +290,11 @@ pub proof fn tested_handler(
   caught: [Text],
   handling: [Statement],
   closed: [Statement],
-  counts: Counts,
+  used: Used,
   code: [Statement],
 ) {
   require dispatches(dispatch, index, code),
-    is_next_handler(dispatch, index, caught, handling, counts)
+    is_next_handler(dispatch, index, caught, handling, used)
   require dispatch.handlers[index].kind == kind
 
   spec can_finish =
@@ -313,7 +308,7 @@ pub proof fn tested_handler(
 
   prove every start: Start { dispatches_at(dispatch, index + 1, longer, start) } by {
     if start.handling is some(error) {
-      run_handler(dispatch, index, caught, handling, counts, error, start)
+      run_handler(dispatch, index, caught, handling, used, error, start)
       run_one_more(
         dispatch.head.code,
         code,
@@ -333,12 +328,12 @@ pub proof fn last_handler(
   index: Int,
   caught: [Text],
   handling: [Statement],
-  counts: Counts,
+  used: Used,
   code: [Statement],
   commented: [Statement],
 ) {
   require dispatches(dispatch, index, code),
-    is_next_handler(dispatch, index, caught, handling, counts)
+    is_next_handler(dispatch, index, caught, handling, used)
   require dispatch.is_closed(index + 1)
   require commented.last() is some(comment)
     and comment.action is :comment(_)
@@ -350,7 +345,7 @@ pub proof fn last_handler(
   prove every start: Start { dispatches_at(dispatch, index + 1, longer, start) } by {
     if start.handling is some(error) {
       action = commented[commented.size - 1].action
-      run_handler(dispatch, index, caught, handling, counts, error, start)
+      run_handler(dispatch, index, caught, handling, used, error, start)
       run_one_more(dispatch.head.code, code, action, start.converted, start.setting)
       run_in_turn(dispatch.head.code, commented, longer, start.converted, start.setting)
     }
@@ -363,17 +358,17 @@ pub spec fn guards(
   body: [Statement],
   lowered: [Statement],
   closed: [Statement],
-  counts: Counts,
+  used: Used,
 ) -> Bool {
   require closed.size <= Size.max_items()
 
   Dispatch { site, names, head, .. } = dispatch
-  is_new(names.catcher.variable, counts, head.counts)
-    and counts.is_within(head.counts)
+  is_new(names.catcher.variable, used, head.used)
+    and used.is_within(head.used)
     and names.catcher.label != names.end
-    and label_number(names.catcher.label) > counts.tries
+    and label_number(names.catcher.label) > used.tries
     and label_number(names.end) == 0
-    and lowers_block(body, lowered, Site { ..site, catcher: names.catcher }, head.counts)
+    and lowers_block(body, lowered, Site { ..site, catcher: names.catcher }, head.used)
     and then_leaves(
       lowered,
       closed,
@@ -395,21 +390,21 @@ proof fn run_head(
   body: [Statement],
   lowered: [Statement],
   closed: [Statement],
-  counts: Counts,
+  used: Used,
   start: Start,
 ) {
   require closed.size <= Size.max_items()
-  require guards(dispatch, body, lowered, closed, counts), start.fits(dispatch.site, counts)
+  require guards(dispatch, body, lowered, closed, used), start.fits(dispatch.site, used)
 
   spec wanted = meaning.block(body, start.original, start.setting.before(), start.handling)
   spec got = run([], dispatch.head.code, start.converted, start.setting)
   claim match wanted.outcome {
     :failed(:invalid) => true
     :failed(:threw(error)) => got.outcome is :next
-      and keeps(start.converted.variables, got.state.variables, counts, none)
+      and keeps(start.converted.variables, got.state.variables, used, none)
       and Start { ..start.at(wanted.state, got.state), handling: error }.fits(
         dispatch.handler_site(dispatch.errors),
-        dispatch.head.counts,
+        dispatch.head.used,
       )
     else => got.outcome is not :next
       and ends_alike(
@@ -417,7 +412,7 @@ proof fn run_head(
         leaving(got, dispatch.names.end),
         start.converted.variables,
         dispatch.site,
-        counts,
+        used,
       )
   }
 
@@ -428,7 +423,7 @@ proof fn run_head(
   run_one_more([], [], :declare_error(catcher.variable), start.converted, start.setting)
   prove identical(got, leaving(run([], closed, declared, start.setting), catcher.label))
 
-  prove start.at(start.original, declared).fits(inside, dispatch.head.counts)
+  prove start.at(start.original, declared).fits(inside, dispatch.head.used)
   use_lowers(
     body,
     inside,
@@ -461,7 +456,7 @@ proof fn run_handlers(
     passes_on(dispatch, handled, code),
     dispatch.has_own_end()
   require start.handling == error,
-    start.fits(dispatch.handler_site(dispatch.errors), dispatch.head.counts)
+    start.fits(dispatch.handler_site(dispatch.errors), dispatch.head.used)
 
   spec wanted = if meaning.handler_for(dispatch.handlers, error.kind) is some(index) {
     meaning.handle(dispatch.handlers[index], error, start.original, start.setting.before())
@@ -475,7 +470,7 @@ proof fn run_handlers(
     leaving(got, dispatch.names.end),
     start.converted.variables,
     dispatch.site,
-    dispatch.head.counts,
+    dispatch.head.used,
   )
 
   run_in_turn(dispatch.head.code, handled, code, start.converted, start.setting)
@@ -498,7 +493,7 @@ pub proof fn whole_try(
   from: Mark,
 ) {
   require closed.size <= Size.max_items()
-  require guards(dispatch, body, lowered, closed, from.counts), dispatch.has_own_end()
+  require guards(dispatch, body, lowered, closed, from.used), dispatch.has_own_end()
   require dispatches(dispatch, dispatch.handlers.size, handled), passes_on(dispatch, handled, code)
   require dispatch.handlers.size <= Size.max_items()
 
@@ -507,11 +502,11 @@ pub proof fn whole_try(
   claim lowers_action(action, dispatch.site, from, from.code + line(last))
 
   prove every start: Start {
-    performs_alike(action, last, dispatch.site, from.counts, start)
+    performs_alike(action, last, dispatch.site, from.used, start)
   } by {
     wanted = meaning.block(body, start.original, start.setting.before(), start.handling)
     got = run([], dispatch.head.code, start.converted, start.setting)
-    run_head(dispatch, body, lowered, closed, from.counts, start)
+    run_head(dispatch, body, lowered, closed, from.used, start)
     run_in_turn([], dispatch.head.code, code, start.converted, start.setting)
     if wanted.outcome is :failed(:threw(error)) {
       run_handlers(dispatch, handled, code, error, Start {
