@@ -1,13 +1,14 @@
 // Rewrites a function so that it has no exceptions. A call that can fail gets a statement of its
 // own, and then a test. An error leaves by `return Err(…)`, or inside a `try`, by being stored and
 // breaking out to the handlers. An exit that a cleanup comes before is stored in the same way.
+import ./detours { Catcher, Detour, Way }
 import ./flow { Escapes, Exits, Routes }
 import ./meaning
 import ./naming { Namer }
 import ./plain
 import ./possible
 import ./rope { Rope }
-import ./simulation { Catcher, Used, Detour, Dispatch, Mark, Names, Site, Way }
+import ./simulation { Dispatch, Mark, Names, Site, Used }
 import ./survey
 import ./syntax { Action, BinaryOperator, Expression, Function, Handler, Kinds, Statement, Type }
 
@@ -114,7 +115,7 @@ data Try { number: Size, variable: Text }
 fn Lowering.next_try(edit self) -> Try {
   claim result.number == @tries and @tries == old @tries + 1
   claim simulation.is_new(result.variable, (old self).used(), @used())
-  claim simulation.starts_with(result.variable, 'e')
+  claim detours.starts_with(result.variable, 'e')
 
   @tries += 1
   Try { number: @tries, variable: @namer.variable("error", @tries) }
@@ -130,7 +131,7 @@ spec fn Try.names(self) -> Names {
 // Names the variables for a cleanup that these exits pass through. The last exit that's possible
 // needs no flag, since nothing else is left by then.
 fn Try.detour(self, exits: Exits, returns: Type, edit namer: Namer) -> Detour {
-  proved require simulation.starts_with(@variable, 'e')
+  proved require detours.starts_with(@variable, 'e')
   claim result.catcher == @names().catcher and result.has_own_names()
   claim namer.names().has_all((old namer).names())
   claim every name: Text {
@@ -610,7 +611,7 @@ fn Lowering.protected_body(
   spec site = (old self).site(scope)
   spec from = (old self).mark(old code)
   claim simulation.gathers(body, result, site, from, code.statements)
-  claim result.tells_apart(exits) and result.is_within(@used())
+  claim result.tells_apart(exits) and @used().has_detour(result)
 
   this = @next_try()
   detour = this.detour(exits, @returns, edit @namer)

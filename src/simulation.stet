@@ -12,6 +12,7 @@ part simulation/statements
 part simulation/tries
 part simulation/unchanged
 
+import ./detours { Catcher, Detour, Way }
 import ./flow { Escapes, Exits }
 import ./inference
 import ./meaning { Context, Done, Evaluated, Listed, Outcome, State, Variables, World, is_made_up }
@@ -65,46 +66,6 @@ spec fn answers_alike(wanted: Evaluated, got: Evaluated, can_fail: Bool) -> Bool
   }
 }
 
-// How new code hands an error to the handlers of a `try`: it sets the variable and leaves the
-// label.
-pub data Catcher { variable: Text, label: Text }
-
-// How new code takes an exit through a cleanup: it notes the exit in these variables, and leaves
-// the catcher's label. `value` holds what's returned. The rest are flags, and an error sets none of
-// them. A variable is none if it isn't needed.
-pub data Detour {
-  catcher: Catcher,
-  value: Text?,
-  returned: Text?,
-  broke: Text?,
-  continued: Text?,
-  finished: Text?,
-}
-
-// The exits that go on after a cleanup, in the order that they're tested for.
-pub type Way = returned | broke | continued | failed
-
-pub fn Way.is_among(self, exits: Exits) -> Bool {
-  match self {
-    :returned => exits.jumps.has(:returned)
-    :broke => exits.jumps.has(:broke)
-    :continued => exits.jumps.has(:continued)
-    :failed => not exits.errors.is_empty()
-  }
-}
-
-// Returns the condition that tells this exit from the later ones, and from the body's end.
-pub fn Detour.test(self, way: Way) -> Expression? {
-  match way {
-    :returned => :variable(try @returned)
-    :broke => :variable(try @broke)
-    :continued => :variable(try @continued)
-    :failed => :unary(:invert, :variable(try @finished))
-  }
-}
-
-pub fn Detour.answer(self) -> Expression? { :variable(try @value) }
-
 // What surrounds a piece of code. `handling` is the variable that holds the error which the nearest
 // enclosing handler caught, and `caught` has the kinds that this can be. A `return` takes the
 // detour `on_return`, and a `break` or a `continue` takes `on_jump`.
@@ -154,21 +115,6 @@ pub spec fn is_open(detour: Detour?, used: Used) -> Bool {
   if detour is some(one) {
     one.has_own_names() and 0 < label_number(one.catcher.label) <= used.tries
   }
-}
-
-// Its variables are made up, and their first letters keep them apart.
-pub spec fn Detour.has_own_names(self) -> Bool {
-  opaque
-  starts_with(@catcher.variable, 'e')
-    and starts_with(@value, 'a')
-    and starts_with(@returned, 'r')
-    and starts_with(@broke, 'b')
-    and starts_with(@continued, 'c')
-    and starts_with(@finished, 'f')
-}
-
-pub spec fn starts_with(variable: Text?, letter: u8) -> Bool {
-  if variable is some(name) { is_made_up(name) and name.size > 1 and name[1] == letter }
 }
 
 spec fn number_after(prefix: [u8], name: [u8]) -> Int {
@@ -278,7 +224,7 @@ spec fn takes_detour(
   got.outcome == :left(meaning.Label { name: detour.catcher.label })
     and are_alike(wanted.state, got.state)
     and has_flag(got.state.variables, flag, true)
-    and (if wanted.outcome is :returned(value) { detour.carries(value, got.state.variables) })
+    and (if wanted.outcome is :returned(value) { carries(detour, value, got.state.variables) })
     and every name: Text {
       if is_made_up(name) and used.has(name) and flag != name and detour.value != name {
         got.state.variables.get(name) == variables.get(name)
@@ -290,8 +236,8 @@ spec fn has_flag(variables: Variables, flag: Text?, truth: Bool) -> Bool {
   if flag is some(name) { variables.get(name) == Value.bool(truth) }
 }
 
-spec fn Detour.carries(self, value: Value, variables: Variables) -> Bool {
-  if @value is some(name) { variables.get(name) == value } else { value is :unit }
+spec fn carries(detour: Detour, value: Value, variables: Variables) -> Bool {
+  if detour.value is some(name) { variables.get(name) == value } else { value is :unit }
 }
 
 // Runs the code that `after` adds to `before`.

@@ -4,26 +4,17 @@ part of simulation
 
 // Its label has the number of the latest `try`, and its variables were made up between these
 // points.
-pub spec fn Detour.is_new(self, before: Used, after: Used) -> Bool {
-  label_number(@catcher.label) == after.tries and every name: Text {
-    if @owns(name) { is_new(name, before, after) }
+pub spec fn is_new_detour(detour: Detour, before: Used, after: Used) -> Bool {
+  label_number(detour.catcher.label) == after.tries and every name: Text {
+    if detour.owns(name) { is_new(name, before, after) }
   }
 }
 
-pub spec fn Detour.owns(self, name: Text) -> Bool {
-  @catcher.variable == name
-    or @value == name
-    or @returned == name
-    or @broke == name
-    or @continued == name
-    or @finished == name
-}
-
-spec fn Detour.is_clear(self, variables: Variables) -> Bool {
-  has_flag(variables, @returned, false)
-    and has_flag(variables, @broke, false)
-    and has_flag(variables, @continued, false)
-    and has_flag(variables, @finished, false)
+spec fn is_clear(detour: Detour, variables: Variables) -> Bool {
+  has_flag(variables, detour.returned, false)
+    and has_flag(variables, detour.broke, false)
+    and has_flag(variables, detour.continued, false)
+    and has_flag(variables, detour.finished, false)
 }
 
 // What `code` adds to `before` clears the detour's flags, and changes no variable but the detour's.
@@ -39,7 +30,7 @@ spec fn declares_at(detour: Detour, before: [Statement], code: [Statement], star
   got = run(before, code, start.converted, start.setting)
   got.outcome is :next
     and got.state.world == start.converted.world
-    and detour.is_clear(got.state.variables)
+    and is_clear(detour, got.state.variables)
     and every name: Text {
       if not detour.owns(name) {
         got.state.variables.get(name) == start.converted.variables.get(name)
@@ -115,15 +106,15 @@ pub proof fn declarations(
 }
 
 // The variables say that this is how the body was left.
-spec fn Detour.records(self, outcome: Outcome, variables: Variables) -> Bool {
-  has_flag(variables, @returned, outcome is :returned(_))
-    and has_flag(variables, @broke, outcome is :broke)
-    and has_flag(variables, @continued, outcome is :continued)
-    and has_flag(variables, @finished, outcome is :next)
+spec fn records(detour: Detour, outcome: Outcome, variables: Variables) -> Bool {
+  has_flag(variables, detour.returned, outcome is :returned(_))
+    and has_flag(variables, detour.broke, outcome is :broke)
+    and has_flag(variables, detour.continued, outcome is :continued)
+    and has_flag(variables, detour.finished, outcome is :next)
     and match outcome {
       :next | :broke | :continued => true
-      :returned(value) => @carries(value, variables)
-      :failed(:threw(error)) => variables.get(@catcher.variable) == Value.error(error)
+      :returned(value) => carries(detour, value, variables)
+      :failed(:threw(error)) => variables.get(detour.catcher.variable) == Value.error(error)
       :failed(_) | :left(_) => false
     }
 }
@@ -167,7 +158,7 @@ spec fn waits(wanted: Done, got: Done, variables: Variables, detour: Detour, use
     else => got.outcome is :next
       and are_alike(wanted.state, got.state)
       and keeps(variables, got.state.variables, used, none)
-      and detour.records(wanted.outcome, got.state.variables)
+      and records(detour, wanted.outcome, got.state.variables)
   }
 }
 
@@ -185,7 +176,7 @@ proof fn exit_is_recorded(
   used: Used,
   later: Used,
 ) {
-  require detour.has_own_names(), detour.is_new(used, later), detour.is_clear(variables)
+  require detour.has_own_names(), is_new_detour(detour, used, later), is_clear(detour, variables)
   require used.is_within(later), used.tries < later.tries
   require ends_alike(wanted, got, variables, site.inside(detour), later)
 
@@ -207,7 +198,7 @@ pub proof fn protected_body(
   from: Mark,
   middle: Mark,
 ) {
-  require detour.has_own_names(), detour.is_new(from.used, middle.used)
+  require detour.has_own_names(), is_new_detour(detour, from.used, middle.used)
   require from.used.is_within(middle.used), 0 <= from.used.tries < middle.used.tries
   require declares(detour, from.code, middle.code)
   require lowers_block(body, lowered, site.inside(detour), middle.used)
@@ -278,23 +269,11 @@ spec fn is_expected(outcome: Outcome, exits: Exits) -> Bool {
   if way_of(outcome) is some(way) { way.is_among(exits) } else { exits.can_finish() }
 }
 
-// One of the exits only goes without a test if no later one is possible, and nor is the body's end.
-pub spec fn Detour.tells_apart(self, exits: Exits) -> Bool {
-  opaque
-  every way: Way {
-    if way.is_among(exits) and @test(way) is none {
-      not exits.can_finish() and every other: Way {
-        if other.is_among(exits) { Int(other) <= Int(way) }
-      }
-    }
-  }
-}
-
 // A start just after a cleanup, and the exit that has waited for it.
 spec data Resumption { start: Start, outcome: Outcome }
 
 spec fn Resumption.fits(self, detour: Detour, site: Site, used: Used) -> Bool {
-  @start.fits(site, used) and detour.records(@outcome, @start.converted.variables)
+  @start.fits(site, used) and records(detour, @outcome, @start.converted.variables)
 }
 
 spec fn Resumption.is_taken(self, site: Site, from: Mark, code: [Statement]) -> Bool {
@@ -381,7 +360,7 @@ proof fn run_exit(
 }
 
 proof fn run_test(way: Way, detour: Detour, outcome: Outcome, state: State, setting: Setting) {
-  require detour.records(outcome, state.variables), not is_before(outcome, Int(way))
+  require records(detour, outcome, state.variables), not is_before(outcome, Int(way))
   claim if detour.test(way) is some(test) {
     meaning.evaluate(test, state, setting.after())
       == state.world.gives(:value(:bool(way_of(outcome) == way)))
@@ -493,7 +472,7 @@ pub proof fn whole_cleanup(
     cleanup.size <= Size.max_items(),
     lowered.size <= Size.max_items()
   require from.used.is_within(middle.used), middle.used.is_within(later)
-  require gathers(body, detour, site, from, middle.code), detour.is_within(middle.used)
+  require gathers(body, detour, site, from, middle.code), middle.used.has_detour(detour)
   require lowers_block(cleanup, lowered, site, middle.used)
   require every exit: possible.Exit {
     if possible.block_exit(body, exit, site.escapes, site.caught) { exits.has(exit) }
@@ -539,11 +518,11 @@ pub proof fn whole_cleanup(
   }
 }
 
-// Its variables have been made up by now.
-pub spec fn Detour.is_within(self, used: Used) -> Bool {
+// The detour's variables have been made up by now.
+pub spec fn Used.has_detour(self, detour: Detour) -> Bool {
   opaque
   every name: Text {
-    if @owns(name) { is_made_up(name) and used.has(name) }
+    if detour.owns(name) { is_made_up(name) and @has(name) }
   }
 }
 
@@ -555,6 +534,8 @@ proof fn stays_recorded(
   after: Variables,
   used: Used,
 ) {
-  require detour.is_within(used), detour.records(outcome, before), keeps(before, after, used, none)
-  claim detour.records(outcome, after)
+  require used.has_detour(detour),
+    records(detour, outcome, before),
+    keeps(before, after, used, none)
+  claim records(detour, outcome, after)
 }

@@ -125,7 +125,8 @@ pub proof fn bound_handler(
   }
 }
 
-// The two labels and the variable of one `try`.
+// The two labels and the variable of one `try`. Only proofs use this, but as `spec data` its texts
+// would have no limit on their size, which the lemmas need.
 pub data Names { catcher: Catcher, end: Text }
 
 // A `try` whose handlers are being added. `errors` has the kinds that its body can throw, and
