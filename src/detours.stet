@@ -43,19 +43,19 @@ pub fn Detour.test(self, way: Way) -> Expression? {
 
 pub fn Detour.answer(self) -> Expression? { :variable(try @value) }
 
-// Its variables are made up, and their first letters keep them apart.
+// Its variables are made up, and no two of them have the same name.
 pub spec fn Detour.has_own_names(self) -> Bool {
   opaque
-  starts_with(@catcher.variable, 'e')
-    and starts_with(@value, 'a')
-    and starts_with(@returned, 'r')
-    and starts_with(@broke, 'b')
-    and starts_with(@continued, 'c')
-    and starts_with(@finished, 'f')
+  is_made_up(@catcher.variable)
+    and is_apart(@value, [@catcher.variable])
+    and is_apart(@returned, [@catcher.variable, @value])
+    and is_apart(@broke, [@catcher.variable, @value, @returned])
+    and is_apart(@continued, [@catcher.variable, @value, @returned, @broke])
+    and is_apart(@finished, [@catcher.variable, @value, @returned, @broke, @continued])
 }
 
-pub spec fn starts_with(variable: Text?, letter: u8) -> Bool {
-  if variable is some(name) { is_made_up(name) and name.size > 1 and name[1] == letter }
+spec fn is_apart(variable: Text?, earlier: [Text?]) -> Bool {
+  if variable is some(name) { is_made_up(name) and not earlier.has(variable) }
 }
 
 pub spec fn Detour.owns(self, name: Text) -> Bool {

@@ -115,7 +115,6 @@ data Try { number: Size, variable: Text }
 fn Lowering.next_try(edit self) -> Try {
   claim result.number == @tries and @tries == old @tries + 1
   claim simulation.is_new(result.variable, (old self).used(), @used())
-  claim detours.starts_with(result.variable, 'e')
 
   @tries += 1
   Try { number: @tries, variable: @namer.variable("error", @tries) }
@@ -131,7 +130,7 @@ spec fn Try.names(self) -> Names {
 // Names the variables for a cleanup that these exits pass through. The last exit that's possible
 // needs no flag, since nothing else is left by then.
 fn Try.detour(self, exits: Exits, returns: Type, edit namer: Namer) -> Detour {
-  proved require detours.starts_with(@variable, 'e')
+  proved require meaning.is_made_up(@variable) and namer.names().has(@variable)
   claim result.catcher == @names().catcher and result.has_own_names()
   claim namer.names().has_all((old namer).names())
   claim every name: Text {
