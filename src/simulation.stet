@@ -1,5 +1,5 @@
-// Defines what it means for new code to do what the original does. The claims in lowering.stet use
-// these words, and this module's parts have the lemmas for its rewrites.
+// Defines what it means for new code to do what the original does. The claims of lowering.stet and
+// its parts use these words, and this module's parts have the lemmas. None of it runs.
 //
 // Each definition is about every start from which the two versions could run, and supposes that the
 // functions they call agree. simulation/programs.stet shows that they do.
