@@ -1,36 +1,12 @@
 # unthrow
 
-Converts a script that uses exceptions for an engine that has none. It infers the errors that can
-escape each function, and rewrites `throw`, `try`, `rethrow` and `finally` as tagged results and
-explicit tests. It prints the new program and each function's errors, and then runs both versions and
-compares them.
+unthrow converts a script that uses exceptions into one for an engine that has none. It works out
+which errors can escape each function, and rewrites `throw`, `try`, `rethrow` and `finally` as tagged
+results and explicit tests. Functions that have nothing to do with errors are left untouched. It then
+runs both versions, so that you can see that they do the same.
 
-    stet release -o out/unthrow                            # build it
-    out/unthrow examples/invoice.script                    # convert, list, run and compare
-    out/unthrow examples/invoice.script --program-only     # print just the new program
-    out/unthrow examples/invoice.script --skip-program     # print all but the new program
-    echo 'fn main() { while true {} }' | out/unthrow - --max-steps 1000
-
-`--skip-program` leaves the "Converted program" section out of the report, and changes nothing else.
-Giving it with `--program-only` is a wrong option.
-
-Each run stops after 1,000,000 steps, unless `--max-steps` sets a higher or a lower limit. A step is
-a call of one of the script's functions, or the start of a turn of a loop.
-
-Each run may print 100 million characters in all, counted as `length` counts them, plus one for each
-`print`. A `print` that would go past that has its arguments worked out, but prints nothing. The run
-stops there, with no handler or cleanup, and ends with `stopped: the output is too long`. No option
-changes this limit, and the converted program doesn't depend on it.
-
-| Exit code | Meaning |
-|-|-|
-| 0 | It's converted and, unless you pass `--program-only`, both versions ran to the script's own end and agreed. That end may be an error, dividing by zero, overflow or a bad slice |
-| 1 | The script has a mistake, which is reported as `FILE:LINE:COLUMN: message` |
-| 2 | An option is wrong, or reading or writing failed |
-| 3 | The runs differ, which would be a bug in unthrow |
-| 4 | Only the start of the runs was compared. Both stopped at the limit on steps, on output, on calls in progress or on a text's length, or one went too deep for the interpreter |
-
-## An example
+## Converting a script
+Save this script as `half.script`, in the project's top folder:
 
     error Odd(n: Int);
 
@@ -43,8 +19,14 @@ changes this limit, and the converted program doesn't depend on it.
       try { print(length("ab") + half(3)); } catch Odd(n) { print(n, " is odd"); }
     }
 
-`half` can throw `Odd`, so it returns a result. `main` handles that, so it keeps its type:
+Then build unthrow, and run it on the script:
 
+    stet release -o out/unthrow
+    out/unthrow half.script
+
+The second command prints this report:
+
+    == Converted program ==
     error Odd(n: Int);
 
     fn half(n: Int) -> Result<Int> {
@@ -73,6 +55,101 @@ changes this limit, and the converted program doesn't depend on it.
       }
     }
 
+    == Possible errors ==
+    half: Odd
+    main: none
+
+    == Original run ==
+    | 3 is odd
+    finished
+
+    == Converted run ==
+    | 3 is odd
+    finished
+
+    Both versions printed the same output and ended the same way.
+
+`half` can throw `Odd`, so it now returns a result. `main` handles that error, so it keeps its type.
+Each line that a run printed starts with `|`, and the line after those says how the run ended.
+
+To get just the new program, add `--program-only`. examples/invoice.script is a longer script to try.
+
+## What's proved and what's only tested
+These things are proved:
+- The converted program prints the same things as the original, and ends the same way.
+- A function's list has every error that can escape it, and only those that some path through its
+  code throws.
+- Only a function that can fail changes its type, and the text outside the rewritten functions stays
+  as it was.
+
+Those proofs start from the parsed script, and stop before the new program is printed. Parsing, type
+checking, printing, arithmetic, the built-in functions, where comments go, the report's text and speed
+are only tested. [The proofs in detail](#the-proofs-in-detail) has the exact claims and their limits.
+
+| Files | What they're for |
+|-|-|
+| meaning.stet, possible.stet, plain.stet, predicted.stet, remaining.stet, simulation.stet and simulation/, in src/ | They're only for the proofs, and never run in unthrow. |
+| Every other .stet file in src/ and src/lowering/ | They run, apart from the claims, `spec` definitions and proof steps in them. |
+| The .tests files in src/, and test/ | They're the tests. |
+
+To check it all, run `stet prove --thorough` and then `stet test --thorough --scripts`.
+
+The rest of this page gives the finer points, and NOTES.md has the rules that it leaves out.
+
+## Options, limits and exit codes
+    out/unthrow examples/invoice.script --program-only     # print just the new program
+    out/unthrow examples/invoice.script --skip-program     # print all but the new program
+    echo 'fn main() { while true {} }' | out/unthrow - --max-steps 1000
+
+A `-` in place of the file's name reads the script from standard input.
+
+`--skip-program` leaves the "Converted program" section out of the report, and changes nothing else.
+It can't be given with `--program-only`.
+
+Each run stops after 1,000,000 steps, unless `--max-steps` sets a higher or a lower limit. A step is
+a call of one of the script's functions, or the start of a turn of a loop.
+
+Each run may print 100 million characters in all, counted as `length` counts them, plus one for each
+`print`. A `print` that would go past that has its arguments worked out, but prints nothing. The run
+stops there, with no handler or cleanup, and ends with `stopped: the output is too long`. No option
+changes this limit, and the converted program doesn't depend on it. The limit only covers `print`. The
+values of an error that escapes `main` don't count toward it, and are written out whole.
+
+| Exit code | Meaning |
+|-|-|
+| 0 | It's converted and, unless you pass `--program-only`, both versions ran to the script's own end and agreed. That end may be an error, dividing by zero, overflow or a bad slice |
+| 1 | The script has a mistake, which is reported as `FILE:LINE:COLUMN: message` |
+| 2 | An option is wrong, or reading or writing failed |
+| 3 | The runs differ, which would be a bug in unthrow |
+| 4 | Only the start of the runs was compared. Both stopped at the limit on steps, on output, on calls in progress or on a text's length, or one went too deep for the interpreter |
+
+## The language
+A script is UTF-8 text. A byte-order mark at its start is dropped.
+- **Declarations:** `error Name;`, `error Name(field: Type, …);` and `fn name(a: Type, …) -> Type { … }`,
+  where the `-> Type` is optional. A script starts at `fn main()`. An error's name starts with a
+  capital, and other names with a small letter. Comments start with `//`.
+- **Line endings:** LF and CR LF are supported. If a script's first line ends in CR LF, so do the
+  lines of each rewritten function, and otherwise they end in LF. Bytes outside those functions stay
+  as they are, even if the endings are mixed. The report's own lines end in LF. A CR alone isn't a
+  line ending: it's a mistake in a comment, a character in a text, and white space anywhere else.
+- **Types:** `Int` (64 bits), `Bool` and `Text`, whose escapes are `\n`, `\t`, `\"` and `\\`.
+- **Statements:** `let a = …;`, `a = …;`, a call, `if`, `else if`, `else`, `while`, `break;`,
+  `continue;` and `return`.
+- **Exceptions:** `throw Name(values);` and `try { … }` followed by handlers. A handler is
+  `catch Name(a, b) { … }`, `catch Name { … }` or, for any error, `catch { … }`. In one, `rethrow;`
+  throws the error that it caught. `finally { … }` may come last, and `finally` is still usable as a
+  name.
+- **Operators,** loosest first: `or`; `and`; `not`; `== != < <= > >=`; `+ -`; `* / %`; `-`. `+` also
+  joins texts. Operands go from left to right, and `and` and `or` stop once the answer is known.
+- **Built in:** `print(a, b, …)`, `length(text)`, `slice(text, from, to)` and `to_text(number)`.
+
+The engine's language has no exceptions, and has these instead:
+- `Result<T>`, made by `Ok(value)` or `Err(error)`, and read by `r is Err`, `r.value` and `r.error`.
+  A function that returned nothing returns a `Result<Unit>`, made by `Ok()`.
+- `Error` values, made by `Name(values)`, and read by `e is Name` and `e.Name.field`.
+- Blocks, as in `label: { … }`, which `break label;` leaves.
+
+## Names and comments in the new program
 The result of a call that can fail is stored in a variable that's named after the function, as in
 `_half2`. If two variables in one function would have the same name, each that's a result gets a `_`
 before its number. So where a cleanup has `_answer1`, the result of `answer()` is `_answer_1`, and
@@ -146,35 +223,8 @@ Each exit notes what it is and breaks out to that block, and the tests after it 
 There are also `_broke1`, `_continued1` and, for a returned value, `_answer1`. Only the variables that
 are needed are declared.
 
-## The language
-- **Declarations:** `error Name;`, `error Name(field: Type, …);` and `fn name(a: Type, …) -> Type { … }`,
-  where the `-> Type` is optional. A script starts at `fn main()`. An error's name starts with a
-  capital, and other names with a small letter. Comments start with `//`.
-- **Line endings:** LF and CR LF are supported. If a script's first line ends in CR LF, so do the
-  lines of each rewritten function, and otherwise they end in LF. Bytes outside those functions stay
-  as they are, even if the endings are mixed. The report's own lines end in LF. A CR alone isn't a
-  line ending: it's a mistake in a comment, a character in a text, and white space anywhere else.
-- **Types:** `Int` (64 bits), `Bool` and `Text`, whose escapes are `\n`, `\t`, `\"` and `\\`.
-- **Statements:** `let a = …;`, `a = …;`, a call, `if`, `else if`, `else`, `while`, `break;`,
-  `continue;` and `return`.
-- **Exceptions:** `throw Name(values);` and `try { … }` followed by handlers. A handler is
-  `catch Name(a, b) { … }`, `catch Name { … }` or, for any error, `catch { … }`. In one, `rethrow;`
-  throws the error that it caught. `finally { … }` may come last, and `finally` is still usable as a
-  name.
-- **Operators,** loosest first: `or`; `and`; `not`; `== != < <= > >=`; `+ -`; `* / %`; `-`. `+` also
-  joins texts. Operands go from left to right, and `and` and `or` stop once the answer is known.
-- **Built in:** `print(a, b, …)`, `length(text)`, `slice(text, from, to)` and `to_text(number)`.
-
-The engine's language has no exceptions, and has these instead:
-- `Result<T>`, made by `Ok(value)` or `Err(error)`, and read by `r is Err`, `r.value` and `r.error`.
-  A function that returned nothing returns a `Result<Unit>`, made by `Ok()`.
-- `Error` values, made by `Name(values)`, and read by `e is Name` and `e.Name.field`.
-- Blocks, as in `label: { … }`, which `break label;` leaves.
-
-NOTES.md has the finer rules.
-
-## What's proved, checked and tested
-**Proved,** for any script that's accepted:
+## The proofs in detail
+These hold for any script that's accepted:
 - **The conversion keeps a script's behavior.** The converted program prints the same things in the
   same order, and ends the same way, with the same error and values if one escapes. So as far as
   a run can show, each error reaches the same handler, nothing but the cleanups on its way runs
@@ -226,17 +276,23 @@ NOTES.md has the finer rules.
 language, which has no exceptions, and that's the program that's run. Unless you pass
 `--program-only`, the runs are compared, which covers just the path that `main` takes.
 
-**Only tested:** parsing, type checking, printing, where comments go, that a cleanup's text appears
-once or not at all, speed, and the report's text, with or without `--skip-program`, which includes
-copying each run's output into it. test/cycles.py times scripts with many shapes of cycle among their
-calls against copies that have none. Memory is only measured by hand: each run's output takes up to
-400 MB, and its longest `print` is copied once more.
+To read the main proof, start with the claims on `convert` in src/converter.stet. Each rewrite in
+src/lowering/ claims that its new code does what the old did, in the words of src/simulation.stet,
+and the lemmas are in src/simulation/.
+
+## The tests in detail
+Only the tests check parsing, type checking, printing, where comments go, that a cleanup's text
+appears once or not at all, and speed. The same goes for the report's text, with or without
+`--skip-program`, which includes copying each run's output into it. test/cycles.py times scripts with
+many shapes of cycle among their calls against copies that have none. Memory is only measured by
+hand: each run's output takes up to 400 MB, and its longest `print` is copied once more.
 
 Hundreds of random scripts are converted, read back and run both ways, and 100 of them again with
 function names that cause clashes. Another 500 are compared with Python's own exceptions, and their
 printed programs are also run by test/engine.py, which shares no code with unthrow. Those 500 have
 no division, overflow or other fault.
 
-To read the main proof, start with the claims on `convert` in src/converter.stet. Each method in
-src/lowering.stet claims that its new code does what the old did, in the words of
-src/simulation.stet, and the lemmas are in src/simulation/.
+A module's tests are in the .tests file of the same name, and main.tests has the command's options and
+exit codes. The tests of comments are in comments.tests, and those of results' names in naming.tests.
+cleanups.tests, limits.tests and line_endings.tests each cover a topic that spans several modules.
+test/large.sh runs the built program on large and deep scripts.
