@@ -247,7 +247,6 @@ proof fn run_handler(
 
   if meaning.handler_for(dispatch.handlers, error.kind) == index {
     site = dispatch.handler_site(caught)
-    prove lowers_handler_at(dispatch.handlers[index], handling, site, used, start)
     predicted.handler(dispatch.handlers[index], error, start.original, start.given(site))
   }
 }
